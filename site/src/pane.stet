@@ -1,0 +1,54 @@
+// A stack as it lies on the glass, which can say how bright any spot is.
+import ./angle { Gap, Grain, gap_between }
+import ./film { Film }
+import ./light { Brightness }
+import ./plane { Point, encloses }
+import ./stack { Stack }
+
+pub data Layer { film: Film, outline: List<Point> }
+pub data Pane { layers: List<Layer> }
+
+// What one film does to the light at a spot. The first film there has no gap.
+pub data Stage { film: Film, gap: Gap?, light: Brightness }
+
+pub fn Pane.new(stack: Stack) -> Pane {
+  claim result.layers.map(layer => layer.film) == stack.films
+
+  Pane { layers: stack.films.map(it => Layer { film: it, outline: it.outline() }) }
+}
+
+pub fn Pane.films_at(self, spot: Point) -> List<Film> {
+  claim result == @layers.filter(layer => encloses(layer.outline, spot)).map(layer => layer.film)
+
+  var films = List<Film>()
+  for layer in @layers {
+    if encloses(layer.outline, spot) { films.push(layer.film) }
+  }
+
+  films
+}
+
+pub fn Pane.brightness_at(self, spot: Point) -> Brightness {
+  // Films are consecutive at a spot if no film between them covers it.
+  spec met = @films_at(spot)
+  claim (result == 0)
+    == (any i in 1..met.size { light.are_crossed(met[i - 1].grain(), met[i].grain()) })
+
+  light.through(grains_of(@films_at(spot)))
+}
+
+// The side view of a spot: each film that covers it, and the light that's left after that film.
+pub fn Pane.stages_at(self, spot: Point) -> List<Stage> {
+  claim result.map(stage => stage.film) == @films_at(spot)
+  claim (result.last()?.light else light.daylight) == @brightness_at(spot)
+
+  films = @films_at(spot)
+  grains = grains_of(films)
+  List.filled_by(films.size, i => Stage {
+    film: films[i],
+    gap: if i > 0 { gap_between(grains[i - 1], grains[i]) } else { none },
+    light: light.through(grains[..i + 1]),
+  })
+}
+
+fn grains_of(films: [Film]) -> List<Grain> { films.map(it => it.grain()) }

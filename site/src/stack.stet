@@ -1,0 +1,53 @@
+import json { Json }
+import ./film { Film, FilmId }
+
+// The films in a window, in the order that the light meets them.
+pub type Stack { pub readonly films: List<Film> }
+  claim has_distinct_ids(@films)
+
+pub Stack is Json
+
+fn has_distinct_ids(films: [Film]) -> Bool {
+  every later in 0..films.size {
+    every earlier in 0..later { films[earlier].id != films[later].id }
+  }
+}
+
+pub fn Stack.new() -> Stack { Stack { films: [] } }
+
+pub fn Stack.of_films(take films: List<Film>) -> Stack? {
+  if has_distinct_ids(films) { Stack { films } } else { none }
+}
+
+pub fn Stack.film(self, id: FilmId) -> Film? { @films.first_where(it => it.id == id) }
+
+pub fn Stack.place_of(self, id: FilmId) -> Size? { @films.find_where(it => it.id == id) }
+
+// Turns one film clockwise by whole steps, and leaves the rest of the stack as it was.
+pub fn Stack.turn(edit self, id: FilmId, steps: Int) {
+  claim @films.size == old @films.size
+  claim every i, was in old @films {
+    @films[i] == if was.id == id { was.turned(steps) } else { was }
+  }
+
+  place = @place_of(id) else return
+  @films[place] = @films[place].turned(steps)
+}
+
+// Slides one film out, and back in at another place. No film is lost, doubled or turned, and the
+// others keep their order.
+pub fn Stack.move(edit self, from: Size, to: Size) {
+  require from < @films.size and to < @films.size
+  claim @films.size == old @films.size
+  claim @films[to] == (old @films)[from]
+  claim without(@films, to) == without(old @films, from)
+
+  moved = @films.remove(from)
+  @films.insert(to, moved)
+}
+
+spec fn without(films: [Film], place: Size) -> [Film] {
+  require place < films.size
+
+  films[..place] + films[place + 1..]
+}
