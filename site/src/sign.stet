@@ -1,0 +1,93 @@
+// What the neighbor asks for, and whether a window shows it.
+import json { Json }
+import ./band { Band }
+import ./light { Brightness }
+import ./pane { Pane }
+import ./plane { Point, ring }
+import ./stack { Stack }
+
+pub const patch_radius = 2.6
+pub const farthest_spot = 96
+
+pub type SpotOffset = Int where -farthest_spot <= it <= farthest_spot
+
+// A place on the pane with room for a patch.
+pub data Spot is Json { x: SpotOffset, y: SpotOffset }
+
+pub fn Spot.new(x: SpotOffset, y: SpotOffset) -> Spot { Spot { x, y } }
+
+pub fn Spot.point(self) -> Point { Point(F64(@x), F64(@y)) }
+
+// A patch is measured all round its rim as well as in its middle, so one that's half covered can't
+// pass for covered.
+fn Spot.measured_points(self) -> List<Point> {
+  claim result.size == 25 and identical(result[24], @point())
+
+  var points = ring(@point(), patch_radius, 24)
+  points.push(@point())
+  points
+}
+
+// These two differ when the edge of a film crosses the patch.
+pub data Reading { darkest: Brightness, brightest: Brightness }
+
+pub fn measure(pane: Pane, spot: Spot) -> Reading {
+  spec points = spot.measured_points()
+  claim every point in points {
+    result.darkest <= pane.brightness_at(point) <= result.brightest
+  }
+
+  claim any point in points { pane.brightness_at(point) == result.darkest }
+  claim any point in points { pane.brightness_at(point) == result.brightest }
+
+  found = spot.measured_points().map(point => pane.brightness_at(point))
+  Reading { darkest: found.min() else never, brightest: found.max() else never }
+}
+
+pub data Patch { spot: Spot, band: Band }
+
+// A patch that asks for the light which this pane has there.
+pub fn Patch.matching(pane: Pane, spot: Spot) -> Patch {
+  claim result.spot == spot and is_within_band(result, pane)
+
+  reading = measure(pane, spot)
+  Patch { spot, band: Band.around(reading.darkest, reading.brightest) }
+}
+
+pub type Verdict = right | too_dark | too_bright | split
+
+pub fn Patch.judge(self, pane: Pane) -> Verdict {
+  claim (result == :right) == is_within_band(self, pane)
+
+  reading = measure(pane, @spot)
+  if @band.has(reading.darkest) and @band.has(reading.brightest) { return :right }
+  if reading.darkest != reading.brightest { return :split }
+  if @band.is_above(reading.brightest) { :too_dark } else { :too_bright }
+}
+
+spec fn is_within_band(patch: Patch, pane: Pane) -> Bool {
+  every point in patch.spot.measured_points() { patch.band.has(pane.brightness_at(point)) }
+}
+
+// `answer` is how the neighbor made the sign. Any other stack that meets the bands passes too.
+pub type Sign { pub readonly answer: Stack, pub readonly patches: List<Patch> }
+  // Every sign can be lit.
+  claim every patch in @patches { is_within_band(patch, Pane(@answer)) }
+
+pub fn Sign.new(take answer: Stack, spots: [Spot]) -> Sign {
+  claim result.answer == answer and result.patches.map(patch => patch.spot) == spots
+  claim result.is_lit_by(answer)
+
+  pane = Pane(answer)
+  Sign { answer, patches: spots.map(spot => Patch.matching(pane, spot)) }
+}
+
+pub fn Sign.is_lit_by(self, stack: Stack) -> Bool {
+  claim result == (every patch in @patches { is_within_band(patch, Pane(stack)) })
+
+  pane = Pane(stack)
+  @patches.all(patch => patch.judge(pane) == :right)
+}
+
+// Films have numbers, so patches have letters.
+pub fn patch_letter(index: Size) -> Text { "{Char(u8('A' + index))}" }

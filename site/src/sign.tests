@@ -1,0 +1,35 @@
+import ./samples { disc, stack_of }
+
+// The middle is to have 25% of the light, and the rim 50%.
+fn target() -> Sign {
+  Sign(stack_of([disc(0), disc(3, radius: 20)]), [Spot(0, 0), Spot(35, 0)])
+}
+
+fn verdicts(stack: Stack) -> List<Verdict> {
+  target().patches.map(patch => patch.judge(Pane(stack)))
+}
+
+expect target().patches.map(patch => patch.band.text()) == ["24–26%", "49–51%"]
+expect patch_letter(0) == "A" and patch_letter(9) == "J"
+
+test "one patch out of its band fails the window, whether it's too bright or too dark" {
+  brighter = stack_of([disc(0), disc(2, radius: 20)])
+  darker = stack_of([disc(0), disc(4, radius: 20)])
+  expect verdicts(brighter) == [:too_bright, :right] and not target().is_lit_by(brighter)
+  expect verdicts(darker) == [:too_dark, :right] and not target().is_lit_by(darker)
+}
+
+test "another way to get the same light passes" {
+  expect target().is_lit_by(stack_of([disc(4, radius: 20), disc(7)]))
+}
+
+test "a patch fails if an edge crosses it, though its middle is right" {
+  stack = stack_of([disc(0), disc(3, radius: 34)])
+  expect Pane(stack).brightness_at(Point(35, 0)) == 500_000
+  expect measure(Pane(stack), Spot(35, 0)) == Reading { darkest: 250_000, brightest: 500_000 }
+  expect verdicts(stack) == [:right, :split] and not target().is_lit_by(stack)
+}
+
+test "an edge that makes no difference to the light doesn't matter" {
+  expect target().is_lit_by(stack_of([disc(0, radius: 34), disc(0), disc(3, radius: 20)]))
+}
