@@ -20,6 +20,7 @@ pub table Shape | label: Str | is_reversible: Bool {
   wisp          | "Wisp"     | false
   fish          | "Fish"     | false
   house         | "House"    | false
+  door          | "Door"     | false
   tower         | "Tower"    | false
   beam          | "Beam"     | true
   wing          | "Wing"     | false
@@ -35,8 +36,8 @@ pub fn Shape.outline(self) -> List<Point> {
     :sun => spikes(12, 76)
     :star => spikes(5, 48)
     :moon => cut([
-      :corner(34, -94), :bend(-22, -114), :bend(-96, -58), :bend(-102, 0), :bend(-96, 58),
-      :bend(-22, 114), :corner(34, 94), :bend(-36, 62), :bend(-36, -62),
+      :corner(38, -92), :bend(0, -108), :bend(-71, -79), :bend(-108, 0), :bend(-71, 79),
+      :bend(0, 108), :corner(38, 92), :bend(-34, 58), :bend(-34, -58),
     ])
     :heart => cut_folded([
       :corner(0, -44), :bend(14, -82), :bend(70, -84), :bend(102, -34), :bend(76, 30),
@@ -60,6 +61,9 @@ pub fn Shape.outline(self) -> List<Point> {
       :corner(42, 96), :corner(0, 80),
     ])
     :house => cut(house)
+    :door => cut_folded([
+      :corner(0, -100), :bend(30, -100), :corner(30, -68), :corner(30, 0), :corner(0, 0),
+    ])
     :tower => cut_folded([
       :corner(0, -24), :corner(16, -10), :corner(10, -10), :corner(10, 9), :corner(17, 9),
       :corner(17, 15), :corner(12, 15), :corner(23, 97), :corner(0, 97),

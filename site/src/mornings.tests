@@ -1,0 +1,52 @@
+import ./band { percent_text }
+import ./pane { Pane }
+import ./plane { ring }
+import ./sign { patch_radius }
+import ./stack { Stack }
+
+test "each morning begins unlit, and its own films can light it" {
+  puzzle = all[each(0..all.size)].puzzle()
+  expect not puzzle.sign.is_lit_by(puzzle.start)
+  var stack = puzzle.start
+  for place, wanted in puzzle.sign.answer.films {
+    stack.move(stack.place_of(wanted.id) else panic("a film is missing"), place)
+    stack.turn(wanted.id, wanted.turn - stack.films[place].turn)
+  }
+
+  expect puzzle.sign.is_lit_by(stack)
+}
+
+test "a film that's a step out spoils its sign" {
+  target = all[each(0..all.size)].puzzle().sign
+  for wanted in target.answer.films {
+    for steps in [-1, 1] {
+      var stack = copy target.answer
+      stack.turn(wanted.id, steps)
+      expect not target.is_lit_by(stack)
+    }
+  }
+}
+
+test "from the third morning on, the right turns aren't enough in the starting order" {
+  target = all[each(2..all.size)].puzzle().sign
+  unshuffled = Stack.of_films(target.answer.films.sorted_by(it => it.id)) else never
+  expect not target.is_lit_by(unshuffled)
+}
+
+test "each patch lies clear of every edge in the finished sign" {
+  target = all[each(0..all.size)].puzzle().sign
+  pane = Pane(target.answer)
+  for patch in target.patches {
+    middle = patch.spot.point()
+    for point in ring(middle, patch_radius + 0.3, 60) {
+      expect pane.films_at(point) == pane.films_at(middle)
+    }
+  }
+}
+
+test "the sunrise gets brighter with each film that's added" {
+  // With n of the slanted films, a patch has 50% × cos²(15°)ⁿ × sin²(15° × n).
+  pane = Pane(sunrise.puzzle().sign.answer)
+  found = sunrise.spots.map(spot => pane.brightness_at(spot.point())).sorted()
+  expect found.map(it => percent_text(it)) == ["0%", "3.1%", "10.9%", "20.3%", "28.4%", "32.9%"]
+}

@@ -1,0 +1,56 @@
+import ./angle { Grain, Turn, half_turn }
+import ./film { Cut, Film, FilmId, PinOffset, Radius }
+import ./shapes { Shape }
+import ./sign { Sign, Spot }
+import ./stack { Stack }
+
+// A sign to light, the stack that the player begins with, and the words that go with them.
+pub data Puzzle { title: Text, note: Text, tip: Text, reply: Text, sign: Sign, start: Stack }
+
+// A puzzle in the form that's easiest to write by hand.
+pub data Morning {
+  title: Text,
+  note: Text,
+  tip: Text,
+  reply: Text,
+  pieces: List<Piece>,
+  spots: List<Spot>,
+}
+
+// A film as it lies in the finished sign, and how many steps from there it begins.
+pub data Piece { film: Film, askew: Int }
+
+// Here `grain` is the way that the grain runs in the finished sign, once the film has been turned.
+pub fn piece(
+  id: FilmId,
+  shape: Shape,
+  radius: Radius = 50,
+  x: PinOffset = 0,
+  y: PinOffset = 0,
+  turn: Turn = 0,
+  grain: Grain = 0,
+  askew: Int = 0,
+) -> Piece {
+  claim result.film.grain() == grain
+
+  cut = Cut { shape, radius, x, y, grain: (grain - turn).floor_mod(half_turn) }
+  Piece { film: Film { id, cut, turn }, askew }
+}
+
+// The films begin in the order of their numbers, so that the numbers give nothing away.
+pub fn Morning.puzzle(self) -> Puzzle {
+  answer = @pieces.map(it => it.film)
+  start = @pieces.map(it => it.film.turned(it.askew)).sorted_by(it => it.id)
+  Puzzle {
+    title: @title,
+    note: @note,
+    tip: @tip,
+    reply: @reply,
+    sign: Sign(stacked(answer), @spots),
+    start: stacked(start),
+  }
+}
+
+fn stacked(take films: List<Film>) -> Stack {
+  Stack.of_films(films) else panic("two of a morning's films have the same number")
+}
