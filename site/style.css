@@ -1,5 +1,224 @@
 @import "stet/look";
 
-/* The build works out the page's colors from this one. `stet doc PAGE-PARTS.look` has the other settings, and the classes. */
-@palette { color: #2a5bd7 }
-.glass { width: 400px; height: 400px }
+@palette { color: #fbbf5e }
+
+/* The room is dark, so that the window is the brightest thing on the page. */
+:root {
+  --background: #171528;
+  --card: #231f3a;
+  --popover: #231f3a;
+  --accent: #352f55;
+  --border: #3a3459;
+  --foreground: #f4eee4;
+  --muted-foreground: #b4accb;
+  --gold: #fecf74;
+  --mint: #7fe8b4;
+  --paper: #f8efdc;
+  --ink: #2c2238;
+  --radius: 10px;
+  --font-heading: "Iowan Old Style", "Palatino Linotype", Georgia, "Liberation Serif", serif;
+}
+
+.page {
+  min-height: 100dvh;
+  padding: 0 24px 16px;
+  background: radial-gradient(60% 70% at 50% 40%, #352848, transparent) var(--background);
+}
+
+.top {
+  display: flex;
+  align-items: center;
+  gap: 4px;
+  max-width: 1440px;
+  height: 58px;
+  margin: auto;
+}
+
+.wordmark {
+  margin-right: auto;
+  color: var(--gold);
+  font: italic 1.45rem/1 var(--font-heading);
+}
+
+/* The room: the request, the window, and the stack. */
+
+.room {
+  display: grid;
+  grid-template-columns:
+    minmax(285px, 320px) minmax(0, clamp(400px, 100dvh - 256px, 760px)) minmax(270px, 320px);
+  justify-content: center;
+  gap: 28px;
+}
+
+.column {
+  display: flex;
+  flex-direction: column;
+  gap: 14px;
+  min-width: 0;
+}
+
+.room h2 {
+  display: flex;
+  align-items: baseline;
+  justify-content: space-between;
+  margin: 0 0 4px;
+  font: 600 1.2rem var(--font-heading);
+}
+
+.room h2 small {
+  color: var(--muted-foreground);
+  font: 0.8rem var(--font-sans);
+}
+
+.room ul {
+  margin: 0;
+  padding: 0;
+  list-style: none;
+}
+
+.glass {
+  display: block;
+  width: 100%;
+  aspect-ratio: 1;
+}
+
+/* The window. The frame is 220 units wide, of which the pane takes 200. */
+
+.frame {
+  position: relative;
+  aspect-ratio: 1;
+  margin-bottom: 12px;
+  border-radius: 8px 8px 0 0;
+  background: linear-gradient(#4a3550, #5d3f52);
+  box-shadow: inset 0 0 0 2px #ffffff14, 0 0 70px #fecf741c;
+  transition: box-shadow 1s;
+}
+
+.lit .frame {
+  box-shadow: inset 0 0 0 2px #fecf7488, 0 0 110px #fecf7470;
+}
+
+.frame .glass {
+  position: absolute;
+  inset: calc(100% / 22);
+  width: calc(100% / 1.1);
+  box-shadow: 0 0 0 3px #2a1d33, 0 0 22px 4px #ffdca066;
+}
+
+/* This is the sill. */
+.frame::after {
+  content: "";
+  position: absolute;
+  inset: 100% -10px auto;
+  height: 12px;
+  border-radius: 3px;
+  background: linear-gradient(#b0826f 35%, #533749 36%);
+  box-shadow: 0 6px 12px #0006;
+}
+
+/* The request. */
+
+.across {
+  position: relative;
+  overflow: hidden;
+  border-radius: var(--radius) var(--radius) 0 0;
+}
+
+.note {
+  padding: 10px 14px 12px;
+  border-radius: 0 0 var(--radius) var(--radius);
+  background: var(--paper);
+  color: var(--ink);
+  font: italic 1.02rem/1.3 var(--font-heading);
+  overflow-wrap: anywhere;
+}
+
+.note h1 {
+  margin: 0 0 2px;
+  font-size: 1.3rem;
+  font-style: normal;
+}
+
+.patch {
+  display: grid;
+  grid-template-columns: 20px 1fr auto 4.5rem;
+  align-items: center;
+  gap: 8px;
+  width: 100%;
+  padding: 5px 6px;
+  border-radius: 6px;
+  font-size: 0.85rem;
+  font-variant-numeric: tabular-nums;
+  white-space: nowrap;
+}
+
+.letter {
+  border-radius: 50%;
+  background: white;
+  color: var(--ink);
+  font-size: 0.75rem;
+  line-height: 20px;
+  text-align: center;
+}
+
+.wanted, .verdict { color: var(--muted-foreground) }
+.reading { font-weight: 600 }
+.verdict { text-align: right }
+.right .letter { background: var(--mint) }
+.right .verdict { color: var(--mint) }
+
+/* The stack. */
+
+.advice {
+  padding: 12px 14px;
+  border-radius: var(--radius);
+  background: var(--card);
+  font-size: 0.92rem;
+  line-height: 1.4;
+}
+
+.lit .advice {
+  background: linear-gradient(135deg, #ffe7ad, #fbb765);
+  color: var(--ink);
+}
+
+.stack-end {
+  display: flex;
+  align-items: center;
+  gap: 8px;
+  margin: 6px 8px;
+  color: var(--muted-foreground);
+  font-size: 0.8rem;
+}
+
+.films li:has([aria-pressed="true"]) {
+  border-color: var(--gold);
+  background: var(--accent);
+}
+
+.film {
+  display: flex;
+  flex: 1;
+  align-items: center;
+  justify-content: start;
+  gap: 10px;
+  background: none;
+  line-height: 1.2;
+  white-space: nowrap;
+}
+
+.film small {
+  display: block;
+  color: var(--muted-foreground);
+}
+
+.swatch {
+  flex: none;
+  width: 36px;
+  height: 36px;
+}
+
+.tools {
+  display: flex;
+  gap: 2px;
+}

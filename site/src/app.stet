@@ -1,9 +1,11 @@
+import widgets/tooltips
 import ./mornings
-import ./paint/glass { Glass }
-import ./pane { Pane }
+import ./views/play { Play }
 
 view Page() {
-  <main>
-    <Glass pane={Pane(mornings.all[11].puzzle().sign.answer)}/>
-  </main>
+  <div class="page dark">
+    <header class="top"><span class="wordmark">"Signals in the Window"</span></header>
+    <Play puzzle={mornings.all[0].puzzle()}/>
+    <tooltips.Tooltips/>
+  </div>
 }

@@ -1,3 +1,4 @@
+import ../film { FilmId }
 import ../light { Brightness }
 
 pub data Rgb { red: F64, green: F64, blue: F64 }
@@ -28,6 +29,17 @@ fn blend(brightness: Brightness) -> Rgb {
 pub fn shade(brightness: Brightness) -> Text {
   color = blend(brightness)
   "rgb({color.red.round()} {color.green.round()} {color.blue.round()})"
+}
+
+// Each film's handle has a cool color, which can't be mistaken for light.
+pub table tag_color(id: FilmId) -> Literal {
+  1    => "#5fd4f4"
+  2    => "#7fe8b4"
+  3    => "#b3a6ff"
+  4    => "#cdec6b"
+  5    => "#7fb0ff"
+  6    => "#f2b0f0"
+  else => "#d3dde8"
 }
 
 expect blend(0) == Rgb(0, 0, 0) and blend(15_000) == Rgb(26, 14, 46)

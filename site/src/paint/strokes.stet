@@ -1,5 +1,6 @@
 // The small marks that the pictures are made of.
 import browser
+import math { tau }
 import ../plane { Point }
 import ./canvas { Pen }
 
@@ -16,6 +17,25 @@ pub fn polygon(pen: Pen, points: [Point]) {
 pub fn fill(pen: Pen, color: Str) {
   pen.fill_style = color
   pen.fill()
+}
+
+pub fn stroke(pen: Pen, color: Str, width: F64) {
+  pen.stroke_style = color
+  pen.line_width = width
+  pen.stroke()
+}
+
+// Lines along a grain, enough to cover a circle.
+pub fn hatch(pen: Pen, middle: Point, radius: F64, bearing: F64, spacing: F64) {
+  along = Point.toward(bearing, radius)
+  across = Point.toward(bearing + tau / 4.0, spacing)
+  count = (radius / spacing).to_int_clamped(0, 100)
+  pen.begin_path()
+  for i in -count..=count {
+    through = middle + across * F64(i)
+    pen.move_to(through.x - along.x, through.y - along.y)
+    pen.line_to(through.x + along.x, through.y + along.y)
+  }
 }
 
 // Puts the origin in the middle of a square canvas, at `half` units from each side.
