@@ -133,6 +133,13 @@
   overflow-wrap: anywhere;
 }
 
+.note small {
+  color: #8a4a44;
+  font: 600 0.68rem var(--font-sans);
+  letter-spacing: 0.06em;
+  text-transform: uppercase;
+}
+
 .note h1 {
   margin: 0 0 2px;
   font-size: 1.3rem;
@@ -180,6 +187,12 @@
 .lit .advice {
   background: linear-gradient(135deg, #ffe7ad, #fbb765);
   color: var(--ink);
+}
+
+.advice .button {
+  margin-top: 10px;
+  background: var(--ink);
+  color: var(--paper);
 }
 
 .stack-end {

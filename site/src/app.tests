@@ -33,3 +33,50 @@ test "turns and starting over can be undone and redone" {
   tab.click("Redo")
   expect tab.is_visible("grain 45°")
 }
+
+test "dragging the star between the crossed discs lights the third sign" {
+  tab = open_tab("/?morning=3")
+  expect tab.texts(css(".reading")) == ["0%", "0%", "0%", "50%"]
+  tab.drag(css(".film", showing: "Star 3"), css(".film", showing: "Disc 2"))
+  expect tab.texts(css(".film b")) == ["Disc 1", "Star 3", "Disc 2"]
+  expect tab.texts(css(".reading")) == ["0%", "12.5%", "12.5%", "50%"]
+  expect tab.is_visible("The sign is lit!")
+}
+
+test "the next morning has its own films, and nothing to undo" {
+  tab = open_tab("/?morning=1")
+  for _ in 0..4 { tab.click("Turn Heart 2 clockwise") }
+  tab.click("Next morning")
+  expect tab.texts(css("h1")) == ["Fair winds"] and tab.is_disabled("Undo")
+  expect tab.texts(css(".film b")) == ["Disc 1", "Sail 2", "Sail 3", "Hull 4"]
+  tab.back()
+  expect tab.is_visible("The sign is lit!")
+}
+
+test "a later visit opens the first unlit morning, as it was left" {
+  tab = open_tab("/")
+  for _ in 0..4 { tab.click("Turn Heart 2 clockwise") }
+  tab.click("Next morning")
+  tab.click("Turn Disc 1 clockwise")
+  tab.visit("/")
+  expect tab.texts(css("h1")) == ["Fair winds"]
+  expect tab.texts(css(".film"))[0] == "Disc 1 grain 45°"
+}
+
+test "the street shows the signs that two tabs have lit at the same time" {
+  first = open_tab("/?morning=1")
+  second = open_tab("/?morning=3")
+  for _ in 0..3 { first.click("Turn Heart 2 clockwise") }
+  for key in ["space", "up", "space"] { second.press_in("Move Star 3", key) }
+  first.click("Turn Heart 2 clockwise")
+  first.click("Mornings")
+  expect first.is_visible("2 of 12 signs lit. Knock on any door.")
+  expect first.texts(css(".glowing .nameplate")) == ["Good morning", "Out of the dark"]
+  first.click(css(".house", showing: "Tea?"))
+  expect first.texts(css("h1")) == ["Tea?"]
+}
+
+test "an address with no such morning opens the one that's due" {
+  tab = open_tab("/?morning={each("0", "13", "tea")}")
+  expect tab.texts(css("h1")) == ["Good morning"]
+}

@@ -4,7 +4,7 @@ import ./film { FilmId }
 import ./pane { Pane }
 import ./stack { Stack }
 
-pub helper board(first: Stack) {
+pub helper board(first: Stack, on.arrange: Stack) {
   pub var stack = first
   pub var selected: FilmId? = first.films.last()?.id
   var history = undo.History<Stack>.new()
@@ -35,8 +35,14 @@ pub helper board(first: Stack) {
     if next == @stack { return }
     @history.record(@stack)
     @stack = next
+    on.arrange(@stack)
   }
 
-  pub fn step_back() { @history.undo(edit @stack) }
-  pub fn step_forward() { @history.redo(edit @stack) }
+  pub fn step_back() {
+    if @history.undo(edit @stack) { on.arrange(@stack) }
+  }
+
+  pub fn step_forward() {
+    if @history.redo(edit @stack) { on.arrange(@stack) }
+  }
 }

@@ -1,10 +1,16 @@
 // The neighbor's twelve signs. Each lists its films in an order that lights it.
-import ./puzzle { Morning, piece }
+import ./puzzle { Morning, Puzzle, piece }
 import ./sign { Spot }
 
 pub const neighbor = "Mina"
 
-pub const all: List<Morning> = [
+pub const count = 12
+
+pub type MorningNumber = Int where 1 <= it <= count
+
+pub fn numbered(number: MorningNumber) -> Puzzle { all[number - 1].puzzle() }
+
+const all: List<Morning> = [
   heart,
   boat,
   star,

@@ -4,6 +4,8 @@ import ./plane { ring }
 import ./sign { patch_radius }
 import ./stack { Stack }
 
+expect all.size == count
+
 test "each morning begins unlit, and its own films can light it" {
   puzzle = all[each(0..all.size)].puzzle()
   expect not puzzle.sign.is_lit_by(puzzle.start)

@@ -23,6 +23,11 @@ pub fn Stack.film(self, id: FilmId) -> Film? { @films.first_where(it => it.id ==
 
 pub fn Stack.place_of(self, id: FilmId) -> Size? { @films.find_where(it => it.id == id) }
 
+// Whether the two differ only in how their films are turned and ordered.
+pub fn Stack.has_same_films_as(self, other: Stack) -> Bool {
+  @films.size == other.films.size and @films.all(it => other.film(it.id)?.cut == it.cut)
+}
+
 // Turns one film clockwise by whole steps, and leaves the rest of the stack as it was.
 pub fn Stack.turn(edit self, id: FilmId, steps: Int) {
   claim @films.size == old @films.size

@@ -1,20 +1,23 @@
 import ../board { board }
-import ../mornings { neighbor }
 import ../paint/glass { Glass }
 import ../pane { Pane }
 import ../puzzle { Puzzle }
+import ../stack { Stack }
 import ./film_list { FilmList, UndoButtons }
 import ./patch_list { PatchList }
 
-pub view Play(puzzle: Puzzle) {
-  live window = board(puzzle.start)
+// `children` says where to go once the sign is lit.
+pub view Play(puzzle: Puzzle, first: Stack, byline: Str, children: view(), on.arrange: Stack) {
+  live window = board(first, on.arrange: on.arrange(value))
   live is_lit = puzzle.sign.is_lit_by(@window.stack)
 
+  <title>"{puzzle.title} · Signals in the Window"</title>
   <main class="room" class.lit={@is_lit}>
     <div class="column">
       <section class="request">
         <div class="across"><Glass pane={Pane(puzzle.sign.answer)}/></div>
         <div class="note">
+          <small>{byline}</small>
           <h1>{puzzle.title}</h1>
           <p>{puzzle.note}</p>
         </div>
@@ -25,14 +28,6 @@ pub view Play(puzzle: Puzzle) {
       <div class="frame"><Glass pane={@window.pane}/></div>
     </div>
     <div class="column">
-      <section class="advice" role="status">
-        if @is_lit {
-          <h2>"The sign is lit!"</h2>
-          <p>"{neighbor} waves. “{puzzle.reply}”"</p>
-        } else {
-          <p>{puzzle.tip}</p>
-        }
-      </section>
       <FilmList window={@window}/>
       <div class="tools">
         <UndoButtons window={@window}/>
@@ -44,6 +39,15 @@ pub view Play(puzzle: Puzzle) {
           "Start over"
         </button>
       </div>
+      <section class="advice" role="status">
+        if @is_lit {
+          <h2>"The sign is lit!"</h2>
+          <p>"“{puzzle.reply}”"</p>
+          children()
+        } else {
+          <p>{puzzle.tip}</p>
+        }
+      </section>
     </div>
   </main>
 }

@@ -1,0 +1,35 @@
+// What's remembered between visits.
+import json { Json }
+import ./mornings { MorningNumber }
+import ./stack { Stack }
+
+// `windows` has each morning's films as they were left. A morning stays in `lit` even if its films
+// are disturbed afterward.
+pub data Progress is Json { windows: Map<Int, Stack> = Map(), lit: Set<Int> = Set() }
+
+pub fn Progress.record(edit self, morning: MorningNumber, take stack: Stack) {
+  claim @lit.has(morning)
+    == (old @lit.has(morning) or mornings.numbered(morning).sign.is_lit_by(stack))
+  claim every other: Int { other == morning or @lit.has(other) == (old @lit).has(other) }
+
+  if mornings.numbered(morning).sign.is_lit_by(stack) { @lit.add(morning) }
+  @windows[morning] = stack
+}
+
+// A window that was saved with other films, by another version of the page, might never light.
+pub fn Progress.window(self, morning: MorningNumber) -> Stack {
+  start = mornings.numbered(morning).start
+  if @windows.get(morning) is some(saved) and saved.has_same_films_as(start) {
+    saved
+  } else {
+    start
+  }
+}
+
+pub fn Progress.first_unlit(self) -> MorningNumber? {
+  for morning in 1..=mornings.count {
+    if not @lit.has(morning) { return morning }
+  }
+
+  none
+}
