@@ -105,6 +105,17 @@
   box-shadow: 0 0 0 3px #2a1d33, 0 0 22px 4px #ffdca066;
 }
 
+.guides {
+  position: absolute;
+  width: 100%;
+  height: 100%;
+  cursor: grab;
+  touch-action: none;
+  user-select: none;
+}
+
+.guides:active { cursor: grabbing }
+
 /* This is the sill. */
 .frame::after {
   content: "";

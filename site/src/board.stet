@@ -1,15 +1,20 @@
-// The films that someone is working on, and their history.
+// The films that someone is working on, their history, and the gesture that's under way.
 import extra/undo
 import ./film { FilmId }
+import ./gesture { Gesture, grip_at }
 import ./pane { Pane }
+import ./plane { Point }
 import ./stack { Stack }
 
 pub helper board(first: Stack, on.arrange: Stack) {
   pub var stack = first
   pub var selected: FilmId? = first.films.last()?.id
+  var held: Gesture? = none
   var history = undo.History<Stack>.new()
 
-  pub live pane = Pane(@stack)
+  // A drag only changes what's shown until it's let go, so canceling one leaves nothing to undo.
+  pub live shown = @held?.applied_to(@stack) else @stack
+  pub live pane = Pane(@shown)
   pub live can_undo = @history.can_undo()
   pub live can_redo = @history.can_redo()
 
@@ -35,14 +40,45 @@ pub helper board(first: Stack, on.arrange: Stack) {
     if next == @stack { return }
     @history.record(@stack)
     @stack = next
-    on.arrange(@stack)
+    finish_change()
   }
 
   pub fn step_back() {
-    if @history.undo(edit @stack) { on.arrange(@stack) }
+    if @history.undo(edit @stack) { finish_change() }
   }
 
   pub fn step_forward() {
-    if @history.redo(edit @stack) { on.arrange(@stack) }
+    if @history.redo(edit @stack) { finish_change() }
+  }
+
+  fn finish_change() {
+    cancel_gesture()
+    on.arrange(@stack)
+  }
+
+  // A second finger is ignored while the first is down.
+  pub fn press(pointer: Int, point: Point) {
+    if @held is some(other) and other.pointer != pointer { return }
+    @held = Gesture { pointer, grip: grip_at(@pane, point, @selected), from: point, to: point }
+  }
+
+  pub fn drag(pointer: Int, point: Point) {
+    before = gesture_of(pointer) else return
+    after = before.moved_to(point)
+    if after.is_drag and after.grip is :turning(id) { select(id) }
+    @held = after
+  }
+
+  pub fn release(pointer: Int) {
+    ended = gesture_of(pointer) else return
+    cancel_gesture()
+    if ended.grip is :turning(id) { select(id) }
+    change_to(ended.applied_to(@stack))
+  }
+
+  pub fn cancel_gesture() { @held = none }
+
+  fn gesture_of(pointer: Int) -> Gesture? {
+    if @held?.pointer == pointer { @held } else { none }
   }
 }

@@ -1,6 +1,9 @@
 import ../film { FilmId }
 import ../light { Brightness }
 
+pub const ink = "#171528"
+pub const mint = "#7fe8b4"
+
 pub data Rgb { red: F64, green: F64, blue: F64 }
 pub Rgb is vector
 

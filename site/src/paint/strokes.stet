@@ -14,6 +14,11 @@ pub fn polygon(pen: Pen, points: [Point]) {
   pen.close_path()
 }
 
+pub fn circle(pen: Pen, middle: Point, radius: F64) {
+  pen.begin_path()
+  pen.arc(middle.x, middle.y, radius, 0, tau)
+}
+
 pub fn fill(pen: Pen, color: Str) {
   pen.fill_style = color
   pen.fill()
@@ -23,6 +28,18 @@ pub fn stroke(pen: Pen, color: Str, width: F64) {
   pen.stroke_style = color
   pen.line_width = width
   pen.stroke()
+}
+
+// The pen is scaled in place of the font, since a browser may refuse a font of only a few pixels.
+pub fn label(pen: Pen, text: Str, middle: Point, size: F64, color: Str) {
+  pen.save()
+  pen.translate(middle.x, middle.y)
+  pen.scale(size / 20.0, size / 20.0)
+  pen.font = "bold 20px Arial, sans-serif"
+  pen.text_align = :center
+  pen.fill_style = color
+  pen.fill_text(text, 0, 7)
+  pen.restore()
 }
 
 // Lines along a grain, enough to cover a circle.

@@ -11,7 +11,7 @@ pub view FilmList(window: board) {
     <h2>"The stack " <small>"Drag to reorder"</small></h2>
     <p class="stack-end"><Icon name={icons.sun}/>"Light comes in here"</p>
     <Sortable
-      items={window.stack.films}
+      items={window.shown.films}
       id={it => it.id}
       name={it => it.name()}
       label="Films, in the order that the light meets them"

@@ -5,11 +5,15 @@ import ../puzzle { Puzzle }
 import ../stack { Stack }
 import ./film_list { FilmList, UndoButtons }
 import ./patch_list { PatchList }
+import ./window_frame { WindowFrame }
 
 // `children` says where to go once the sign is lit.
 pub view Play(puzzle: Puzzle, first: Stack, byline: Str, children: view(), on.arrange: Stack) {
   live window = board(first, on.arrange: on.arrange(value))
-  live is_lit = puzzle.sign.is_lit_by(@window.stack)
+
+  // A sign isn't lit by a drag that passes through it, and doesn't stay lit during one that leaves
+  // it.
+  live is_lit = @window.shown == @window.stack and puzzle.sign.is_lit_by(@window.stack)
 
   <title>"{puzzle.title} · Signals in the Window"</title>
   <main class="room" class.lit={@is_lit}>
@@ -25,7 +29,7 @@ pub view Play(puzzle: Puzzle, first: Stack, byline: Str, children: view(), on.ar
       <PatchList patches={puzzle.sign.patches} pane={@window.pane}/>
     </div>
     <div class="column">
-      <div class="frame"><Glass pane={@window.pane}/></div>
+      <WindowFrame window={@window} patches={puzzle.sign.patches} is_bare={@is_lit}/>
     </div>
     <div class="column">
       <FilmList window={@window}/>

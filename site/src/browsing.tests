@@ -1,0 +1,36 @@
+// Helpers for the page tests. Places are in the pane's units, which run from -100 to 100.
+import test_tabs { BrowserTab, css, wait }
+
+pub const window = ".guides"
+
+// The same place in pixels, from the corner of the frame.
+pub fn in_frame(tab: BrowserTab, x: F64, y: F64) -> (F64, F64) {
+  scale = tab.bounding_box(css(window)).width / 220.0
+  ((x + 110.0) * scale, (y + 110.0) * scale)
+}
+
+pub fn point(tab: BrowserTab, x: F64, y: F64) {
+  (left, top) = in_frame(tab, x, y)
+  tab.point_at(css(window), left, top)
+}
+
+pub fn press(tab: BrowserTab, x: F64, y: F64) {
+  point(tab, x, y)
+  tab.pointer_down()
+}
+
+// The color of a pane of glass, once its films have come to rest.
+pub fn color_of(tab: BrowserTab, x: F64, y: F64, within: Str = ".frame") -> (Int, Int, Int) {
+  wait(400ms)
+  glass = css("{within} .glass")
+  scale = tab.bounding_box(glass).width / 200.0
+  color = tab.color_at(glass, (x + 100.0) * scale, (y + 100.0) * scale)
+  (color.r, color.g, color.b)
+}
+
+// The colors of 100%, 50%, 25%, 12.5% and no light.
+pub const cream = (255, 247, 226)
+pub const gold = (254, 207, 116)
+pub const orange = (238, 118, 76)
+pub const rose = (172, 56, 112)
+pub const black = (0, 0, 0)

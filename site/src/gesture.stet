@@ -1,0 +1,61 @@
+// What a press on the window takes hold of, and what dragging it does.
+import ./angle { radians }
+import ./film { Cut, Film, FilmId }
+import ./pane { Pane }
+import ./plane { Point, half_pane }
+import ./stack { Stack }
+
+// Handles may stick out over the frame, which ends this far from the middle of the pane.
+pub const half_frame = 110.0
+pub const handle_radius = 4.6
+
+// A handle can be caught from a little way off, and a tap may wobble without becoming a drag.
+const catch_radius = 8.0
+const wobble = 2.5
+
+pub type Grip = nothing | turning(FilmId)
+
+pub data Gesture { pointer: Int, grip: Grip, from: Point, to: Point, is_drag: Bool = false }
+
+// A handle is at the top of its film, or nearer if it would otherwise swing out of the frame.
+pub fn handle_reach(cut: Cut) -> F64 {
+  room = half_pane + 3.0 - F64(max(cut.x.abs(), cut.y.abs()))
+  min(F64(max(cut.radius, 28)), room)
+}
+
+pub fn handle_of(cut: Cut, turn: F64) -> Point {
+  cut.pin() + Point.toward(radians(turn), handle_reach(cut))
+}
+
+// A press takes the nearest handle, or else the smallest film that's under it.
+pub fn grip_at(pane: Pane, point: Point, selected: FilmId?) -> Grip {
+  if handle_at(pane, point, selected) is some(held) { return :turning(held.id) }
+  held = pane.films_at(point).min_by(it => (it.cut.radius, it.id != selected)) else return :nothing
+  :turning(held.id)
+}
+
+// Where handles lie on one another, the selected film's is on top, and then the later film's.
+fn handle_at(pane: Pane, point: Point, selected: FilmId?) -> Film? {
+  films = pane.layers.reversed().map(layer => layer.film)
+  nearest = try films.min_by(it => (distance_to_handle(it, point), it.id != selected))
+  if distance_to_handle(nearest, point) <= catch_radius { nearest } else { none }
+}
+
+fn distance_to_handle(held: Film, point: Point) -> F64 {
+  handle_of(held.cut, F64(held.turn)).distance_to(point)
+}
+
+pub fn Gesture.moved_to(self, point: Point) -> Gesture {
+  Gesture { ..self, to: point, is_drag: @is_drag or @from.distance_to(point) > wobble }
+}
+
+// The stack as it would be if the pointer were let go now.
+pub fn Gesture.applied_to(self, take films: Stack) -> Stack {
+  if @is_drag and @grip is :turning(id) and films.film(id) is some(held) {
+    pin = held.cut.pin()
+    swept = pin.bearing_to(@to) - pin.bearing_to(@from)
+    films.turn(id, (swept / radians(1)).round().to_int_clamped())
+  }
+
+  films
+}

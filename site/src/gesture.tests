@@ -1,0 +1,33 @@
+import ./angle { Turn }
+import ./samples { disc, stack_of }
+
+test "a handle stays inside the frame, however its film is cut and turned" (cut: Cut, turn: Turn) {
+  handle = handle_of(cut, F64(turn))
+  expect max(handle.x.abs(), handle.y.abs()) + handle_radius <= half_frame
+}
+
+test "a press takes a handle before a film, and a small film before a large one" {
+  pane = Pane(stack_of([disc(0, radius: 30), disc(0, radius: 80)]))
+  expect grip_at(pane, Point(0, 10), 2) == :turning(1)
+  expect grip_at(pane, Point(0, 35), 1) == :turning(2)
+  expect grip_at(pane, Point(0, -35), 2) == :turning(1)
+  expect grip_at(pane, Point(90, 90), 2) == :nothing
+}
+
+test "of two handles in one place, the selected film's is taken" {
+  selected = each(1, 2)
+  expect grip_at(Pane(stack_of([disc(0), disc(3)])), Point(0, -50), selected) == :turning(selected)
+}
+
+test "a drag turns by the nearest whole step, even across the bottom of the dial" {
+  (from, to, turn) = each((0, 7, 0), (0, 8, 1), (170, 200, 2), (200, 170, 22), (90, 0, 18))
+  drag = Gesture {
+    pointer: 0,
+    grip: :turning(1),
+    from: Point(20, 0) + Point.toward(F64(from).to_radians(), 30),
+    to: Point(20, 0) + Point.toward(F64(to).to_radians(), 70),
+    is_drag: true,
+  }
+
+  expect drag.applied_to(stack_of([disc(0, x: 20)])).films[0].turn == turn
+}

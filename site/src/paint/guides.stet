@@ -1,0 +1,92 @@
+// The marks that lie over the glass: the films' edges and handles, and the patches.
+import browser
+import ../angle { full_turn, radians }
+import ../film { Film, FilmId }
+import ../gesture { half_frame, handle_of, handle_radius, handle_reach }
+import ../plane { Point, half_pane, ring }
+import ../sign { Patch, patch_letter, patch_radius }
+import ./canvas { Pen, Sheet }
+import ./colors { ink, mint, tag_color }
+import ./strokes { center, circle, fill, follow, hatch, label, polygon, stroke }
+
+// A film, and the turn that it's drawn at on its way to its own.
+pub data Swing { film: Film, turn: F64 }
+
+pub data Mark { patch: Patch, is_right: Bool }
+
+pub data Guides { swings: List<Swing> = [], selected: FilmId? = none, marks: List<Mark> = [] }
+
+pub fn Guides.paint(self, sheet: Sheet) {
+  pen = sheet.pen
+  center(pen, sheet.width, half_frame)
+
+  // Labels are enlarged in a small window, where they couldn't otherwise be read.
+  zoom = (480.0 / sheet.width).clamp(0.8, 1.3)
+  swings = @swings.sorted_by(swing => swing.film.id == @selected)
+  for swing in swings { paint_edge(pen, swing, swing.film.id == @selected) }
+  for swing in swings {
+    if swing.film.id == @selected { paint_dial(pen, swing) }
+    paint_handle(pen, swing, zoom)
+  }
+
+  for i, mark in @marks { paint_mark(pen, mark, patch_letter(i), zoom) }
+}
+
+fn paint_edge(pen: Pen, swing: Swing, is_selected: Bool) {
+  cut = swing.film.cut
+  pen.save()
+  pen.begin_path()
+  pen.rect(-half_pane, -half_pane, 2.0 * half_pane, 2.0 * half_pane)
+  pen.clip()
+  polygon(pen, cut.outline(swing.turn))
+  if is_selected {
+    stroke(pen, "#17152899", 1.5)
+    stroke(pen, tag_color(swing.film.id), 0.8)
+    pen.clip()
+    hatch(pen, cut.pin(), 1.2 * F64(cut.radius), radians(F64(cut.grain) + swing.turn), 4)
+    stroke(pen, "#17152826", 0.8)
+    stroke(pen, "#ffffff38", 0.3)
+  } else {
+    stroke(pen, "#8d7f9c88", 0.35)
+  }
+
+  pen.restore()
+}
+
+// The pin, the arm, and a dot for each place where the handle can rest.
+fn paint_dial(pen: Pen, swing: Swing) {
+  cut = swing.film.cut
+  color = tag_color(swing.film.id)
+  for stop in ring(cut.pin(), handle_reach(cut), full_turn) { paint_stud(pen, stop, 0.7, color) }
+  follow(pen, [cut.pin(), handle_of(cut, swing.turn)])
+  stroke(pen, ink, 1.2)
+  stroke(pen, color, 0.5)
+  paint_stud(pen, cut.pin(), 1.5, color)
+}
+
+fn paint_stud(pen: Pen, middle: Point, radius: F64, color: Str) {
+  circle(pen, middle, radius)
+  stroke(pen, ink, 0.8)
+  fill(pen, color)
+}
+
+fn paint_handle(pen: Pen, swing: Swing, zoom: F64) {
+  middle = handle_of(swing.film.cut, swing.turn)
+  color = tag_color(swing.film.id)
+  paint_stud(pen, middle, handle_radius * zoom, color)
+  circle(pen, middle, (handle_radius - 1.1) * zoom)
+  fill(pen, ink)
+  label(pen, "{swing.film.id}", middle, 5.2 * zoom, color)
+}
+
+// The ring leaves the patch itself bare, so that its light can be seen.
+fn paint_mark(pen: Pen, mark: Mark, letter: Str, zoom: F64) {
+  middle = mark.patch.spot.point()
+  color = if mark.is_right { mint } else { "white" }
+  circle(pen, middle, patch_radius + 0.4)
+  stroke(pen, ink, 1.5)
+  stroke(pen, color, 0.8)
+  tab = middle + Point(1, -1) * (2.2 + 2.2 * zoom)
+  paint_stud(pen, tab, 3.0 * zoom, color)
+  label(pen, letter, tab, 4.4 * zoom, ink)
+}
