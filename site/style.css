@@ -127,6 +127,68 @@
   box-shadow: 0 6px 12px #0006;
 }
 
+/* The side view. It keeps its height while it's closed, so that opening it moves nothing. */
+
+.side-view {
+  display: grid;
+  grid-template-columns: 100%;
+  min-height: 160px;
+  padding: 4px 10px 6px;
+  border-radius: var(--radius);
+  background: #100e1e;
+  outline: none;
+}
+
+.side-view header {
+  display: flex;
+  align-items: center;
+  justify-content: space-between;
+}
+
+.side-view h2 {
+  gap: 10px;
+  margin: 0 4px;
+  white-space: nowrap;
+}
+
+.invitation {
+  display: grid;
+  justify-items: center;
+  gap: 8px;
+  max-width: 18rem;
+  margin: auto;
+  color: var(--muted-foreground);
+  text-align: center;
+}
+
+.beam {
+  display: block;
+  width: 100%;
+  height: 70px;
+}
+
+.stages {
+  display: flex;
+  min-height: 48px;
+  margin: 3px 0 0;
+  padding: 0;
+  font-size: 0.78rem;
+  line-height: 1.2;
+  white-space: nowrap;
+}
+
+.stages li {
+  display: flex;
+  flex: 1;
+  flex-direction: column;
+  align-items: center;
+  min-width: 0;
+  margin: 0;
+}
+
+.stages b { font-size: 1.2em }
+.stages small { color: var(--muted-foreground); font-size: 0.95em }
+
 /* The request. */
 
 .across {
@@ -169,6 +231,8 @@
   font-variant-numeric: tabular-nums;
   white-space: nowrap;
 }
+
+.patch:hover, .patch[aria-pressed="true"] { background: var(--accent) }
 
 .letter {
   border-radius: 50%;

@@ -1,14 +1,16 @@
 // The films that someone is working on, their history, and the gesture that's under way.
 import extra/undo
 import ./film { FilmId }
-import ./gesture { Gesture, grip_at }
+import ./gesture { Gesture, aim, grip_at }
 import ./pane { Pane }
 import ./plane { Point }
+import ./sign { Spot }
 import ./stack { Stack }
 
 pub helper board(first: Stack, on.arrange: Stack) {
   pub var stack = first
   pub var selected: FilmId? = first.films.last()?.id
+  pub var probe: Point? = none  // This is the spot that the side view shows.
   var held: Gesture? = none
   var history = undo.History<Stack>.new()
 
@@ -19,6 +21,10 @@ pub helper board(first: Stack, on.arrange: Stack) {
   pub live can_redo = @history.can_redo()
 
   pub fn select(id: FilmId) { @selected = id }
+
+  pub fn look_at(spot: Point?) {
+    if spot?.is_on_pane() else true { @probe = spot }
+  }
 
   pub fn turn(id: FilmId, steps: Int) {
     var turned = @stack
@@ -66,14 +72,19 @@ pub helper board(first: Stack, on.arrange: Stack) {
     before = gesture_of(pointer) else return
     after = before.moved_to(point)
     if after.is_drag and after.grip is :turning(id) { select(id) }
+    if after.is_drag and after.grip == :probing { look_at(point) }
     @held = after
   }
 
-  pub fn release(pointer: Int) {
+  pub fn release(pointer: Int, spots: [Spot]) {
     ended = gesture_of(pointer) else return
     cancel_gesture()
     if ended.grip is :turning(id) { select(id) }
-    change_to(ended.applied_to(@stack))
+    if ended.is_drag {
+      change_to(ended.applied_to(@stack))
+    } else {
+      look_at(aim(ended.from, spots))
+    }
   }
 
   pub fn cancel_gesture() { @held = none }

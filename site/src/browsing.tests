@@ -19,6 +19,11 @@ pub fn press(tab: BrowserTab, x: F64, y: F64) {
   tab.pointer_down()
 }
 
+pub fn touch(tab: BrowserTab, x: F64, y: F64) {
+  press(tab, x, y)
+  tab.pointer_up()
+}
+
 // The color of a pane of glass, once its films have come to rest.
 pub fn color_of(tab: BrowserTab, x: F64, y: F64, within: Str = ".frame") -> (Int, Int, Int) {
   wait(400ms)

@@ -3,6 +3,7 @@ import ./angle { radians }
 import ./film { Cut, Film, FilmId }
 import ./pane { Pane }
 import ./plane { Point, half_pane }
+import ./sign { Spot }
 import ./stack { Stack }
 
 // Handles may stick out over the frame, which ends this far from the middle of the pane.
@@ -13,7 +14,7 @@ pub const handle_radius = 4.6
 const catch_radius = 8.0
 const wobble = 2.5
 
-pub type Grip = nothing | turning(FilmId)
+pub type Grip = probing | turning(FilmId)
 
 pub data Gesture { pointer: Int, grip: Grip, from: Point, to: Point, is_drag: Bool = false }
 
@@ -27,10 +28,11 @@ pub fn handle_of(cut: Cut, turn: F64) -> Point {
   cut.pin() + Point.toward(radians(turn), handle_reach(cut))
 }
 
-// A press takes the nearest handle, or else the smallest film that's under it.
+// A press takes the nearest handle, or else the smallest film that's under it. One on bare glass
+// sweeps the side view across the window.
 pub fn grip_at(pane: Pane, point: Point, selected: FilmId?) -> Grip {
   if handle_at(pane, point, selected) is some(held) { return :turning(held.id) }
-  held = pane.films_at(point).min_by(it => (it.cut.radius, it.id != selected)) else return :nothing
+  held = pane.films_at(point).min_by(it => (it.cut.radius, it.id != selected)) else return :probing
   :turning(held.id)
 }
 
@@ -43,6 +45,14 @@ fn handle_at(pane: Pane, point: Point, selected: FilmId?) -> Film? {
 
 fn distance_to_handle(held: Film, point: Point) -> F64 {
   handle_of(held.cut, F64(held.turn)).distance_to(point)
+}
+
+// The spot that a tap asks about. One on a patch's ring or its letter means the middle of the
+// patch.
+pub fn aim(tap: Point, spots: [Spot]) -> Point {
+  toward_letter = Point(2, -2)
+  near = spots.map(spot => spot.point()).filter(it => tap.distance_to(it + toward_letter) <= 6.5)
+  near.min_by(it => tap.distance_to(it)) else tap
 }
 
 pub fn Gesture.moved_to(self, point: Point) -> Gesture {

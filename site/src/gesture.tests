@@ -11,7 +11,7 @@ test "a press takes a handle before a film, and a small film before a large one"
   expect grip_at(pane, Point(0, 10), 2) == :turning(1)
   expect grip_at(pane, Point(0, 35), 1) == :turning(2)
   expect grip_at(pane, Point(0, -35), 2) == :turning(1)
-  expect grip_at(pane, Point(90, 90), 2) == :nothing
+  expect grip_at(pane, Point(90, 90), 2) == :probing
 }
 
 test "of two handles in one place, the selected film's is taken" {

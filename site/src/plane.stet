@@ -17,6 +17,8 @@ pub fn Point.bearing_to(self, other: Point) -> F64 { (other.x - @x).atan2(@y - o
 
 pub fn Point.distance_to(self, other: Point) -> F64 { (other.x - @x).hypot(other.y - @y) }
 
+pub fn Point.is_on_pane(self) -> Bool { max(@x.abs(), @y.abs()) <= half_pane }
+
 // Points at even steps round a circle.
 pub fn ring(center: Point, radius: F64, count: Size) -> List<Point> {
   List.filled_by(count, i => {

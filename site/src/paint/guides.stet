@@ -1,4 +1,4 @@
-// The marks that lie over the glass: the films' edges and handles, and the patches.
+// The marks that lie over the glass: the films' edges and handles, the patches and the crosshairs.
 import browser
 import ../angle { full_turn, radians }
 import ../film { Film, FilmId }
@@ -14,7 +14,12 @@ pub data Swing { film: Film, turn: F64 }
 
 pub data Mark { patch: Patch, is_right: Bool }
 
-pub data Guides { swings: List<Swing> = [], selected: FilmId? = none, marks: List<Mark> = [] }
+pub data Guides {
+  swings: List<Swing> = [],
+  selected: FilmId? = none,
+  marks: List<Mark> = [],
+  probe: Point? = none,
+}
 
 pub fn Guides.paint(self, sheet: Sheet) {
   pen = sheet.pen
@@ -29,6 +34,7 @@ pub fn Guides.paint(self, sheet: Sheet) {
     paint_handle(pen, swing, zoom)
   }
 
+  if @probe is some(spot) { paint_crosshairs(pen, spot) }
   for i, mark in @marks { paint_mark(pen, mark, patch_letter(i), zoom) }
 }
 
@@ -89,4 +95,12 @@ fn paint_mark(pen: Pen, mark: Mark, letter: Str, zoom: F64) {
   tab = middle + Point(1, -1) * (2.2 + 2.2 * zoom)
   paint_stud(pen, tab, 3.0 * zoom, color)
   label(pen, letter, tab, 4.4 * zoom, ink)
+}
+
+fn paint_crosshairs(pen: Pen, spot: Point) {
+  for way in ring(Point(0, 0), 1, 4) {
+    follow(pen, [spot + way * 3.5, spot + way * 8.5])
+    stroke(pen, ink, 1.9)
+    stroke(pen, "white", 0.9)
+  }
 }

@@ -1,25 +1,34 @@
 import ../band { percent_text }
-import ../pane { Pane }
+import ../board { board }
 import ../sign { Patch, Reading, Verdict, measure, patch_letter }
 
-pub view PatchList(patches: List<Patch>, pane: Pane) {
-  live verdicts = patches.map(patch => patch.judge(pane))
+pub view PatchList(window: board, patches: List<Patch>) {
+  live right = patches.count(patch => patch.judge(window.pane) == :right)
 
   <section class="patches">
-    <h2>
-      "Patches " <small>"{@verdicts.count(it => it == :right)} of {patches.size} right"</small>
-    </h2>
+    <h2>"Patches " <small>"{@right} of {patches.size} right"</small></h2>
     <ul>
       for i, patch in patches key i {
-        <li class="patch" class.right={@verdicts[i] == :right}>
-          <b class="letter">{patch_letter(i)}</b>
-          <span class="wanted">" wants {patch.band.text()} "</span>
-          <span class="reading">"{reading_text(measure(pane, patch.spot))} "</span>
-          <span class="verdict">{verdict_text(@verdicts[i])}</span>
-        </li>
+        <li><PatchRow window={window} patch={patch} letter={patch_letter(i)}/></li>
       }
     </ul>
   </section>
+}
+
+view PatchRow(window: board, patch: Patch, letter: Str) {
+  live verdict = patch.judge(window.pane)
+
+  <button
+    class="plain patch"
+    class.right={@verdict == :right}
+    aria-pressed={window.probe == patch.spot.point()}
+    on.click={window.look_at(patch.spot.point())}
+  >
+    <b class="letter">{letter}</b>
+    <span class="wanted">" wants {patch.band.text()} "</span>
+    <span class="reading">"{reading_text(measure(window.pane, patch.spot))} "</span>
+    <span class="verdict">{verdict_text(@verdict)}</span>
+  </button>
 }
 
 fn reading_text(reading: Reading) -> Text {

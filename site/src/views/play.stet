@@ -5,6 +5,7 @@ import ../puzzle { Puzzle }
 import ../stack { Stack }
 import ./film_list { FilmList, UndoButtons }
 import ./patch_list { PatchList }
+import ./side_view { SideView }
 import ./window_frame { WindowFrame }
 
 // `children` says where to go once the sign is lit.
@@ -26,10 +27,11 @@ pub view Play(puzzle: Puzzle, first: Stack, byline: Str, children: view(), on.ar
           <p>{puzzle.note}</p>
         </div>
       </section>
-      <PatchList patches={puzzle.sign.patches} pane={@window.pane}/>
+      <PatchList window={@window} patches={puzzle.sign.patches}/>
     </div>
     <div class="column">
       <WindowFrame window={@window} patches={puzzle.sign.patches} is_bare={@is_lit}/>
+      <SideView window={@window} patches={puzzle.sign.patches}/>
     </div>
     <div class="column">
       <FilmList window={@window}/>

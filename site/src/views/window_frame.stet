@@ -17,9 +17,9 @@ pub view WindowFrame(window: board, patches: List<Patch>, is_bare: Bool = false)
     @motion.swings.map(it => Layer { film: it.film, outline: it.film.cut.outline(it.turn) })
   live marks = patches.map(patch => Mark { patch, is_right: patch.judge(window.pane) == :right })
   live overlay = if is_bare {
-    Guides {}
+    Guides { probe: window.probe }
   } else {
-    Guides { swings: @motion.swings, selected: window.selected, marks: @marks }
+    Guides { swings: @motion.swings, selected: window.selected, marks: @marks, probe: window.probe }
   }
 
   <div class="frame">
@@ -32,7 +32,7 @@ pub view WindowFrame(window: board, patches: List<Patch>, is_bare: Bool = false)
       on.paint={@overlay.paint(value)}
       on.pointerdown={if event.button == 0 { window.press(event.id, point_of(event)) }}
       on.pointermove={window.drag(event.id, point_of(event))}
-      on.pointerup={window.release(event.id)}
+      on.pointerup={window.release(event.id, patches.map(patch => patch.spot))}
       on.pointercancel={window.cancel_gesture()}
     />
   </div>
