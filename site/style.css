@@ -8,6 +8,8 @@
   --card: #231f3a;
   --popover: #231f3a;
   --accent: #352f55;
+  --secondary: #352f55;
+  --muted: #352f55;
   --border: #3a3459;
   --foreground: #f4eee4;
   --muted-foreground: #b4accb;
@@ -116,6 +118,16 @@
 
 .guides:active { cursor: grabbing }
 
+/* A glint crosses the glass as the sign lights. */
+@media (prefers-reduced-motion: no-preference) {
+  .lit .guides {
+    background: linear-gradient(110deg, #fff0 44%, #fff9 50%, #fff0 56%) 0 0 / 400% 100%;
+    animation: glint 1.4s ease-out;
+  }
+}
+
+@keyframes glint { from { background-position: 100% 0 } }
+
 /* This is the sill. */
 .frame::after {
   content: "";
@@ -197,6 +209,20 @@
   border-radius: var(--radius) var(--radius) 0 0;
 }
 
+.facade {
+  display: block;
+  width: 100%;
+  aspect-ratio: 320 / 244;
+}
+
+/* This is where paint/house.stet leaves room for the sign. */
+.across .glass {
+  position: absolute;
+  top: calc(100% * 28 / 244);
+  left: calc(100% * 20 / 320);
+  width: calc(100% * 188 / 320);
+}
+
 .note {
   padding: 10px 14px 12px;
   border-radius: 0 0 var(--radius) var(--radius);
@@ -251,7 +277,8 @@
 
 /* The stack. */
 
-.advice {
+.tip, .cheer {
+  margin: 0;
   padding: 12px 14px;
   border-radius: var(--radius);
   background: var(--card);
@@ -259,12 +286,14 @@
   line-height: 1.4;
 }
 
-.lit .advice {
+.cheer {
   background: linear-gradient(135deg, #ffe7ad, #fbb765);
   color: var(--ink);
 }
 
-.advice .button {
+.cheer p { margin: 0 }
+
+.cheer .button {
   margin-top: 10px;
   background: var(--ink);
   color: var(--paper);
@@ -278,6 +307,8 @@
   color: var(--muted-foreground);
   font-size: 0.8rem;
 }
+
+.films ul { gap: 5px }
 
 .films li:has([aria-pressed="true"]) {
   border-color: var(--gold);
@@ -309,4 +340,63 @@
 .tools {
   display: flex;
   gap: 2px;
+}
+
+/* On a tablet the request goes above the rest. */
+@media (max-width: 1040px) {
+  .room {
+    grid-template-columns: minmax(0, 560px) 280px;
+    gap: 16px 24px;
+  }
+
+  .column:first-child {
+    display: grid;
+    grid-column: span 2;
+    grid-template-columns: subgrid;
+    gap: inherit;
+    align-items: start;
+  }
+
+  .request {
+    display: grid;
+    grid-template-columns: 58% 1fr;
+    align-items: center;
+    overflow: hidden;
+    border-radius: var(--radius);
+    background: #3b4a6b;
+  }
+
+  .across, .note { border-radius: 0 }
+  .note { align-self: stretch; align-content: center }
+}
+
+/* On a phone it's all one column, with the window near the top. */
+@media (max-width: 700px) {
+  .page { padding-inline: 12px }
+  .top { height: 48px; gap: 0 }
+  .top :is(.button, button) { min-width: 0; width: 38px; padding: 0 }
+  .wordmark { font-size: 1.15rem }
+  .room { grid-template-columns: 100%; gap: 10px }
+  .room > .column { display: contents }
+  .request, .tip { order: -1 }
+  .request { grid-template-columns: 45% 1fr }
+  .tip { padding: 0 4px; background: none; font-size: 0.82rem }
+  .patches { order: 1 }
+  .note { padding: 6px 10px; font-size: 0.88rem; line-height: 1.15 }
+  .note h1 { font-size: 1.05rem }
+  .note small { font-size: 0.6rem }
+  .side-view { min-height: 0; padding-inline: 4px }
+  .invitation { display: flex; align-items: center; font-size: 0.8rem; text-align: left }
+  .beam { height: 46px }
+  .stages { min-height: 38px; font-size: 0.64rem }
+
+  /* Here the good news would be out of sight below the stack. */
+  .lit .news {
+    position: sticky;
+    bottom: 8px;
+    order: 2;
+  }
+
+  .cheer { display: grid; grid-template-columns: 1fr auto; padding: 8px 12px }
+  .cheer .button { grid-area: 1 / 2 / 3; margin: auto 0 auto 8px }
 }

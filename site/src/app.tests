@@ -1,4 +1,5 @@
 import test_tabs { css, open_tab }
+import ./browsing { black, color_of, rose, touch }
 
 with test_tabs
 
@@ -79,4 +80,19 @@ test "the street shows the signs that two tabs have lit at the same time" {
 test "an address with no such morning opens the one that's due" {
   tab = open_tab("/?morning={each("0", "13", "tea")}")
   expect tab.texts(css("h1")) == ["Good morning"]
+}
+
+test "the neighbor shows the finished sign, and waves only when it's answered" {
+  tab = open_tab("/?morning=3")
+  expect color_of(tab, 0, 0, within: ".across") == rose and color_of(tab, 0, 0) == black
+  expect tab.name_of(css(".facade")) == "The sign in your neighbor's window"
+  tab.drag("Move Star 3", "Move Disc 2")
+  expect tab.name_of(css(".facade")) == "Your neighbor waves"
+}
+
+test "the fullest morning fits a phone and a tablet" {
+  tab = open_tab("/?morning=12")
+  tab.resize(each(360, 768), 800)
+  touch(tab, 0, 0)
+  expect tab.count(css(".stages li")) == 8 and not tab.overflows_horizontally(css("html"))
 }

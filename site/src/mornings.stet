@@ -127,7 +127,7 @@ const cat = Morning {
   title: "Have you seen Malus?",
   note: "My cat didn't come home. He's black, he's smug, and he looks like this.",
   tip: "Films that don't overlap can go in either order. Only the ones at a spot count there.",
-  reply: "Asleep in your laundry! Keep him till lunch.",
+  reply: "Here he is! He never could resist his own portrait.",
   pieces: [
     piece(3, :disc, radius: 96, turn: 19, grain: 0, askew: 4),
     piece(1, :leaf, radius: 24, x: -32, y: 4, turn: 7, grain: 3, askew: -4),

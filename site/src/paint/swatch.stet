@@ -15,8 +15,11 @@ fn paint(sheet: Sheet, film: Film) {
   pen = sheet.pen
   outline = film.outline()
   (middle, half) = square_round(outline)
-  pixel = 2.0 * half / sheet.width
-  center(pen, sheet.width, half + 2.0 * pixel)
+
+  // A small film is drawn somewhat smaller, so that two of the same shape can be told apart.
+  room = half / (0.55 + 0.4 * min(F64(film.cut.radius) / 100.0, 1.0))
+  pixel = 2.0 * room / sheet.width
+  center(pen, sheet.width, room)
   pen.translate(-middle.x, -middle.y)
   polygon(pen, outline)
   stroke(pen, tag_color(film.id), 1.5 * pixel)

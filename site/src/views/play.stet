@@ -1,5 +1,6 @@
 import ../board { board }
 import ../paint/glass { Glass }
+import ../paint/house { HouseAcross }
 import ../pane { Pane }
 import ../puzzle { Puzzle }
 import ../stack { Stack }
@@ -20,7 +21,10 @@ pub view Play(puzzle: Puzzle, first: Stack, byline: Str, children: view(), on.ar
   <main class="room" class.lit={@is_lit}>
     <div class="column">
       <section class="request">
-        <div class="across"><Glass pane={Pane(puzzle.sign.answer)}/></div>
+        <div class="across">
+          <HouseAcross is_answered={@is_lit}/>
+          <Glass pane={Pane(puzzle.sign.answer)}/>
+        </div>
         <div class="note">
           <small>{byline}</small>
           <h1>{puzzle.title}</h1>
@@ -34,6 +38,7 @@ pub view Play(puzzle: Puzzle, first: Stack, byline: Str, children: view(), on.ar
       <SideView window={@window} patches={puzzle.sign.patches}/>
     </div>
     <div class="column">
+      <p class="tip">{puzzle.tip}</p>
       <FilmList window={@window}/>
       <div class="tools">
         <UndoButtons window={@window}/>
@@ -45,15 +50,15 @@ pub view Play(puzzle: Puzzle, first: Stack, byline: Str, children: view(), on.ar
           "Start over"
         </button>
       </div>
-      <section class="advice" role="status">
+      <div class="news" role="status">
         if @is_lit {
-          <h2>"The sign is lit!"</h2>
-          <p>"“{puzzle.reply}”"</p>
-          children()
-        } else {
-          <p>{puzzle.tip}</p>
+          <section class="cheer">
+            <h2>"The sign is lit!"</h2>
+            <p>"“{puzzle.reply}”"</p>
+            children()
+          </section>
         }
-      </section>
+      </div>
     </div>
   </main>
 }
