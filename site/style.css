@@ -277,7 +277,7 @@
 
 /* The stack. */
 
-.tip, .cheer {
+.tip, .hint, .cheer {
   margin: 0;
   padding: 12px 14px;
   border-radius: var(--radius);
@@ -285,6 +285,16 @@
   font-size: 0.92rem;
   line-height: 1.4;
 }
+
+.hint {
+  display: flex;
+  align-items: center;
+  justify-content: space-between;
+  gap: 10px;
+}
+
+.hint button { flex: none }
+.news { outline: none }
 
 .cheer {
   background: linear-gradient(135deg, #ffe7ad, #fbb765);

@@ -1,5 +1,5 @@
 import test_tabs { css, open_tab }
-import ./browsing { black, color_of, rose, touch }
+import ./browsing { black, color_of, follow_hints, rose, touch }
 
 with test_tabs
 
@@ -95,4 +95,29 @@ test "the fullest morning fits a phone and a tablet" {
   tab.resize(each(360, 768), 800)
   touch(tab, 0, 0)
   expect tab.count(css(".stages li")) == 8 and not tab.overflows_horizontally(css("html"))
+}
+
+test "a hint selects its film, and goes once it's out of date" {
+  tab = open_tab("/?morning=2")
+  tab.click("Hint")
+  expect tab.texts(css(".hint span")) == ["Turn Disc 1 counterclockwise by 30°."]
+  expect tab.attribute("Disc 1", "aria-pressed") == "true"
+  tab.click("Turn Disc 1 counterclockwise")
+  expect tab.count(css(".hint")) == 0
+  tab.click("Hint")
+  tab.click("Show me")
+  expect tab.texts(css(".film"))[0] == "Disc 1 grain 0°"
+}
+
+test "all twelve mornings can be played through" {
+  set_time_limit(5m)
+  tab = open_tab("/")
+  tab.set_reduced_motion(true)
+  for number in 1..=12 {
+    follow_hints(tab)
+    tab.click(if number < 12 { "Next morning" } else { "See the whole street" })
+  }
+
+  tab.visit("/")
+  expect tab.is_visible("12 of 12 signs lit. Knock on any door.")
 }

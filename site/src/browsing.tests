@@ -24,6 +24,13 @@ pub fn touch(tab: BrowserTab, x: F64, y: F64) {
   tab.pointer_up()
 }
 
+pub fn follow_hints(tab: BrowserTab) {
+  while tab.is_enabled("Hint") {
+    tab.click("Hint")
+    tab.click("Show me")
+  }
+}
+
 // The color of a pane of glass, once its films have come to rest.
 pub fn color_of(tab: BrowserTab, x: F64, y: F64, within: Str = ".frame") -> (Int, Int, Int) {
   wait(400ms)

@@ -1,4 +1,6 @@
+import icons { Icon }
 import ../board { board }
+import ../hint { Hint, next_hint }
 import ../paint/glass { Glass }
 import ../paint/house { HouseAcross }
 import ../pane { Pane }
@@ -11,26 +13,28 @@ import ./window_frame { WindowFrame }
 
 // `children` says where to go once the sign is lit.
 pub view Play(puzzle: Puzzle, first: Stack, byline: Str, children: view(), on.arrange: Stack) {
-  live window = board(first, on.arrange: on.arrange(value))
+  live window = board(first, on.arrange: note_move(value))
+  var offered: Hint? = none
 
-  // A sign isn't lit by a drag that passes through it, and doesn't stay lit during one that leaves
-  // it.
+  // A drag that passes through the answer doesn't light the sign, and one that leaves it puts it
+  // out.
   live is_lit = @window.shown == @window.stack and puzzle.sign.is_lit_by(@window.stack)
+
+  fn note_move(arranged: Stack) {
+    @offered = none
+    on.arrange(arranged)
+  }
+
+  fn ask_for_hint() {
+    found = next_hint(puzzle.sign, @window.stack) else return
+    @window.select(found.subject().id)
+    @offered = found
+  }
 
   <title>"{puzzle.title} · Signals in the Window"</title>
   <main class="room" class.lit={@is_lit}>
     <div class="column">
-      <section class="request">
-        <div class="across">
-          <HouseAcross is_answered={@is_lit}/>
-          <Glass pane={Pane(puzzle.sign.answer)}/>
-        </div>
-        <div class="note">
-          <small>{byline}</small>
-          <h1>{puzzle.title}</h1>
-          <p>{puzzle.note}</p>
-        </div>
-      </section>
+      <Request puzzle={puzzle} byline={byline} is_answered={@is_lit}/>
       <PatchList window={@window} patches={puzzle.sign.patches}/>
     </div>
     <div class="column">
@@ -49,16 +53,46 @@ pub view Play(puzzle: Puzzle, first: Stack, byline: Str, children: view(), on.ar
         >
           "Start over"
         </button>
+        <button class="end" disabled={@is_lit} on.click={ask_for_hint()}>
+          <Icon name={icons.lightbulb}/>"Hint"
+        </button>
       </div>
-      <div class="news" role="status">
+      <div class="news" role="status" tabindex="-1">
         if @is_lit {
           <section class="cheer">
             <h2>"The sign is lit!"</h2>
             <p>"“{puzzle.reply}”"</p>
             children()
           </section>
+        } else if @offered is some(offered) {
+          <HintCard window={@window} offered={offered}/>
         }
       </div>
     </div>
   </main>
+}
+
+view Request(puzzle: Puzzle, byline: Str, is_answered: Bool) {
+  <section class="request">
+    <div class="across">
+      <HouseAcross is_answered={is_answered}/>
+      <Glass pane={Pane(puzzle.sign.answer)}/>
+    </div>
+    <div class="note">
+      <small>{byline}</small>
+      <h1>{puzzle.title}</h1>
+      <p>{puzzle.note}</p>
+    </div>
+  </section>
+}
+
+view HintCard(window: board, offered: Hint) {
+  fn follow() {
+    match offered {
+      :turn(held, steps) => window.turn(held.id, steps)
+      :move(held, place) => window.move(held.id, place)
+    }
+  }
+
+  <p class="hint"><span>{offered.text()}</span><button on.click={follow()}>"Show me"</button></p>
 }
