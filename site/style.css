@@ -38,6 +38,7 @@
 
 .wordmark {
   margin-right: auto;
+  text-decoration: none;
   color: var(--gold);
   font: italic 1.45rem/1 var(--font-heading);
 }
@@ -351,6 +352,12 @@
   display: flex;
   gap: 2px;
 }
+
+/* The help. */
+
+.help { width: min(36rem, 100%) }
+.help h2 { font: 600 1.5rem var(--font-heading) }
+.help .side-view { min-height: 0; padding-top: 12px }
 
 /* On a tablet the request goes above the rest. */
 @media (max-width: 1040px) {

@@ -1,7 +1,5 @@
-import icons { Icon }
 import router
 import site
-import widgets/tooltips
 import ./mornings { MorningNumber }
 import ./saved
 import ./views/morning { MorningScreen }
@@ -21,25 +19,11 @@ fn read_address() -> Screen {
 }
 
 view Page() {
-  <div class="page dark">
-    <TopBar/>
-    match @screen {
-      :today => <Today/>
-      :morning(number) => <MorningScreen number={number}/>
-      :street => <Street/>
-    }
-    <tooltips.Tooltips/>
-  </div>
-}
-
-view TopBar() {
-  <nav class="top">
-    <span class="wordmark">"Signals in the Window"</span>
-    <a class="button ghost" href="?view=street" aria-label="Mornings">
-      <Icon name={icons.sunrise}/>
-      <span class="wide-only">"Mornings"</span>
-    </a>
-  </nav>
+  match @screen {
+    :today => <Today/>
+    :morning(number) => <MorningScreen number={number}/>
+    :street => <Street/>
+  }
 }
 
 // The morning is chosen once, so that it doesn't vanish at the moment when it's lit.

@@ -17,6 +17,7 @@ pub helper board(first: Stack, on.arrange: Stack) {
   // A drag only changes what's shown until it's let go, so canceling one leaves nothing to undo.
   pub live shown = @held?.applied_to(@stack) else @stack
   pub live pane = Pane(@shown)
+  pub live is_pressed = @held is not none
   pub live can_undo = @history.can_undo()
   pub live can_redo = @history.can_redo()
 

@@ -8,6 +8,7 @@ import ../puzzle { Puzzle }
 import ../stack { Stack }
 import ./film_list { FilmList, UndoButtons }
 import ./patch_list { PatchList }
+import ./shell { Room }
 import ./side_view { SideView }
 import ./window_frame { WindowFrame }
 
@@ -31,8 +32,7 @@ pub view Play(puzzle: Puzzle, first: Stack, byline: Str, children: view(), on.ar
     @offered = found
   }
 
-  <title>"{puzzle.title} · Signals in the Window"</title>
-  <main class="room" class.lit={@is_lit}>
+  <Room title={puzzle.title} window={@window} class.lit={@is_lit}>
     <div class="column">
       <Request puzzle={puzzle} byline={byline} is_answered={@is_lit}/>
       <PatchList window={@window} patches={puzzle.sign.patches}/>
@@ -69,7 +69,7 @@ pub view Play(puzzle: Puzzle, first: Stack, byline: Str, children: view(), on.ar
         }
       </div>
     </div>
-  </main>
+  </Room>
 }
 
 view Request(puzzle: Puzzle, byline: Str, is_answered: Bool) {

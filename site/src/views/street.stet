@@ -3,16 +3,18 @@ import ../mornings { MorningNumber }
 import ../paint/glass { Glass }
 import ../pane { Pane }
 import ../saved
+import ./shell { Shell }
 
 pub view Street() {
-  <title>"Mornings · Signals in the Window"</title>
-  <main class="street">
-    <h1>"Twelve mornings"</h1>
-    <p>"{saved.so_far.lit.size} of {mornings.count} signs lit. Knock on any door."</p>
-    <ol>
-      for number in 1..=mornings.count { <li><House number={number}/></li> }
-    </ol>
-  </main>
+  <Shell title="Mornings">
+    <main class="street">
+      <h1>"Twelve mornings"</h1>
+      <p>"{saved.so_far.lit.size} of {mornings.count} signs lit. Knock on any door."</p>
+      <ol>
+        for number in 1..=mornings.count { <li><House number={number}/></li> }
+      </ol>
+    </main>
+  </Shell>
 }
 
 view House(number: MorningNumber) {

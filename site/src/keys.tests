@@ -1,0 +1,49 @@
+import test_tabs { css, open_tab }
+import ./browsing { point, press }
+
+with test_tabs
+
+test "a film is chosen, turned and moved by the keys, and stops at the ends of the stack" {
+  tab = open_tab("/?morning=3")
+  for key in ["2", "7", "right", "right", "left", "s", "s"] { tab.press(key) }
+  expect tab.texts(css(".film")) == ["Disc 1 grain 0°", "Star 3 grain 45°", "Disc 2 grain 105°"]
+  tab.press("ctrl+z")
+  expect tab.texts(css(".film b")) == ["Disc 1", "Disc 2", "Star 3"]
+  for key in ["ctrl+shift+z", "left"] { tab.press(key) }
+  expect tab.is_visible("The sign is lit!")
+  for _ in 0..3 { tab.press("w") }
+  expect tab.texts(css(".film b")) == ["Disc 2", "Disc 1", "Star 3"]
+}
+
+test "the keys open the side view, carry it to the edge of the glass, and close it" {
+  tab = open_tab("/?morning=1")
+  tab.press("shift+up")
+  expect tab.texts(css(".stages b")) == ["100%", "50%", "37.5%"]
+  for _ in 0..27 { tab.press("shift+up") }
+  expect tab.texts(css(".stages b")) == ["100%"]
+  tab.press("escape")
+  expect tab.count(css(".stages")) == 0
+}
+
+test "a key that's pressed during a drag ends the drag" {
+  (key, grain) = each(("escape", "grain 30°"), ("left", "grain 15°"))
+  tab = open_tab("/?morning=1")
+  press(tab, 0, -30)
+  point(tab, 30, -31)
+  tab.press(key)
+  point(tab, 52, -30)
+  tab.pointer_up()
+  expect tab.is_visible(grain)
+}
+
+test "the help's three films work, and its keys don't reach the window" {
+  tab = open_tab("/?morning=1")
+  tab.click("How it works")
+  expect tab.texts(css(".help .stages b")) == ["100%", "50%", "25%", "12.5%"]
+  tab.press_in(css(".help input"), "left")
+  expect tab.texts(css(".help .stages b")) == ["100%", "50%", "37.5%", "9.4%"]
+  tab.click("Got it")
+  expect tab.is_disabled("Undo")
+  tab.press("left")
+  expect tab.is_visible("grain 15°")
+}

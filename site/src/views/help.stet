@@ -1,0 +1,44 @@
+import widgets/dialog
+import widgets/shortcuts
+import ../angle { Gap, degrees, quarter_turn }
+import ../keys
+import ../pane { Pane, Stage }
+import ../plane { Point }
+import ../puzzle { piece }
+import ../stack { Stack }
+import ./side_view { Stages }
+
+pub view Help(on.close) {
+  var slant: Gap = 3
+
+  <dialog.Dialog class="help" aria-label="About the films" on.close={on.close()}>
+    <h2>"How it works"</h2>
+    <p>
+      "Copy the sign in your neighbor's window. Drag a film or its numbered handle to turn it, 15° "
+      "at a time, and drag the stack to reorder it. The sign lights when every lettered patch has "
+      "the brightness that it wants."
+    </p>
+    <p>
+      "Each film has a grain. The first film passes half of the daylight, and each later one passes "
+      "less the further its grain is from the film just before. Two crossed films give black. But "
+      "slip a third between them, and the light comes back:"
+    </p>
+    <div class="side-view"><Stages stages={three_films(@slant)}/></div>
+    <label>
+      "The middle film's grain: {degrees(@slant)}°"
+      <input type="range" min="0" max={quarter_turn} value={edit @slant}/>
+    </label>
+    <details>
+      <summary>"Keyboard"</summary>
+      <p>"Press a film's number to choose it."</p>
+      <shortcuts.Sheet commands={keys.listed}/>
+    </details>
+    <footer><button class="primary" on.click={on.close()}>"Got it"</button></footer>
+  </dialog.Dialog>
+}
+
+fn three_films(slant: Gap) -> List<Stage> {
+  pieces = [piece(1, :disc), piece(2, :disc, grain: slant), piece(3, :disc, grain: quarter_turn)]
+  films = Stack.of_films(pieces.map(it => it.film)) else panic("the numbers all differ")
+  Pane(films).stages_at(Point(0, 0))
+}

@@ -1,0 +1,61 @@
+import icons { Icon }
+import widgets/shortcuts
+import widgets/tooltips
+import ../board { board }
+import ../keys { Action }
+import ../plane { Point }
+import ./help { Help }
+
+// What's round every screen.
+pub view Shell(title: Str, children: view(), ...div) {
+  <div class="page dark" ...>
+    <title>"{title} · Signals in the Window"</title>
+    <TopBar/>
+    children()
+    <tooltips.Tooltips/>
+  </div>
+}
+
+// A screen with a window to work on.
+pub view Room(title: Str, window: board, children: view(), ...main) {
+  var listener = shortcuts.Listener()
+
+  fn run(command: Action) {
+    match command {
+      :choose(id) => if window.stack.film(id) is not none { window.select(id) }
+      :turn(steps) => window.turn(window.selected else return, steps)
+      :move(places) => {
+        id = window.selected else return
+        window.move(id, (window.stack.place_of(id) else return) + places)
+      }
+      :look(way) => window.look_at(window.probe.map(spot => spot + way) else Point(0, 0))
+      :back => window.step_back()
+      :forward => window.step_forward()
+      :dismiss => if window.is_pressed { window.cancel_gesture() } else { window.look_at(none) }
+    }
+  }
+
+  <Shell
+    title={title}
+    on.keydown={if @listener.press(event, keys.all) is some(command) { run(command) }}
+  >
+    <main class="room" ...>children()</main>
+  </Shell>
+}
+
+view TopBar() {
+  var shows_help = false
+
+  <nav class="top">
+    <a class="wordmark" href="?view=today">"Signals in the Window"</a>
+    <a class="button ghost" href="?view=street" aria-label="Mornings">
+      <Icon name={icons.sunrise}/>
+      <span class="wide-only">"Mornings"</span>
+    </a>
+    <button class="ghost" aria-label="How it works" on.click={@shows_help = true}>
+      <Icon name={icons.circle_question_mark}/>
+      <span class="wide-only">"How it works"</span>
+    </button>
+  </nav>
+  if @shows_help { <Help on.close={@shows_help = false}/> }
+}
