@@ -121,3 +121,11 @@ test "all twelve mornings can be played through" {
   tab.visit("/")
   expect tab.is_visible("12 of 12 signs lit. Knock on any door.")
 }
+
+test "the sound stays off after a reload" {
+  tab = open_tab("/")
+  tab.click("Turn the sound off")
+  tab.reload()
+  tab.click("Turn the sound on")
+  expect tab.is_visible("Turn the sound off")
+}

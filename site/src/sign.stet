@@ -65,6 +65,10 @@ pub fn Patch.judge(self, pane: Pane) -> Verdict {
   if @band.is_above(reading.brightest) { :too_dark } else { :too_bright }
 }
 
+pub fn count_right(patches: [Patch], pane: Pane) -> Size {
+  patches.count(patch => patch.judge(pane) == :right)
+}
+
 spec fn is_within_band(patch: Patch, pane: Pane) -> Bool {
   every point in patch.spot.measured_points() { patch.band.has(pane.brightness_at(point)) }
 }

@@ -1,9 +1,9 @@
 import ../band { percent_text }
 import ../board { board }
-import ../sign { Patch, Reading, Verdict, measure, patch_letter }
+import ../sign { Patch, Reading, Verdict, count_right, measure, patch_letter }
 
 pub view PatchList(window: board, patches: List<Patch>) {
-  live right = patches.count(patch => patch.judge(window.pane) == :right)
+  live right = count_right(patches, window.pane)
 
   <section class="patches">
     <h2>"Patches " <small>"{@right} of {patches.size} right"</small></h2>

@@ -5,6 +5,8 @@ import ../paint/glass { Glass }
 import ../paint/house { HouseAcross }
 import ../pane { Pane }
 import ../puzzle { Puzzle }
+import ../sign { count_right }
+import ../sound
 import ../stack { Stack }
 import ./film_list { FilmList, UndoButtons }
 import ./patch_list { PatchList }
@@ -24,6 +26,15 @@ pub view Play(puzzle: Puzzle, first: Stack, byline: Str, children: view(), on.ar
   fn note_move(arranged: Stack) {
     @offered = none
     on.arrange(arranged)
+    if puzzle.sign.is_lit_by(arranged) { sound.fanfare() }
+  }
+
+  task tick_at_each_step {
+    loop {
+      heard = @window.shown
+      await until @window.shown != heard
+      sound.tick(count_right(puzzle.sign.patches, @window.pane))
+    }
   }
 
   fn ask_for_hint() {

@@ -4,6 +4,7 @@ import widgets/tooltips
 import ../board { board }
 import ../keys { Action }
 import ../plane { Point }
+import ../sound
 import ./help { Help }
 
 // What's round every screen.
@@ -45,6 +46,7 @@ pub view Room(title: Str, window: board, children: view(), ...main) {
 
 view TopBar() {
   var shows_help = false
+  live sound_label = if sound.is_muted { "Turn the sound on" } else { "Turn the sound off" }
 
   <nav class="top">
     <a class="wordmark" href="?view=today">"Signals in the Window"</a>
@@ -55,6 +57,14 @@ view TopBar() {
     <button class="ghost" aria-label="How it works" on.click={@shows_help = true}>
       <Icon name={icons.circle_question_mark}/>
       <span class="wide-only">"How it works"</span>
+    </button>
+    <button
+      class="icon ghost"
+      aria-label={@sound_label}
+      data-tip={@sound_label}
+      on.click={sound.toggle()}
+    >
+      <Icon name={if sound.is_muted { icons.volume_x } else { icons.volume_2 }}/>
     </button>
   </nav>
   if @shows_help { <Help on.close={@shows_help = false}/> }
