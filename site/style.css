@@ -353,6 +353,56 @@
   gap: 2px;
 }
 
+/* The workshop. */
+
+.note.loose { border-radius: var(--radius) }
+
+.tray {
+  display: grid;
+  grid-template-columns: repeat(auto-fill, minmax(52px, 1fr));
+  gap: 5px;
+  margin-top: 10px;
+}
+
+.tray button {
+  height: 52px;
+  border-radius: 8px;
+  background: var(--card);
+}
+
+.tray button:hover:enabled { background: var(--accent) }
+
+.cut {
+  display: grid;
+  height: 110px;
+  padding: 8px 14px;
+  border-radius: var(--radius);
+  background: var(--card);
+}
+
+.cut header { display: flex; align-items: center; justify-content: space-between }
+.cut label { grid-template-columns: 3rem 1fr; align-items: center }
+.aside { margin: 0 0 10px; color: var(--muted-foreground) }
+
+.room .marks {
+  display: grid;
+  grid-template-columns: 1fr 1fr;
+  gap: 5px;
+  margin-top: 10px;
+  outline: none;
+}
+
+.marks li {
+  display: grid;
+  grid-template-columns: 20px 1fr auto;
+  align-items: center;
+  gap: 8px;
+  margin: 0;
+  padding: 3px 3px 3px 8px;
+  border-radius: 8px;
+  background: var(--card);
+}
+
 /* The help. */
 
 .help { width: min(36rem, 100%) }
@@ -399,6 +449,7 @@
   .request { grid-template-columns: 45% 1fr }
   .tip { padding: 0 4px; background: none; font-size: 0.82rem }
   .patches { order: 1 }
+  .tray { grid: auto / auto-flow 52px; overflow-x: auto }
   .note { padding: 6px 10px; font-size: 0.88rem; line-height: 1.15 }
   .note h1 { font-size: 1.05rem }
   .note small { font-size: 0.6rem }

@@ -4,16 +4,18 @@ import ./mornings { MorningNumber }
 import ./saved
 import ./views/morning { MorningScreen }
 import ./views/street { Street }
+import ./views/workshop { Workshop }
 
 // Screens are told apart by the query string alone, so the page works in any folder of any host.
 const config = site.Config { base: "./" }
 
-type Screen = today | morning(MorningNumber) | street
+type Screen = today | morning(MorningNumber) | street | workshop
 
 live screen = read_address()
 
 fn read_address() -> Screen {
   if router.query("view") == "street" { return :street }
+  if router.query("view") == "workshop" { return :workshop }
   number = router.query("morning")?.to_int() else return :today
   :morning(MorningNumber.of(number) else return :today)
 }
@@ -23,6 +25,7 @@ view Page() {
     :today => <Today/>
     :morning(number) => <MorningScreen number={number}/>
     :street => <Street/>
+    :workshop => <Workshop/>
   }
 }
 

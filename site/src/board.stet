@@ -1,18 +1,27 @@
-// The films that someone is working on, their history, and the gesture that's under way.
+// The window that someone is working on, its history, and the gesture that's under way.
 import extra/undo
+import ./design { Design }
 import ./film { FilmId }
 import ./gesture { Gesture, aim, grip_at }
 import ./pane { Pane }
 import ./plane { Point }
-import ./sign { Spot }
 import ./stack { Stack }
 
-pub helper board(first: Stack, on.arrange: Stack) {
-  pub var stack = first
-  pub var selected: FilmId? = first.films.last()?.id
+// Where pins are loose, dragging a film carries it about, and only its handle turns it.
+pub helper board(first: Design, has_loose_pins: Bool = false, on.arrange: Design) {
+  pub var work = first
   pub var probe: Point? = none  // This is the spot that the side view shows.
+  var chosen: FilmId? = none
   var held: Gesture? = none
-  var history = undo.History<Stack>.new()
+  var history = undo.History<Design>.new()
+
+  pub live stack = @work.stack
+
+  pub live selected: FilmId? = if @stack.films.any(it => it.id == @chosen) {
+    @chosen
+  } else {
+    @stack.films.last()?.id
+  }
 
   // A drag only changes what's shown until it's let go, so canceling one leaves nothing to undo.
   pub live shown = @held?.applied_to(@stack) else @stack
@@ -21,7 +30,7 @@ pub helper board(first: Stack, on.arrange: Stack) {
   pub live can_undo = @history.can_undo()
   pub live can_redo = @history.can_redo()
 
-  pub fn select(id: FilmId) { @selected = id }
+  pub fn select(id: FilmId) { @chosen = id }
 
   pub fn look_at(spot: Point?) {
     if spot?.is_on_pane() else true { @probe = spot }
@@ -30,7 +39,7 @@ pub helper board(first: Stack, on.arrange: Stack) {
   pub fn turn(id: FilmId, steps: Int) {
     var turned = @stack
     turned.turn(id, steps)
-    change_to(turned)
+    restack(turned)
     select(id)
   }
 
@@ -39,53 +48,61 @@ pub helper board(first: Stack, on.arrange: Stack) {
     if not 0 <= to < @stack.films.size { return }
     var moved = @stack
     moved.move(from, to)
-    change_to(moved)
+    restack(moved)
     select(id)
   }
 
-  pub fn change_to(take next: Stack) {
-    if next == @stack { return }
-    @history.record(@stack)
-    @stack = next
+  pub fn restack(take films: Stack, joins_last_step: Bool = false) {
+    change_to(Design { ..@work, stack: films }, joins_last_step: joins_last_step)
+  }
+
+  pub fn change_to(take next: Design, joins_last_step: Bool = false) {
+    if next == @work { return }
+    if not joins_last_step { @history.record(@work) }
+    @work = next
     finish_change()
   }
 
   pub fn step_back() {
-    if @history.undo(edit @stack) { finish_change() }
+    if @history.undo(edit @work) { finish_change() }
   }
 
   pub fn step_forward() {
-    if @history.redo(edit @stack) { finish_change() }
+    if @history.redo(edit @work) { finish_change() }
+  }
+
+  // Takes up another tab's work, which Undo mustn't then erase.
+  pub fn adopt(take theirs: Design) {
+    cancel_gesture()
+    @history.clear()
+    @work = theirs
   }
 
   fn finish_change() {
     cancel_gesture()
-    on.arrange(@stack)
+    on.arrange(@work)
   }
 
   // A second finger is ignored while the first is down.
   pub fn press(pointer: Int, point: Point) {
     if @held is some(other) and other.pointer != pointer { return }
-    @held = Gesture { pointer, grip: grip_at(@pane, point, @selected), from: point, to: point }
+    grip = grip_at(@pane, point, @selected, has_loose_pins: has_loose_pins)
+    @held = Gesture { pointer, grip, from: point, to: point }
   }
 
   pub fn drag(pointer: Int, point: Point) {
-    before = gesture_of(pointer) else return
-    after = before.moved_to(point)
-    if after.is_drag and after.grip is :turning(id) { select(id) }
-    if after.is_drag and after.grip == :probing { look_at(point) }
-    @held = after
+    moved = gesture_of(pointer)?.moved_to(point) else return
+    @held = moved
+    if not moved.is_drag { return }
+    if moved.film() is some(id) { select(id) } else { look_at(point) }
   }
 
-  pub fn release(pointer: Int, spots: [Spot]) {
+  pub fn release(pointer: Int) {
     ended = gesture_of(pointer) else return
     cancel_gesture()
-    if ended.grip is :turning(id) { select(id) }
-    if ended.is_drag {
-      change_to(ended.applied_to(@stack))
-    } else {
-      look_at(aim(ended.from, spots))
-    }
+    if ended.film() is some(id) { select(id) }
+    if not ended.is_drag { return look_at(aim(ended.from, @work.spots)) }
+    restack(ended.applied_to(@stack))
   }
 
   pub fn cancel_gesture() { @held = none }

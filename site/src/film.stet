@@ -28,6 +28,14 @@ pub data Film is Json { key id: FilmId, cut: Cut, turn: Turn = 0 }
 
 pub fn Cut.pin(self) -> Point { Point(F64(@x), F64(@y)) }
 
+pub fn Cut.pinned_near(self, point: Point) -> Cut {
+  Cut {
+    ..self,
+    x: point.x.round().to_int_clamped(-farthest_pin, farthest_pin),
+    y: point.y.round().to_int_clamped(-farthest_pin, farthest_pin),
+  }
+}
+
 // The outline on the pane. `turn` has a fraction only in the picture of a film that's swinging.
 pub fn Cut.outline(self, turn: F64) -> List<Point> {
   up = Point.toward(angle.radians(turn), F64(@radius) / 100.0)
@@ -47,4 +55,11 @@ pub fn Film.turned(self, steps: Int) -> Film {
   claim result.grain() == (@grain() + steps).floor_mod(12)
 
   Film { ..self, turn: (@turn + steps.floor_mod(full_turn)) % full_turn }
+}
+
+// The same outline, cut again so that its grain now runs this way.
+pub fn Film.with_grain(self, grain: Grain) -> Film {
+  claim result.grain() == grain and result.turn == @turn
+
+  Film { ..self, cut: Cut { ..@cut, grain: (grain - @turn).floor_mod(half_turn) } }
 }

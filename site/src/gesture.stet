@@ -14,7 +14,7 @@ pub const handle_radius = 4.6
 const catch_radius = 8.0
 const wobble = 2.5
 
-pub type Grip = probing | turning(FilmId)
+pub type Grip = probing | turning(FilmId) | carrying(FilmId)
 
 pub data Gesture { pointer: Int, grip: Grip, from: Point, to: Point, is_drag: Bool = false }
 
@@ -30,10 +30,10 @@ pub fn handle_of(cut: Cut, turn: F64) -> Point {
 
 // A press takes the nearest handle, or else the smallest film that's under it. One on bare glass
 // sweeps the side view across the window.
-pub fn grip_at(pane: Pane, point: Point, selected: FilmId?) -> Grip {
+pub fn grip_at(pane: Pane, point: Point, selected: FilmId?, has_loose_pins: Bool = false) -> Grip {
   if handle_at(pane, point, selected) is some(held) { return :turning(held.id) }
   held = pane.films_at(point).min_by(it => (it.cut.radius, it.id != selected)) else return :probing
-  :turning(held.id)
+  if has_loose_pins { :carrying(held.id) } else { :turning(held.id) }
 }
 
 // Where handles lie on one another, the selected film's is on top, and then the later film's.
@@ -59,12 +59,23 @@ pub fn Gesture.moved_to(self, point: Point) -> Gesture {
   Gesture { ..self, to: point, is_drag: @is_drag or @from.distance_to(point) > wobble }
 }
 
+pub fn Gesture.film(self) -> FilmId? {
+  match @grip {
+    :turning(id) | :carrying(id) => id
+    :probing => none
+  }
+}
+
 // The stack as it would be if the pointer were let go now.
 pub fn Gesture.applied_to(self, take films: Stack) -> Stack {
-  if @is_drag and @grip is :turning(id) and films.film(id) is some(held) {
+  if @is_drag and @film() is some(id) and films.film(id) is some(held) {
     pin = held.cut.pin()
-    swept = pin.bearing_to(@to) - pin.bearing_to(@from)
-    films.turn(id, (swept / radians(1)).round().to_int_clamped())
+    if @grip is :carrying(_) {
+      films.recut(id, held.cut.pinned_near(pin + @to - @from))
+    } else {
+      swept = pin.bearing_to(@to) - pin.bearing_to(@from)
+      films.turn(id, (swept / radians(1)).round().to_int_clamped())
+    }
   }
 
   films

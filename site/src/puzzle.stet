@@ -31,26 +31,24 @@ pub fn piece(
   grain: Grain = 0,
   askew: Int = 0,
 ) -> Piece {
-  claim result.film.grain() == grain
-
-  cut = Cut { shape, radius, x, y, grain: (grain - turn).floor_mod(half_turn) }
-  Piece { film: Film { id, cut, turn }, askew }
+  Piece { film: Film { id, cut: Cut { shape, radius, x, y }, turn }.with_grain(grain), askew }
 }
 
 // The films begin in the order of their numbers, so that the numbers give nothing away.
 pub fn Morning.puzzle(self) -> Puzzle {
-  answer = @pieces.map(it => it.film)
   start = @pieces.map(it => it.film.turned(it.askew)).sorted_by(it => it.id)
   Puzzle {
     title: @title,
     note: @note,
     tip: @tip,
     reply: @reply,
-    sign: Sign(stacked(answer), @spots),
+    sign: Sign(stack_of_pieces(@pieces), @spots),
     start: stacked(start),
   }
 }
 
+pub fn stack_of_pieces(pieces: [Piece]) -> Stack { stacked(pieces.map(it => it.film)) }
+
 fn stacked(take films: List<Film>) -> Stack {
-  Stack.of_films(films) else panic("two of a morning's films have the same number")
+  Stack.of_films(films) else panic("two pieces have the same number")
 }

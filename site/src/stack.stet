@@ -1,5 +1,5 @@
 import json { Json }
-import ./film { Film, FilmId }
+import ./film { Cut, Film, FilmId, max_films }
 
 // The films in a window, in the order that the light meets them.
 pub type Stack { pub readonly films: List<Film> }
@@ -55,4 +55,25 @@ spec fn without(films: [Film], place: Size) -> [Film] {
   require place < films.size
 
   films[..place] + films[place + 1..]
+}
+
+pub fn Stack.unused_id(self) -> FilmId? {
+  for id in 1..=max_films {
+    if @film(id) is none { return id }
+  }
+
+  none
+}
+
+pub fn Stack.add(edit self, added: Film) {
+  require @film(added.id) is none
+
+  @films.push(added)
+}
+
+pub fn Stack.remove(edit self, id: FilmId) { _ = @films.remove(@place_of(id) else return) }
+
+pub fn Stack.recut(edit self, id: FilmId, cut: Cut) {
+  place = @place_of(id) else return
+  @films[place].cut = cut
 }

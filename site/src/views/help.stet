@@ -4,8 +4,7 @@ import ../angle { Gap, degrees, quarter_turn }
 import ../keys
 import ../pane { Pane, Stage }
 import ../plane { Point }
-import ../puzzle { piece }
-import ../stack { Stack }
+import ../puzzle { piece, stack_of_pieces }
 import ./side_view { Stages }
 
 pub view Help(on.close) {
@@ -39,6 +38,5 @@ pub view Help(on.close) {
 
 fn three_films(slant: Gap) -> List<Stage> {
   pieces = [piece(1, :disc), piece(2, :disc, grain: slant), piece(3, :disc, grain: quarter_turn)]
-  films = Stack.of_films(pieces.map(it => it.film)) else panic("the numbers all differ")
-  Pane(films).stages_at(Point(0, 0))
+  Pane(stack_of_pieces(pieces)).stages_at(Point(0, 0))
 }

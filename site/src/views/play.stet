@@ -1,5 +1,6 @@
 import icons { Icon }
 import ../board { board }
+import ../design { Design }
 import ../hint { Hint, next_hint }
 import ../paint/glass { Glass }
 import ../paint/house { HouseAcross }
@@ -16,7 +17,8 @@ import ./window_frame { WindowFrame }
 
 // `children` says where to go once the sign is lit.
 pub view Play(puzzle: Puzzle, first: Stack, byline: Str, children: view(), on.arrange: Stack) {
-  live window = board(first, on.arrange: note_move(value))
+  live spots = puzzle.sign.patches.map(patch => patch.spot)
+  live window = board(Design { stack: first, spots: @spots }, on.arrange: note_move(value.stack))
   var offered: Hint? = none
 
   // A drag that passes through the answer doesn't light the sign, and one that leaves it puts it
@@ -60,7 +62,7 @@ pub view Play(puzzle: Puzzle, first: Stack, byline: Str, children: view(), on.ar
         <button
           class="ghost"
           disabled={@window.stack == puzzle.start}
-          on.click={@window.change_to(puzzle.start)}
+          on.click={@window.restack(puzzle.start)}
         >
           "Start over"
         </button>

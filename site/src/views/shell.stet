@@ -54,6 +54,10 @@ view TopBar() {
       <Icon name={icons.sunrise}/>
       <span class="wide-only">"Mornings"</span>
     </a>
+    <a class="button ghost" href="?view=workshop" aria-label="Cut your own">
+      <Icon name={icons.scissors}/>
+      <span class="wide-only">"Cut your own"</span>
+    </a>
     <button class="ghost" aria-label="How it works" on.click={@shows_help = true}>
       <Icon name={icons.circle_question_mark}/>
       <span class="wide-only">"How it works"</span>

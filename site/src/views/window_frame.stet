@@ -32,7 +32,7 @@ pub view WindowFrame(window: board, patches: List<Patch>, is_bare: Bool = false)
       on.paint={@overlay.paint(value)}
       on.pointerdown={if event.button == 0 { window.press(event.id, point_of(event)) }}
       on.pointermove={window.drag(event.id, point_of(event))}
-      on.pointerup={window.release(event.id, patches.map(patch => patch.spot))}
+      on.pointerup={window.release(event.id)}
       on.pointercancel={window.cancel_gesture()}
     />
   </div>

@@ -1,0 +1,29 @@
+import json { Json }
+import ./plane { Point }
+import ./sign { Spot, farthest_spot }
+import ./stack { Stack }
+
+pub const max_spots = 8
+
+// Patches that are nearer than this would hide each other's letters.
+pub const spot_spacing = 10.0
+
+pub type Spots = List<Spot> where it.size <= max_spots
+
+// The films in a window, and the spots that are marked on it.
+pub data Design is Json { stack: Stack, spots: Spots = [] }
+
+pub fn nearest_spot(point: Point) -> Spot {
+  Spot(
+    point.x.round().to_int_clamped(-farthest_spot, farthest_spot),
+    point.y.round().to_int_clamped(-farthest_spot, farthest_spot),
+  )
+}
+
+pub fn Design.can_mark(self, spot: Spot) -> Bool {
+  @spots.size < max_spots and @spots.all(it => it.point().distance_to(spot.point()) >= spot_spacing)
+}
+
+pub fn Design.mark(edit self, spot: Spot) {
+  if @can_mark(spot) { @spots.push(spot) }
+}

@@ -1,0 +1,94 @@
+// The workshop's controls for cutting films.
+import icons { Icon }
+import ../angle { Grain, half_turn }
+import ../board { board }
+import ../film { Cut, Film, largest_radius, max_films, smallest_radius }
+import ../paint/swatch { Swatch }
+import ../shapes { Shape }
+
+pub view ShapeTray(window: board) {
+  live next_id = window.stack.unused_id()
+
+  fn add(shape: Shape) {
+    id = @next_id else return
+    var films = window.stack
+    films.add(Film { id, cut: Cut { shape, radius: if films.films.is_empty() { 90 } else { 50 } } })
+    window.restack(films)
+    window.select(id)
+  }
+
+  <section>
+    <div class="note loose">
+      <h1>"Cut your own"</h1>
+      <p>"Add up to {max_films} films. Drag one to place it, and drag its handle to turn it."</p>
+    </div>
+    <div class="tray">
+      for shape in Shape.all {
+        <button
+          class="plain"
+          aria-label="Add a {shape.name}"
+          data-tip={shape.label}
+          disabled={@next_id is none}
+          on.click={add(shape)}
+        >
+          <Swatch film={Film { id: @next_id else max_films, cut: Cut { shape, radius: 100 } }}/>
+        </button>
+      }
+    </div>
+  </section>
+}
+
+pub view CutControls(window: board) {
+  <section class="cut">
+    if window.selected is some(id) and window.stack.film(id) is some(chosen) {
+      <Sliders key={id} window={window} chosen={chosen}/>
+    } else {
+      <p class="invitation">"The window is bare. Choose a shape to begin."</p>
+    }
+  </section>
+}
+
+view Sliders(window: board, chosen: Film) {
+  // One slide is one step to undo, however many values it passes through.
+  var is_sliding = false
+
+  fn recut(cut: Cut) {
+    var films = window.stack
+    films.recut(chosen.id, cut)
+    window.restack(films, joins_last_step: @is_sliding)
+    @is_sliding = true
+  }
+
+  fn remove() {
+    var films = window.stack
+    films.remove(chosen.id)
+    window.restack(films)
+  }
+
+  <header>
+    <h2>{chosen.name()}</h2>
+    <button class="ghost small" on.click={remove()}><Icon name={icons.x}/>"Take it down"</button>
+  </header>
+  <label>
+    "Size"
+    <input
+      type="range"
+      min={smallest_radius}
+      max={largest_radius}
+      value={chosen.cut.radius}
+      on.input={recut(Cut { ..chosen.cut, radius: value })}
+      on.change={@is_sliding = false}
+    />
+  </label>
+  <label>
+    "Grain"
+    <input
+      type="range"
+      min="0"
+      max={half_turn - 1}
+      value={chosen.grain()}
+      on.input={recut(chosen.with_grain(value).cut)}
+      on.change={@is_sliding = false}
+    />
+  </label>
+}

@@ -1,0 +1,51 @@
+// Where the player cuts a sign of their own.
+import storage
+import ../board { board }
+import ../design { Design }
+import ../puzzle { piece, stack_of_pieces }
+import ../sign { Patch }
+import ../stack { Stack }
+import ./film_list { FilmList, UndoButtons }
+import ./marking { Marking }
+import ./scissors { CutControls, ShapeTray }
+import ./shell { Room }
+import ./side_view { SideView }
+import ./window_frame { WindowFrame }
+
+// A first visit begins with something to take apart.
+const sample = [
+  piece(1, :sun, radius: 96),
+  piece(2, :leaf, radius: 66, turn: 3, grain: 2),
+  piece(3, :leaf, radius: 66, turn: 21, grain: 4),
+  piece(4, :disc, radius: 70, turn: 12, grain: 6),
+]
+
+pub view Workshop() {
+  live draft =
+    storage.slot("draft", Design { stack: stack_of_pieces(sample) }, on.outside_change: catch_up())
+  live window = board(@draft.value, has_loose_pins: true, on.arrange: @draft.set(value))
+  live patches = @window.work.spots.map(spot => Patch.matching(@window.pane, spot))
+
+  fn catch_up() { @window.adopt(@draft.value) }
+
+  <Room title="Cut your own" window={@window}>
+    <div class="column">
+      <ShapeTray window={@window}/>
+      <Marking window={@window} patches={@patches}/>
+    </div>
+    <div class="column">
+      <WindowFrame window={@window} patches={@patches}/>
+      <SideView window={@window} patches={@patches}/>
+    </div>
+    <div class="column">
+      <CutControls window={@window}/>
+      <FilmList window={@window}/>
+      <div class="tools">
+        <UndoButtons window={@window}/>
+        <button class="ghost" on.click={@window.change_to(Design { stack: Stack() })}>
+          "Clear"
+        </button>
+      </div>
+    </div>
+  </Room>
+}

@@ -1,0 +1,79 @@
+import test_tabs { BrowserTab, css, open_tab }
+import ./browsing { color_of, cream, gold, orange, point, press, touch }
+
+with test_tabs
+
+fn open_bare_workshop() -> BrowserTab {
+  tab = open_tab("/")
+  tab.click("Cut your own")
+  tab.click("Clear")
+  tab
+}
+
+test "a film is cut, sized, given a grain and carried, and is still there after a reload" {
+  tab = open_bare_workshop()
+  expect tab.is_visible("The window is bare. Choose a shape to begin.")
+  tab.click("Add a disc")
+  tab.click("Add a square")
+  tab.type("Size", "20")
+  tab.type("Grain", "3")
+  press(tab, 0, 5)
+  point(tab, 40, 5)
+  tab.pointer_up()
+  tab.reload()
+  expect tab.texts(css(".film")) == ["Disc 1 grain 0°", "Square 2 grain 45°"]
+  expect color_of(tab, 40, 0) == orange and color_of(tab, 20, 0) == gold
+}
+
+test "a film can't be carried out of the window" {
+  tab = open_bare_workshop()
+  tab.click("Add a disc")
+  press(tab, 0, 0)
+  point(tab, 200, 0)
+  tab.pointer_up()
+  expect color_of(tab, -5, 0) == gold and color_of(tab, -15, 0) == cream
+}
+
+test "each slide is one step to undo" {
+  tab = open_tab("/?view=workshop")
+  tab.type("Size", "30")
+  tab.point_at("Size", 60, 8)
+  tab.pointer_down()
+  for x in [90.0, 120.0, 150.0] { tab.point_at("Size", x, 8) }
+  tab.pointer_up()
+  tab.click("Undo")
+  expect tab.value("Size") == "30"
+}
+
+test "a window holds seven films, and a number is free again once its film is down" {
+  tab = open_tab("/?view=workshop")
+  for _ in 0..3 { tab.click("Add a star") }
+  expect tab.is_disabled("Add a star")
+  tab.click("Leaf 2")
+  tab.click("Take it down")
+  tab.click("Add a cat")
+  expect tab.texts(css(".film b"))
+    == ["Sun 1", "Leaf 3", "Disc 4", "Star 5", "Star 6", "Star 7", "Cat 2"]
+}
+
+test "a spot is marked only once, and its band follows the films" {
+  tab = open_tab("/?view=workshop")
+  expect tab.is_disabled("Mark this spot")
+  touch(tab, 50, 0)
+  tab.click("Mark this spot")
+  expect tab.texts(css(".marks li")) == ["A 0–1%"] and tab.is_disabled("Mark this spot")
+  tab.click("Turn Disc 4 clockwise")
+  expect tab.texts(css(".marks li")) == ["A 2–5%"]
+  tab.click("Unmark patch A")
+  expect tab.count(css(".marks li")) == 0
+  tab.click("Undo")
+  expect tab.texts(css(".marks li")) == ["A 2–5%"]
+}
+
+test "two tabs work on one draft, and neither can undo the other's work" {
+  first = open_tab("/?view=workshop")
+  second = open_tab("/?view=workshop")
+  first.click("Add a star")
+  second.click("Add a moon")
+  expect first.texts(css(".film b"))[4..] == ["Star 5", "Moon 6"] and first.is_disabled("Undo")
+}
