@@ -406,7 +406,7 @@
 /* The help. */
 
 .help { width: min(36rem, 100%) }
-.help h2 { font: 600 1.5rem var(--font-heading) }
+dialog h2 { font: 600 1.5rem var(--font-heading) }
 .help .side-view { min-height: 0; padding-top: 12px }
 
 /* On a tablet the request goes above the rest. */

@@ -3,17 +3,19 @@ import site
 import ./mornings { MorningNumber }
 import ./saved
 import ./views/morning { MorningScreen }
+import ./views/post { Received }
 import ./views/street { Street }
 import ./views/workshop { Workshop }
 
 // Screens are told apart by the query string alone, so the page works in any folder of any host.
 const config = site.Config { base: "./" }
 
-type Screen = today | morning(MorningNumber) | street | workshop
+type Screen = today | morning(MorningNumber) | street | workshop | received(code: Text)
 
 live screen = read_address()
 
 fn read_address() -> Screen {
+  if router.query("sign") is some(code) { return :received(code) }
   if router.query("view") == "street" { return :street }
   if router.query("view") == "workshop" { return :workshop }
   number = router.query("morning")?.to_int() else return :today
@@ -26,6 +28,7 @@ view Page() {
     :morning(number) => <MorningScreen number={number}/>
     :street => <Street/>
     :workshop => <Workshop/>
+    :received(code) => <Received code={code}/>
   }
 }
 

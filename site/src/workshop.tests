@@ -1,5 +1,5 @@
 import test_tabs { BrowserTab, css, open_tab }
-import ./browsing { color_of, cream, gold, orange, point, press, touch }
+import ./browsing { color_of, cream, follow_hints, gold, orange, point, press, touch }
 
 with test_tabs
 
@@ -76,4 +76,34 @@ test "two tabs work on one draft, and neither can undo the other's work" {
   first.click("Add a star")
   second.click("Add a moon")
   expect first.texts(css(".film b"))[4..] == ["Star 5", "Moon 6"] and first.is_disabled("Undo")
+}
+
+test "a friend gets the sign and its note from the link, and lighting it isn't a morning" {
+  tab = open_tab("/?view=workshop")
+  touch(tab, 0, 0)
+  tab.click("Mark this spot")
+  tab.click("Send it")
+  tab.type("A note to go with it", "Grüß dich <3")
+  tab.click("Copy the link")
+  expect tab.is_visible("Copied.") and tab.copied() == tab.value("Link")
+
+  link = tab.value("Link")
+  friend = open_tab("/?{link.cut('?').1 else ""}", browser: "friend")
+  expect friend.is_visible("Grüß dich <3") and friend.is_visible("0 of 1 right")
+  expect friend.texts(css(".wanted")) == ["wants 20–23%"]
+  follow_hints(friend)
+  expect friend.is_visible("The sign is lit!")
+  friend.click("Mornings")
+  expect friend.is_visible("0 of 12 signs lit. Knock on any door.")
+}
+
+test "a sign with no patches can't be sent" {
+  tab = open_tab("/?view=workshop")
+  tab.click("Send it")
+  expect tab.is_visible("It isn't a puzzle yet") and tab.count(css("dialog input")) == 0
+}
+
+test "a link that's cut short says so" {
+  tab = open_tab("/?sign=eyJkZXNpZ24iOn")
+  expect tab.texts(css("h1")) == ["This sign was torn on the way"]
 }

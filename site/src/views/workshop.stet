@@ -7,6 +7,7 @@ import ../sign { Patch }
 import ../stack { Stack }
 import ./film_list { FilmList, UndoButtons }
 import ./marking { Marking }
+import ./post { SendButton }
 import ./scissors { CutControls, ShapeTray }
 import ./shell { Room }
 import ./side_view { SideView }
@@ -45,6 +46,7 @@ pub view Workshop() {
         <button class="ghost" on.click={@window.change_to(Design { stack: Stack() })}>
           "Clear"
         </button>
+        <SendButton work={@window.work}/>
       </div>
     </div>
   </Room>

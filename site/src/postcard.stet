@@ -1,0 +1,53 @@
+// A homemade sign, which travels inside a link and arrives as a puzzle.
+import codec
+import json { Json }
+import random
+import ./angle { full_turn }
+import ./design { Design }
+import ./film { Film }
+import ./puzzle { Puzzle }
+import ./sign { Sign }
+import ./stack { Stack }
+
+pub const max_note_length = 120
+
+pub type Note = Text where it.char_count() <= max_note_length
+
+pub data Postcard is Json { design: Design, note: Note }
+
+pub fn Postcard.code(self) -> Text { codec.base64_url(json.encode(self)) }
+
+// Reading tests every limit of the types, so a damaged or forged link can't break a rule.
+pub fn Postcard.from_code(code: Str) -> Postcard? {
+  bytes = try codec.from_base64(code)
+  json.try_decode<Postcard>(try bytes.utf8())
+}
+
+// This is none if no way was found to put the sign out, as when it has no patches.
+pub fn Postcard.puzzle(self) -> Puzzle? {
+  claim if result is some(made) { not made.sign.is_lit_by(made.start) }
+
+  target = Sign(@design.stack, @design.spots)
+  Puzzle {
+    title: "A sign for you",
+    note: if @note.is_blank() { "I cut this one myself. Can you light it?" } else { @note },
+    tip: "Drag the films to turn them, and reorder the stack, until your window matches theirs.",
+    reply: "Message received!",
+    start: try muddle(target),
+    sign: target,
+  }
+}
+
+// The seed is fixed, so that the sender can try the very puzzle that the friend will get.
+fn muddle(target: Sign) -> Stack? {
+  var rng = random.new(1)
+  for _ in 0..20 {
+    var films = List<Film>()
+    for held in target.answer.films { films.push(held.turned(1 + rng.below(full_turn - 1))) }
+    rng.shuffle(edit films)
+    muddled = try Stack.of_films(films)
+    if not target.is_lit_by(muddled) { return muddled }
+  }
+
+  none
+}

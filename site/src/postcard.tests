@@ -1,0 +1,38 @@
+import ./film { Cut }
+import ./samples { disc, stack_of }
+import ./sign { Spot }
+
+test "any sign comes back from its link, with the films to light it" (
+  cuts: List<Cut>,
+  spots: List<Spot>,
+  note: Note,
+) {
+  films = stack_of(cuts[..min(cuts.size, 7)])
+  sent = Postcard { design: Design { stack: films, spots: spots[..min(spots.size, 8)] }, note }
+  expect Postcard.from_code(sent.code()) == sent
+  if sent.puzzle() is some(made) {
+    expect made.start.has_same_films_as(films) and made.sign.is_lit_by(films)
+  }
+}
+
+fn card(spot: Spot) -> Postcard {
+  Postcard { design: Design { stack: stack_of([disc(0), disc(3)]), spots: [spot] }, note: "" }
+}
+
+test "a sign that no turn can put out isn't a puzzle" {
+  expect card(Spot(0, 0)).puzzle() is not none
+  expect card(Spot(90, 90)).puzzle() is none
+}
+
+test "a forged link is refused" {
+  (honest, forged) = each(
+    (`"turn":0`, `"turn":0.5`),
+    (`"turn":0`, `"turn":24`),
+    (`"id":2`, `"id":1`),
+    (`"radius":50`, `"radius":5000`),
+    (`"disc"`, `"dragon"`),
+  )
+  text = json.encode(card(Spot(0, 0)))
+  expect Postcard.from_code(codec.base64_url(text)) is not none
+  expect Postcard.from_code(codec.base64_url(text.replace(honest, forged))) is none
+}

@@ -1,0 +1,76 @@
+// Sending a homemade sign, and opening one.
+import browser
+import icons { Icon }
+import widgets/dialog
+import ../design { Design }
+import ../postcard { Note, Postcard, max_note_length }
+import ./play { Play }
+import ./shell { Shell }
+
+// This outlasts the dialog, so that it's still there after the sender has tried the puzzle.
+var note: Note = ""
+
+pub view SendButton(work: Design) {
+  var is_open = false
+
+  <button class="primary end" on.click={@is_open = true}><Icon name={icons.send}/>"Send it"</button>
+  if @is_open {
+    <dialog.Dialog aria-label="Send your sign" on.close={@is_open = false}>
+      card = Postcard { design: work, note: @note }
+      if card.puzzle() is none {
+        <h2>"It isn't a puzzle yet"</h2>
+        <p>"A friend would have nothing to do. Mark a spot where two films overlap."</p>
+        <footer><button on.click={@is_open = false}>"Close"</button></footer>
+      } else {
+        <Envelope code={card.code()} on.close={@is_open = false}/>
+      }
+    </dialog.Dialog>
+  }
+}
+
+view Envelope(code: Str, on.close) {
+  var home = "{window.location.origin}{window.location.pathname}"
+  var outcome = ""
+  live link = "{@home}?sign={code}"
+
+  fn copy_link() {
+    is_copied = await Clipboard.write(@link)
+    @outcome = if is_copied {
+      "Copied."
+    } else {
+      "This browser wouldn't copy it, so copy it by hand."
+    }
+  }
+
+  <h2>"Send your sign"</h2>
+  <p>"Whoever opens this link gets your films in a muddle, and your sign to light."</p>
+  <label>
+    "A note to go with it"
+    <input maxlength={max_note_length} value={edit @note} on.input={@outcome = ""}/>
+  </label>
+  <label>"Link" <input readonly value={@link}/></label>
+  <p role="status">{@outcome}</p>
+  <footer>
+    <button class="ghost" on.click={on.close()}>"Close"</button>
+    <a class="button" href="?sign={code}">"Try it"</a>
+    <button class="primary" on.click={await copy_link()}>"Copy the link"</button>
+  </footer>
+}
+
+pub view Received(code: Str) {
+  live opened = Postcard.from_code(code)?.puzzle()
+
+  if @opened is some(puzzle) {
+    <Play key={code} puzzle={puzzle} first={puzzle.start} byline="From a friend">
+      <a class="button" href="?view=workshop"><Icon name={icons.scissors}/>"Cut a reply"</a>
+    </Play>
+  } else {
+    <Shell title="A torn sign">
+      <main class="flow narrow">
+        <h1>"This sign was torn on the way"</h1>
+        <p>"Part of the link may be missing, so ask your friend to send it again."</p>
+        <p><a href="?view=today">"See what your neighbor has put up"</a></p>
+      </main>
+    </Shell>
+  }
+}
