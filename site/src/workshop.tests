@@ -107,3 +107,16 @@ test "a link that's cut short says so" {
   tab = open_tab("/?sign=eyJkZXNpZ24iOn")
   expect tab.texts(css("h1")) == ["This sign was torn on the way"]
 }
+
+test "patches can be chosen for the sender, who can try the puzzle and come back" {
+  tab = open_tab("/?view=workshop")
+  tab.click("Choose for me")
+  marks = tab.count(css(".marks li"))
+  tab.click("Choose for me")
+  expect marks >= 4 and tab.is_visible("No other spot seems worth marking.")
+  tab.click("Send it")
+  tab.click("Try it")
+  expect tab.count(css(".patch")) == marks and tab.is_enabled("Hint")
+  tab.back()
+  expect tab.count(css(".marks li")) == marks
+}

@@ -1,8 +1,10 @@
 // The workshop's controls for the patches that a sign is judged by.
 import icons { Icon }
+import widgets/toasts
 import ../board { board }
 import ../design { Design, max_spots, nearest_spot }
 import ../sign { Patch, Spot, patch_letter }
+import ../suggest { mark_telling_spots }
 
 pub view Marking(window: board, patches: List<Patch>) {
   live touched = window.probe.map(point => nearest_spot(point))
@@ -15,6 +17,13 @@ pub view Marking(window: board, patches: List<Patch>) {
     window.look_at(@touched?.point())
   }
 
+  fn mark_for_me() {
+    var marked = window.work
+    mark_telling_spots(edit marked)
+    if marked == window.work { toasts.show("No other spot seems worth marking.") }
+    window.change_to(marked)
+  }
+
   fn unmark(spot: Spot) {
     window.change_to(Design { ..window.work, spots: window.work.spots.filter(it => it != spot) })
   }
@@ -24,6 +33,7 @@ pub view Marking(window: board, patches: List<Patch>) {
     <p class="aside">"Touch a spot and mark it. A friend will have to match its light."</p>
     <div class="row">
       <button disabled={not @can_mark} on.click={mark()}>"Mark this spot"</button>
+      <button disabled={patches.size == max_spots} on.click={mark_for_me()}>"Choose for me"</button>
     </div>
     <ul class="marks" tabindex="-1">
       for i, patch in patches key i {

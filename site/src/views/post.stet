@@ -19,7 +19,10 @@ pub view SendButton(work: Design) {
       card = Postcard { design: work, note: @note }
       if card.puzzle() is none {
         <h2>"It isn't a puzzle yet"</h2>
-        <p>"A friend would have nothing to do. Mark a spot where two films overlap."</p>
+        <p>
+          "A friend would have nothing to do. Mark a spot where two films overlap, or "
+          "press “Choose for me”."
+        </p>
         <footer><button on.click={@is_open = false}>"Close"</button></footer>
       } else {
         <Envelope code={card.code()} on.close={@is_open = false}/>

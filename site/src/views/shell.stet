@@ -1,5 +1,6 @@
 import icons { Icon }
 import widgets/shortcuts
+import widgets/toasts
 import widgets/tooltips
 import ../board { board }
 import ../keys { Action }
@@ -14,6 +15,7 @@ pub view Shell(title: Str, children: view(), ...div) {
     <TopBar/>
     children()
     <tooltips.Tooltips/>
+    <toasts.ToastList/>
   </div>
 }
 
