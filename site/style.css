@@ -60,7 +60,7 @@
   min-width: 0;
 }
 
-.room h2 {
+.room section h2 {
   display: flex;
   align-items: baseline;
   justify-content: space-between;
@@ -158,7 +158,7 @@
   justify-content: space-between;
 }
 
-.side-view h2 {
+.room .side-view h2 {
   gap: 10px;
   margin: 0 4px;
   white-space: nowrap;
@@ -365,6 +365,8 @@
 }
 
 .tray button {
+  display: grid;
+  place-items: center;
   height: 52px;
   border-radius: 8px;
   background: var(--card);
@@ -381,7 +383,8 @@
 }
 
 .cut header { display: flex; align-items: center; justify-content: space-between }
-.cut label { grid-template-columns: 3rem 1fr; align-items: center }
+.cut label { display: flex; flex-direction: row; align-items: center; justify-content: space-between }
+.cut input { width: calc(100% - 3.2rem) }
 .aside { margin: 0 0 10px; color: var(--muted-foreground) }
 
 .room .marks {
@@ -407,6 +410,7 @@
 
 .help { width: min(36rem, 100%) }
 dialog h2 { font: 600 1.5rem var(--font-heading) }
+.help p { color: var(--foreground) }
 .help .side-view { min-height: 0; padding-top: 12px }
 
 /* On a tablet the request goes above the rest. */

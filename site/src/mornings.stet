@@ -28,7 +28,7 @@ const all: List<Morning> = [
 const heart = Morning {
   title: "Good morning",
   note: "You're new on the street! I left some films on your step. Can you say this back to me?",
-  tip: "Drag the heart round its pin. Its grain turns with it, and where that crosses the disc's grain, no light gets through.",
+  tip: "Drag the heart round until your window matches Mina's. Its grain turns with it, and two crossed grains let no light through.",
   reply: "There you are! Same time tomorrow?",
   pieces: [
     piece(1, :disc, radius: 90, turn: 9, grain: 0),
@@ -67,7 +67,7 @@ const star = Morning {
 const home = Morning {
   title: "Anyone home?",
   note: "I've baked far too much bread. Put your lights on if you're in.",
-  tip: "A film only lights a dark patch from between the two films that darken it.",
+  tip: "To light a dark patch, a film has to go between the two that darken it.",
   reply: "I'm on my way, with butter.",
   pieces: [
     piece(2, :sun, radius: 98, turn: 20, grain: 0),

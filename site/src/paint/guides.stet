@@ -29,11 +29,8 @@ pub fn Guides.paint(self, sheet: Sheet) {
   zoom = (480.0 / sheet.width).clamp(0.8, 1.3)
   swings = @swings.sorted_by(swing => swing.film.id == @selected)
   for swing in swings { paint_edge(pen, swing, swing.film.id == @selected) }
-  for swing in swings {
-    if swing.film.id == @selected { paint_dial(pen, swing) }
-    paint_handle(pen, swing, zoom)
-  }
-
+  if swings.last() is some(top) and top.film.id == @selected { paint_dial(pen, top) }
+  for swing in swings { paint_handle(pen, swing, zoom) }
   if @probe is some(spot) { paint_crosshairs(pen, spot) }
   for i, mark in @marks { paint_mark(pen, mark, patch_letter(i), zoom) }
 }
