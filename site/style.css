@@ -3,7 +3,9 @@
 @palette { color: #fbbf5e }
 
 /* The room is dark, so that the window is the brightest thing on the page. */
-:root {
+html { background: #171528 }
+
+.page {
   --background: #171528;
   --card: #231f3a;
   --popover: #231f3a;
@@ -19,9 +21,8 @@
   --ink: #2c2238;
   --radius: 10px;
   --font-heading: "Iowan Old Style", "Palatino Linotype", Georgia, "Liberation Serif", serif;
-}
 
-.page {
+  color: var(--foreground);
   min-height: 100dvh;
   padding: 0 24px 16px;
   background: radial-gradient(60% 70% at 50% 40%, #352848, transparent) var(--background);
@@ -297,6 +298,9 @@
 .hint button { flex: none }
 .news { outline: none }
 
+/* In a short window, the good news would otherwise be out of sight below the stack. */
+.lit .news { position: sticky; bottom: 8px }
+
 .cheer {
   background: linear-gradient(135deg, #ffe7ad, #fbb765);
   color: var(--ink);
@@ -462,13 +466,7 @@ dialog h2 { font: 600 1.5rem var(--font-heading) }
   .beam { height: 46px }
   .stages { min-height: 38px; font-size: 0.64rem }
 
-  /* Here the good news would be out of sight below the stack. */
-  .lit .news {
-    position: sticky;
-    bottom: 8px;
-    order: 2;
-  }
-
+  .lit .news { order: 2 }
   .cheer { display: grid; grid-template-columns: 1fr auto; padding: 8px 12px }
   .cheer .button { grid-area: 1 / 2 / 3; margin: auto 0 auto 8px }
 }

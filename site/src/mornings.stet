@@ -34,7 +34,7 @@ const heart = Morning {
     piece(1, :disc, radius: 90, turn: 9, grain: 0),
     piece(2, :heart, radius: 64, grain: 6, askew: -4),
   ],
-  spots: [Spot(0, -44), Spot(-48, -30), Spot(48, -30)],
+  spots: [Spot(0, -44), Spot(-52, -18), Spot(52, -18)],
 }
 
 const boat = Morning {

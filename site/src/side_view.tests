@@ -58,6 +58,6 @@ test "a patch is opened by its row or by its letter" {
   tab = open_tab("/?morning=1")
   tab.click(css(".patch", showing: "49–51%"))
   expect tab.is_visible("at patch A, which wants 49–51%")
-  touch(tab, 53, -35)
+  touch(tab, 57, -23)
   expect tab.is_visible("at patch C, which wants 0–1%")
 }

@@ -15,6 +15,7 @@ test "a film is cut, sized, given a grain and carried, and is still there after 
   expect tab.is_visible("The window is bare. Choose a shape to begin.")
   tab.click("Add a disc")
   tab.click("Add a square")
+  expect tab.is_visible("grain 30°")
   tab.type("Size", "20")
   tab.type("Grain", "3")
   press(tab, 0, 5)

@@ -107,5 +107,8 @@ view HintCard(window: board, offered: Hint) {
     }
   }
 
-  <p class="hint"><span>{offered.text()}</span><button on.click={follow()}>"Show me"</button></p>
+  <p class="hint">
+    <span>{offered.text()}</span>
+    <button autofocus on.click={follow()}>"Show me"</button>
+  </p>
 }

@@ -16,7 +16,7 @@ pub view SendButton(work: Design) {
   <button class="primary end" on.click={@is_open = true}><Icon name={icons.send}/>"Send it"</button>
   if @is_open {
     <dialog.Dialog aria-label="Send your sign" on.close={@is_open = false}>
-      card = Postcard { design: work, note: @note }
+      card = Postcard { design: copy work, note: @note }
       if card.puzzle() is none {
         <h2>"It isn't a puzzle yet"</h2>
         <p>

@@ -12,7 +12,7 @@ pub view ShapeTray(window: board) {
   fn add(shape: Shape) {
     id = @next_id else return
     var films = window.stack
-    films.add(Film { id, cut: Cut { shape, radius: if films.films.is_empty() { 90 } else { 50 } } })
+    films.add(Film { id, cut: fresh_cut(shape, window.stack.films) })
     window.restack(films)
     window.select(id)
   }
@@ -36,6 +36,12 @@ pub view ShapeTray(window: board) {
       }
     </div>
   </section>
+}
+
+// The first film is a backdrop. Each later one is at a slant to the last, so that it shows.
+fn fresh_cut(shape: Shape, earlier: [Film]) -> Cut {
+  last = earlier.last() else return Cut { shape, radius: 90 }
+  Cut { shape, radius: 50, grain: (last.grain() + 2) % half_turn }
 }
 
 pub view CutControls(window: board) {
