@@ -121,3 +121,16 @@ test "patches can be chosen for the sender, who can try the puzzle and come back
   tab.back()
   expect tab.count(css(".marks li")) == marks
 }
+
+test "a slide that ends where it began doesn't swallow the next step" {
+  tab = open_tab("/?view=workshop")
+  middle = tab.bounding_box("Grain").width * 6.0 / 11.0
+  tab.point_at("Grain", middle, 8)
+  tab.pointer_down()
+  for x in [20.0, middle] { tab.point_at("Grain", x, 8) }
+  tab.pointer_up()
+  tab.click("Turn Disc 4 clockwise")
+  tab.type("Size", "30")
+  tab.click("Undo")
+  expect tab.value("Size") == "70" and tab.is_visible("grain 105°")
+}
