@@ -129,3 +129,17 @@ test "the sound stays off after a reload" {
   tab.click("Turn the sound on")
   expect tab.is_visible("Turn the sound off")
 }
+
+test "saved progress that breaks a rule is set aside" {
+  tab = open_tab("/")
+  tab.click("Turn Heart 2 clockwise")
+  text = tab.stored(:local, "progress") else panic("nothing was saved")
+  tab.store(:local, "progress", text.replace(`"turn":21`, `"turn":21.5`))
+  tab.reload()
+  expect tab.is_visible("grain 30°")
+}
+
+test "the page survives someone who presses anything" {
+  set_time_limit(5m)
+  open_tab(each("/?morning=5", "/?view=workshop")).run_random_steps(50)
+}

@@ -1,5 +1,10 @@
-import test_tabs { css, open_tab }
+import test_tabs { css, open_tab, wait }
 import ./browsing { black, color_of, cream, gold, in_frame, orange, point, press, rose, window }
+import ./light { daylight }
+import ./mornings
+import ./paint/colors { shade }
+import ./pane { Pane }
+import ./sign { Spot, measure }
 
 with test_tabs
 
@@ -49,4 +54,30 @@ test "a second finger is ignored, and a drag that's interrupted changes nothing"
   expect tab.texts(css(".film")) == ["Disc 1 grain 0°", "Heart 2 grain 120°"]
   tab.cancel_touch()
   expect tab.is_visible("grain 30°") and tab.is_disabled("Undo")
+}
+
+test "all over a muddle of seven films, the glass has the shade that the rules give" {
+  tab = open_tab("/?morning=11")
+  wait(400ms)
+  pane = Pane(mornings.numbered(11).start)
+  glass = css(".frame .glass")
+  scale = tab.bounding_box(glass).width / 200.0
+  for y in -90..91 by 12 {
+    for x in -90..91 by 12 {
+      reading = measure(pane, Spot(x, y))
+      if reading.darkest != reading.brightest or reading.darkest == daylight { continue }
+      color = tab.color_at(glass, F64(x + 100) * scale, F64(y + 100) * scale)
+      expect "rgb({color.r} {color.g} {color.b})" == shade(reading.darkest)
+    }
+  }
+}
+
+test "a patch's ring turns from white to green when its light is right" {
+  tab = open_tab("/?morning=3")
+  wait(400ms)
+  (x, y) = in_frame(tab, -3, 88)
+  right = tab.color_at(css(window), x, y)
+  (other_x, other_y) = in_frame(tab, 27, 42)
+  wrong = tab.color_at(css(window), other_x, other_y)
+  expect right.g - right.r > 50 and wrong.r > 150 and (wrong.g - wrong.r).abs() < 5
 }
