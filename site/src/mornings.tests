@@ -52,3 +52,19 @@ test "the sunrise gets brighter with each film that's added" {
   found = sunrise.spots.map(spot => pane.brightness_at(spot.point())).sorted()
   expect found.map(it => percent_text(it)) == ["0%", "3.1%", "10.9%", "20.3%", "28.4%", "32.9%"]
 }
+
+// The ring that's drawn round a patch hides its outer 0.35 units.
+test "at no turn can a film's tip slip into view in a patch without being measured" {
+  target = all[each(0..all.size)].puzzle().sign
+  for held in target.answer.films {
+    for steps in 0..24 {
+      alone = Pane(Stack.of_films([held.turned(steps)]) else never)
+      for patch in target.patches {
+        reading = sign.measure(alone, patch.spot)
+        middle = patch.spot.point()
+        intrudes = alone.layers[0].outline.any(it => it.distance_to(middle) < patch_radius - 0.35)
+        expect not intrudes or reading.darkest != reading.brightest
+      }
+    }
+  }
+}

@@ -31,6 +31,7 @@ pub fn Pane.films_at(self, spot: Point) -> List<Film> {
 pub fn Pane.brightness_at(self, spot: Point) -> Brightness {
   // Films are consecutive at a spot if no film between them covers it.
   spec met = @films_at(spot)
+  claim result == light.through(grains_of(met))
   claim (result == 0)
     == (any i in 1..met.size { light.are_crossed(met[i - 1].grain(), met[i].grain()) })
 
@@ -51,4 +52,8 @@ pub fn Pane.stages_at(self, spot: Point) -> List<Stage> {
   })
 }
 
-fn grains_of(films: [Film]) -> List<Grain> { films.map(it => it.grain()) }
+fn grains_of(films: [Film]) -> List<Grain> {
+  claim result.size == films.size and (every i, it in films { result[i] == it.grain() })
+
+  films.map(it => it.grain())
+}
