@@ -8,7 +8,13 @@ import ./views/street { Street }
 import ./views/workshop { Workshop }
 
 // Screens are told apart by the query string alone, so the page works in any folder of any host.
-const config = site.Config { base: "./" }
+const config = site.Config {
+  base: "./",
+  stylesheets: [
+    "style.css", "styles/window.css", "styles/request.css", "styles/stack.css",
+    "styles/workshop.css", "styles/small_screens.css",
+  ],
+}
 
 type Screen = today | morning(MorningNumber) | street | workshop | received(code: Text)
 

@@ -1,0 +1,52 @@
+/* The workshop. */
+
+.note.loose { border-radius: var(--radius) }
+
+.tray {
+  display: grid;
+  grid-template-columns: repeat(auto-fill, minmax(52px, 1fr));
+  gap: 5px;
+  margin-top: 10px;
+}
+
+.tray button {
+  display: grid;
+  place-items: center;
+  height: 52px;
+  border-radius: 8px;
+  background: var(--card);
+}
+
+.tray button:hover:enabled { background: var(--accent) }
+
+.cut {
+  display: grid;
+  height: 110px;
+  padding: 8px 14px;
+  border-radius: var(--radius);
+  background: var(--card);
+}
+
+.cut header { display: flex; align-items: center; justify-content: space-between }
+.cut label { display: flex; flex-direction: row; align-items: center; justify-content: space-between }
+.cut input { width: calc(100% - 3.2rem) }
+.aside { margin: 0 0 10px; color: var(--muted-foreground) }
+
+.room .marks {
+  display: grid;
+  grid-template-columns: 1fr 1fr;
+  gap: 5px;
+  margin-top: 10px;
+  outline: none;
+}
+
+.marks li {
+  display: grid;
+  grid-template-columns: 20px 1fr auto;
+  align-items: center;
+  gap: 8px;
+  margin: 0;
+  padding: 3px 3px 3px 8px;
+  border-radius: 8px;
+  background: var(--card);
+}
