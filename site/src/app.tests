@@ -143,3 +143,18 @@ test "the page survives someone who presses anything" {
   set_time_limit(5m)
   open_tab(each("/?morning=5", "/?view=workshop")).run_random_steps(50)
 }
+
+test "a patch says when it's too dark, and when an edge crosses it" {
+  tab = open_tab("/?morning=1")
+  expect tab.texts(css(".patch"))[0] == "A wants 49–51% 37.5% too dark"
+  tab.visit("/?morning=5")
+  expect tab.texts(css(".patch"))[3] == "D wants 11–14% mixed on an edge"
+}
+
+test "an undo is remembered after a reload" {
+  tab = open_tab("/")
+  for _ in 0..2 { tab.click("Turn Heart 2 clockwise") }
+  tab.click("Undo")
+  tab.reload()
+  expect tab.is_visible("grain 45°")
+}

@@ -61,3 +61,10 @@ test "a patch is opened by its row or by its letter" {
   touch(tab, 57, -23)
   expect tab.is_visible("at patch C, which wants 0–1%")
 }
+
+test "a film that's lined up with the one before takes no light" {
+  tab = open_tab("/?morning=1")
+  touch(tab, 0, 10)
+  for _ in 0..2 { tab.click("Turn Disc 1 clockwise") }
+  expect stages(tab).last() == "Heart 2 50% lined up"
+}
