@@ -49,7 +49,7 @@ html { background: #171528 }
 .room {
   display: grid;
   grid-template-columns:
-    minmax(285px, 320px) minmax(0, clamp(400px, 100dvh - 256px, 760px)) minmax(270px, 320px);
+    minmax(285px, 320px) minmax(0, clamp(400px, 100dvh - 266px, 760px)) minmax(270px, 320px);
   justify-content: center;
   gap: 28px;
 }
