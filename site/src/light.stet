@@ -19,12 +19,22 @@ pub table share_passed(gap: Gap) -> Brightness {
   else => 0
 }
 
+// The prover can't work out a cosine, so the build does.
+const squared_cosines: List<Int> = List.filled_by(7, gap => {
+  ((F64(gap) * 15.0).to_radians().cos().powi(2) * 1e6).round().to_int_clamped()
+})
+
+pub proof fn each_share_is_a_squared_cosine(gap: Gap) {
+  claim share_passed(gap) == squared_cosines[gap]
+}
+
 // What a film leaves of the light that comes from the film before it. This rounds up, so that
 // rounding never turns a faint spot black.
 fn dim(light: Brightness, previous: Grain, grain: Grain) -> Brightness {
   claim result <= light
   claim (result == 0) == (light == 0 or are_crossed(previous, grain))
   claim if previous == grain { result == light }
+  claim is_dimmed(light, gap_between(previous, grain), result)
 
   (light * share_passed(gap_between(previous, grain))).ceil_div(daylight)
 }
@@ -34,12 +44,21 @@ pub fn through(grains: [Grain]) -> Brightness {
   // Two consecutive crossed films always give black, and nothing else does.
   claim (result == 0) == (any i in 1..grains.size { are_crossed(grains[i - 1], grains[i]) })
   claim if grains.is_empty() { result == daylight } else { result <= daylight / 2 }
+  claim if grains.size == 1 { result * 2 == daylight }
+  claim if grains is [.., previous, last] {
+    is_dimmed(through(grains[..grains.size - 1]), gap_between(previous, last), result)
+  }
 
   match grains {
     [] => daylight
     [_] => daylight / 2
     [.., previous, last] => dim(through(grains[..grains.size - 1]), previous, last)
   }
+}
+
+// Whether `after` is this gap's share of `before`, rounded up to a whole millionth.
+pub spec fn is_dimmed(before: Int, gap: Gap, after: Int) -> Bool {
+  0 <= after * 1_000_000 - before * share_passed(gap) < 1_000_000
 }
 
 pub spec fn are_crossed(a: Grain, b: Grain) -> Bool { (a - b).abs() * 15 == 90 }

@@ -43,6 +43,11 @@ pub fn Pane.stages_at(self, spot: Point) -> List<Stage> {
   claim result.map(stage => stage.film) == @films_at(spot)
   claim (result.last()?.light else light.daylight) == @brightness_at(spot)
 
+  // The first film halves the daylight. Each later one shows its angle to the film before it, and
+  // leaves that angle's share of the light which that film left.
+  claim if result.first() is some(first) { first.gap is none and first.light == 500_000 }
+  claim every i in 1..result.size { follows(result[i - 1], result[i]) }
+
   films = @films_at(spot)
   grains = grains_of(films)
   List.filled_by(films.size, i => Stage {
@@ -50,6 +55,11 @@ pub fn Pane.stages_at(self, spot: Point) -> List<Stage> {
     gap: if i > 0 { gap_between(grains[i - 1], grains[i]) } else { none },
     light: light.through(grains[..i + 1]),
   })
+}
+
+spec fn follows(before: Stage, stage: Stage) -> Bool {
+  gap = gap_between(before.film.grain(), stage.film.grain())
+  stage.gap == gap and light.is_dimmed(before.light, gap, stage.light)
 }
 
 fn grains_of(films: [Film]) -> List<Grain> {
