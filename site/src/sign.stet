@@ -18,12 +18,26 @@ pub fn Spot.new(x: SpotOffset, y: SpotOffset) -> Spot { Spot { x, y } }
 
 pub fn Spot.point(self) -> Point { Point(F64(@x), F64(@y)) }
 
+// The way from a patch's middle to each of the points on its rim.
+const rim = ring(Point(0, 0), patch_radius, 24)
+
+// The prover can't work out a sine, so the build checks the rim, by plain arithmetic. Each point is
+// a radius from the middle, and 15° clockwise from the one before.
+const is_rim_even: Bool = every i, point in rim {
+  next = rim[(i + 1) % rim.size]
+  (cosine, sine) = (0.9659258263, 0.2588190451)
+  turned = Point(point.x * cosine - point.y * sine, point.x * sine + point.y * cosine)
+  (point.x.hypot(point.y) - patch_radius).abs() < 1e-9 and turned.distance_to(next) < 1e-9
+}
+
 // A patch is measured all round its rim as well as in its middle, so one that's half covered can't
 // pass for covered.
 fn Spot.measured_points(self) -> List<Point> {
   claim result.size == 25 and identical(result[24], @point())
+  claim result[24].x == F64(@x) and result[24].y == F64(@y)
+  claim is_rim_even and (every i in 0..24 { identical(result[i], result[24] + rim[i]) })
 
-  var points = ring(@point(), patch_radius, 24)
+  var points = rim.map(way => @point() + way)
   points.push(@point())
   points
 }

@@ -1,3 +1,4 @@
+import ./film { Cut }
 import ./samples { disc, stack_of }
 
 // The middle is to have 25% of the light, and the rim 50%.
@@ -32,4 +33,13 @@ test "a patch fails if an edge crosses it, though its middle is right" {
 
 test "an edge that makes no difference to the light doesn't matter" {
   expect target().is_lit_by(stack_of([disc(0, radius: 34), disc(0), disc(3, radius: 20)]))
+}
+
+test "a film that reaches a little way into a patch is noticed, from whichever side" {
+  // The petal's tip is 2 units from the middle of the patch, or 3, which is just clear of it.
+  (x, y, turn) = each((0, 50, 0), (-50, 0, 6), (0, -50, 12), (50, 0, 18))
+  (radius, darkest) = each((48, 500_000), (47, 1_000_000))
+  var stack = stack_of([Cut { shape: :petal, radius, x: x + 7, y: y - 20 }])
+  stack.turn(1, turn)
+  expect measure(Pane(stack), Spot(7, -20)) == Reading { darkest, brightest: 1_000_000 }
 }
