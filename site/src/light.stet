@@ -34,7 +34,7 @@ fn dim(light: Brightness, previous: Grain, grain: Grain) -> Brightness {
   claim result <= light
   claim (result == 0) == (light == 0 or are_crossed(previous, grain))
   claim if previous == grain { result == light }
-  claim is_dimmed(light, gap_between(previous, grain), result)
+  claim result == dimmed(light, gap_between(previous, grain))
 
   (light * share_passed(gap_between(previous, grain))).ceil_div(daylight)
 }
@@ -44,21 +44,31 @@ pub fn through(grains: [Grain]) -> Brightness {
   // Two consecutive crossed films always give black, and nothing else does.
   claim (result == 0) == (any i in 1..grains.size { are_crossed(grains[i - 1], grains[i]) })
   claim if grains.is_empty() { result == daylight } else { result <= daylight / 2 }
-  claim if grains.size == 1 { result * 2 == daylight }
-  claim if grains is [.., previous, last] {
-    is_dimmed(through(grains[..grains.size - 1]), gap_between(previous, last), result)
+  claim result == by_malus(grains)
+
+  if grains.is_empty() { return daylight }
+  var left: Brightness = daylight / 2
+  for i in 1..grains.size {
+    invariant left == by_malus(grains[..i])
+    invariant (left == 0) == (any j in 1..i { are_crossed(grains[j - 1], grains[j]) })
+
+    left = dim(left, grains[i - 1], grains[i])
   }
 
+  left
+}
+
+pub spec fn by_malus(grains: [Grain]) -> Int {
   match grains {
-    [] => daylight
-    [_] => daylight / 2
-    [.., previous, last] => dim(through(grains[..grains.size - 1]), previous, last)
+    [] => 1_000_000
+    [_] => 500_000
+    [.., previous, last] => dimmed(by_malus(grains[..grains.size - 1]), gap_between(previous, last))
   }
 }
 
-// Whether `after` is this gap's share of `before`, rounded up to a whole millionth.
-pub spec fn is_dimmed(before: Int, gap: Gap, after: Int) -> Bool {
-  0 <= after * 1_000_000 - before * share_passed(gap) < 1_000_000
+// This gap's share of the light, rounded up to a whole millionth.
+pub spec fn dimmed(light: Int, gap: Gap) -> Int {
+  (light * share_passed(gap) + 999_999) / 1_000_000
 }
 
 pub spec fn are_crossed(a: Grain, b: Grain) -> Bool { (a - b).abs() * 15 == 90 }

@@ -8,7 +8,14 @@ pub const count = 12
 
 pub type MorningNumber = Int where 1 <= it <= count
 
-pub fn numbered(number: MorningNumber) -> Puzzle { all[number - 1].puzzle() }
+pub fn numbered(number: MorningNumber) -> Puzzle {
+  claim never panics
+
+  puzzles[number - 1]
+}
+
+// The build makes these, so a morning that's written wrongly can't reach a player.
+const puzzles = all.map(it => it.puzzle())
 
 const all: List<Morning> = [
   heart,

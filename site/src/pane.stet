@@ -59,7 +59,7 @@ pub fn Pane.stages_at(self, spot: Point) -> List<Stage> {
 
 spec fn follows(before: Stage, stage: Stage) -> Bool {
   gap = gap_between(before.film.grain(), stage.film.grain())
-  stage.gap == gap and light.is_dimmed(before.light, gap, stage.light)
+  stage.gap == gap and stage.light == light.dimmed(before.light, gap)
 }
 
 fn grains_of(films: [Film]) -> List<Grain> {

@@ -95,6 +95,8 @@ pub type Sign { pub readonly answer: Stack, pub readonly patches: List<Patch> }
 pub fn Sign.new(take answer: Stack, spots: [Spot]) -> Sign {
   claim result.answer == answer and result.patches.map(patch => patch.spot) == spots
   claim result.is_lit_by(answer)
+  claim never panics
+  claim terminates
 
   pane = Pane(answer)
   Sign { answer, patches: spots.map(spot => Patch.matching(pane, spot)) }
@@ -102,6 +104,8 @@ pub fn Sign.new(take answer: Stack, spots: [Spot]) -> Sign {
 
 pub fn Sign.is_lit_by(self, stack: Stack) -> Bool {
   claim result == (every patch in @patches { is_within_band(patch, Pane(stack)) })
+  claim never panics
+  claim terminates
 
   pane = Pane(stack)
   @patches.all(patch => patch.judge(pane) == :right)
