@@ -26,25 +26,43 @@ pub fn Postcard.from_code(code: Str) -> Postcard? {
 // This is none if no way was found to put the sign out, as when it has no patches.
 pub fn Postcard.puzzle(self) -> Puzzle? {
   claim if result is some(made) { not made.sign.is_lit_by(made.start) }
+  claim if result is some(made) {
+    made.sign.answer == @design.stack and made.sign.patches.map(it => it.spot) == @design.spots
+  }
 
   target = Sign(@design.stack, @design.spots)
-  Puzzle {
+  start = try muddle(target)
+  Puzzle(
+    target,
+    start,
     title: "A sign for you",
     note: if @note.is_blank() { "I cut this one myself. Can you light it?" } else { @note },
     tip: "Drag the films to turn them, and reorder the stack, until your window matches theirs.",
     reply: "Message received!",
-    start: try muddle(target),
-    sign: target,
-  }
+  )
 }
 
 // The seed is fixed, so that the sender can try the very puzzle that the friend will get.
 fn muddle(target: Sign) -> Stack? {
+  claim if result is some(muddled) { muddled.has_same_films_as(target.answer) }
+
   var rng = random.new(1)
   for _ in 0..20 {
     var films = List<Film>()
-    for held in target.answer.films { films.push(held.turned(1 + rng.below(full_turn - 1))) }
+    for at, held in target.answer.films {
+      invariant films.size == at
+      invariant every i, it in films {
+        it.id == target.answer.films[i].id and it.cut == target.answer.films[i].cut
+      }
+
+      films.push(held.turned(1 + rng.below(full_turn - 1)))
+    }
+
+    spec unshuffled = films
     rng.shuffle(edit films)
+    prove is_permutation(films, unshuffled)
+    prove every it in unshuffled { films.has(it) }
+    prove every it in films { unshuffled.has(it) }
     muddled = try Stack.of_films(films)
     if not target.is_lit_by(muddled) { return muddled }
   }

@@ -18,6 +18,9 @@ pub fn Progress.record(edit self, morning: MorningNumber, take stack: Stack) {
 
 // A window that was saved with other films, by another version of the page, might never light.
 pub fn Progress.window(self, morning: MorningNumber) -> Stack {
+  // This holds whatever was saved.
+  claim result.has_same_films_as(mornings.numbered(morning).sign.answer)
+
   start = mornings.numbered(morning).start
   if @windows.get(morning) is some(saved) and saved.has_same_films_as(start) {
     saved

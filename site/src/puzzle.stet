@@ -5,7 +5,29 @@ import ./sign { Sign, Spot }
 import ./stack { Stack }
 
 // A sign to light, the stack that the player begins with, and the words that go with them.
-pub data Puzzle { title: Text, note: Text, tip: Text, reply: Text, sign: Sign, start: Stack }
+pub type Puzzle {
+  pub title: Text,
+  pub note: Text,
+  pub tip: Text,
+  pub reply: Text,
+  pub readonly sign: Sign,
+  pub readonly start: Stack,
+}
+  // The player is given the sign's own films, cut and pinned as they are there.
+  claim @start.has_same_films_as(@sign.answer)
+
+pub fn Puzzle.new(
+  take target: Sign,
+  take start: Stack,
+  title: Str = "",
+  note: Str = "",
+  tip: Str = "",
+  reply: Str = "",
+) -> Puzzle {
+  proved require start.has_same_films_as(target.answer)
+
+  Puzzle { title, note, tip, reply, sign: target, start }
+}
 
 // A puzzle in the form that's easiest to write by hand.
 pub data Morning {

@@ -19,13 +19,26 @@ pub fn Stack.of_films(take films: List<Film>) -> Stack? {
   if has_distinct_ids(films) { Stack { films } } else { none }
 }
 
-pub fn Stack.film(self, id: FilmId) -> Film? { @films.first_where(it => it.id == id) }
+pub fn Stack.film(self, id: FilmId) -> Film? {
+  claim every it in @films { it.id != id or result == it }
+  claim if result is some(found) { found.id == id and @films.has(found) }
+
+  @films.first_where(it => it.id == id)
+}
 
 pub fn Stack.place_of(self, id: FilmId) -> Size? { @films.find_where(it => it.id == id) }
 
 // Whether the two differ only in how their films are turned and ordered.
 pub fn Stack.has_same_films_as(self, other: Stack) -> Bool {
-  @films.size == other.films.size and @films.all(it => other.film(it.id)?.cut == it.cut)
+  claim result == (are_among(@films, other.films) and are_among(other.films, @films))
+
+  every id in 1..=max_films { @film(id)?.cut == other.film(id)?.cut }
+}
+
+spec fn are_among(films: [Film], others: [Film]) -> Bool {
+  every one in films {
+    any other in others { other.id == one.id and other.cut == one.cut }
+  }
 }
 
 // Turns one film clockwise by whole steps, and leaves the rest of the stack as it was.
@@ -34,6 +47,8 @@ pub fn Stack.turn(edit self, id: FilmId, steps: Int) {
   claim every i, was in old @films {
     @films[i] == if was.id == id { was.turned(steps) } else { was }
   }
+
+  claim @has_same_films_as(old self)
 
   place = @place_of(id) else return
   @films[place] = @films[place].turned(steps)
@@ -46,6 +61,7 @@ pub fn Stack.move(edit self, from: Size, to: Size) {
   claim @films.size == old @films.size
   claim @films[to] == (old @films)[from]
   claim without(@films, to) == without(old @films, from)
+  claim every id in 1..=max_films { @film(id) == (old self).film(id) }
 
   moved = @films.remove(from)
   @films.insert(to, moved)
