@@ -158,3 +158,24 @@ test "an undo is remembered after a reload" {
   tab.reload()
   expect tab.is_visible("grain 45°")
 }
+
+test "two tabs that take turns on different mornings both keep their windows" {
+  first = open_tab("/?morning=1")
+  second = open_tab("/?morning=3")
+  first.click("Turn Heart 2 clockwise")
+  for key in ["1", "s"] { second.press(key) }
+  first.click("Turn Heart 2 clockwise")
+  second.click("Turn Star 3 clockwise")
+  first.reload()
+  second.reload()
+  expect first.texts(css(".film")) == ["Disc 1 grain 0°", "Heart 2 grain 60°"]
+  expect second.texts(css(".film")) == ["Disc 2 grain 90°", "Disc 1 grain 0°", "Star 3 grain 60°"]
+}
+
+test "the street doesn't count a lit morning that this version of the page doesn't have" {
+  tab = open_tab("/?view=street")
+  tab.store(:local, "progress", `{"windows":[],"lit":[2,13]}`)
+  tab.reload()
+  expect tab.texts(css(".glowing .nameplate")) == ["Fair winds"]
+  expect tab.texts(css(".street p")) == ["1 of 12 signs lit. Knock on any door."]
+}

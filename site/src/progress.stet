@@ -12,6 +12,20 @@ pub fn Progress.record(edit self, morning: MorningNumber, take stack: Stack) {
     == (old @lit.has(morning) or mornings.numbered(morning).sign.is_lit_by(stack))
   claim every other: Int { other == morning or @lit.has(other) == (old @lit).has(other) }
 
+  // The morning opens as it was left, and so does every other.
+  claim if stack.has_same_films_as(mornings.numbered(morning).sign.answer) {
+    @window(morning) == stack
+  }
+
+  claim every other: MorningNumber {
+    other == morning or @window(other) == (old self).window(other)
+  }
+
+  // Nor is anything lost that another version of the page saved.
+  claim every other: Int {
+    other == morning or @windows.get(other) == (old @windows).get(other)
+  }
+
   if mornings.numbered(morning).sign.is_lit_by(stack) { @lit.add(morning) }
   @windows[morning] = stack
 }
@@ -21,15 +35,21 @@ pub fn Progress.window(self, morning: MorningNumber) -> Stack {
   // This holds whatever was saved.
   claim result.has_same_films_as(mornings.numbered(morning).sign.answer)
 
-  start = mornings.numbered(morning).start
-  if @windows.get(morning) is some(saved) and saved.has_same_films_as(start) {
+  puzzle = mornings.numbered(morning)
+  if @windows.get(morning) is some(saved) and saved.has_same_films_as(puzzle.sign.answer) {
     saved
   } else {
-    start
+    puzzle.start
   }
 }
 
+// Another version of the page may have lit mornings that this one doesn't have.
+pub fn Progress.count_lit(self) -> Size { @lit.count(morning => 1 <= morning <= mornings.count) }
+
 pub fn Progress.first_unlit(self) -> MorningNumber? {
+  claim if result is some(due) { not @lit.has(due) }
+  claim every earlier in 1..(result else mornings.count + 1) { @lit.has(earlier) }
+
   for morning in 1..=mornings.count {
     if not @lit.has(morning) { return morning }
   }
