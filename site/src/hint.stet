@@ -14,7 +14,9 @@ pub fn next_hint(target: Sign, window: Stack) -> Hint? {
     if steps != 0 { return :turn(held, steps) }
   }
 
-  finishing_move(target, window) else first_misplaced(target.answer, window)
+  finishing_move(target, window)
+    else first_misplaced(target.answer, window)
+    else first_reversed(target.answer, window)
 }
 
 // A reversible film is the same after half a turn, so it never has more than a quarter to go.
@@ -40,6 +42,16 @@ fn finishing_move(target: Sign, window: Stack) -> Hint? {
 fn first_misplaced(answer: Stack, window: Stack) -> Hint? {
   for place, wanted in answer.films {
     if window.place_of(wanted.id) != place { return :move(wanted, place) }
+  }
+
+  none
+}
+
+// Half a turn rounds a reversible film's outline differently, which a patch that exactly touches
+// its edge can tell.
+fn first_reversed(answer: Stack, window: Stack) -> Hint? {
+  for held in window.films {
+    if answer.film(held.id)?.turn != held.turn { return :turn(held, half_turn) }
   }
 
   none

@@ -2,6 +2,7 @@
 // as the same puzzles. If a test here fails, mend the page, and leave sent_links/ as it is.
 import crc
 import test_tabs { css, open_tab }
+import ./browsing { follow_hints }
 import ./film { Cut, Film }
 import ./postcard { Postcard }
 import ./puzzle { Puzzle }
@@ -108,6 +109,12 @@ test "a sent link opens at its address, as the same puzzle in a browser" with te
     "wants 99–100%", "wants 5–8%", "wants 5–8%", "wants 2–5%", "wants 4–7%", "wants 49–51%",
     "wants 45–48%", "wants 11–14%",
   ]
+}
+
+test "hints light a sent sign whose patch touches an edge" with test_tabs {
+  tab = open_tab("/?sign={touching_an_edge.trim()}")
+  follow_hints(tab)
+  expect tab.is_visible("The sign is lit!")
 }
 
 // A checksum of a shape's outline on the pane, at every turn, to a ten-thousandth of a unit.
