@@ -26,7 +26,12 @@ pub fn Stack.film(self, id: FilmId) -> Film? {
   @films.first_where(it => it.id == id)
 }
 
-pub fn Stack.place_of(self, id: FilmId) -> Size? { @films.find_where(it => it.id == id) }
+pub fn Stack.place_of(self, id: FilmId) -> Size? {
+  claim every place, it in @films { it.id != id or result == place }
+  claim if result is some(place) { place < @films.size and @films[place].id == id }
+
+  @films.find_where(it => it.id == id)
+}
 
 // Whether the two differ only in how their films are turned and ordered.
 pub fn Stack.has_same_films_as(self, other: Stack) -> Bool {
@@ -61,6 +66,7 @@ pub fn Stack.move(edit self, from: Size, to: Size) {
   claim @films.size == old @films.size
   claim @films[to] == (old @films)[from]
   claim without(@films, to) == without(old @films, from)
+  claim is_permutation(@films, old @films)
   claim every id in 1..=max_films { @film(id) == (old self).film(id) }
 
   moved = @films.remove(from)

@@ -101,10 +101,8 @@ view Request(puzzle: Puzzle, byline: Str, is_answered: Bool) {
 
 view HintCard(window: board, offered: Hint) {
   fn follow() {
-    match offered {
-      :turn(held, steps) => window.turn(held.id, steps)
-      :move(held, place) => window.move(held.id, place)
-    }
+    window.restack(offered.applied_to(window.stack))
+    window.select(offered.subject().id)
   }
 
   <p class="hint">
