@@ -1,20 +1,22 @@
 // The window that someone is working on, its history, and the gesture that's under way.
 import extra/undo
+import ./bench { Bench }
 import ./design { Design }
 import ./film { FilmId }
 import ./gesture { Gesture, aim, grip_at }
+import ./hint { Hint }
 import ./pane { Pane }
 import ./plane { Point }
 import ./stack { Stack }
 
-// Where pins are loose, dragging a film carries it about, and only its handle turns it.
-pub helper board(first: Design, has_loose_pins: Bool = false, on.arrange: Design) {
-  pub var work = first
+pub helper board(first: Bench, on.arrange: Design) {
+  var current = first
   pub var probe: Point? = none  // This is the spot that the side view shows.
   var chosen: FilmId? = none
   var held: Gesture? = none
-  var history = undo.History<Design>.new()
+  var history = undo.History<Bench>.new()
 
+  pub live work = @current.design
   pub live stack = @work.stack
 
   pub live selected: FilmId? = if @stack.films.any(it => it.id == @chosen) {
@@ -24,7 +26,7 @@ pub helper board(first: Design, has_loose_pins: Bool = false, on.arrange: Design
   }
 
   // A drag only changes what's shown until it's let go, so canceling one leaves nothing to undo.
-  pub live shown = @held?.applied_to(@stack) else @stack
+  pub live shown = if @held is some(held) { @current.dragged(held).design.stack } else { @stack }
   pub live pane = Pane(@shown)
   pub live is_pressed = @held is not none
   pub live can_undo = @history.can_undo()
@@ -37,45 +39,53 @@ pub helper board(first: Design, has_loose_pins: Bool = false, on.arrange: Design
   }
 
   pub fn turn(id: FilmId, steps: Int) {
-    var turned = @stack
-    turned.turn(id, steps)
-    restack(turned)
+    step_to(@current.turned(id, steps))
     select(id)
   }
 
   pub fn move(id: FilmId, to: Int) {
     from = @stack.place_of(id) else return
     if not 0 <= to < @stack.films.size { return }
-    var moved = @stack
-    moved.move(from, to)
-    restack(moved)
+    step_to(@current.moved(from, to))
     select(id)
   }
 
+  pub fn follow(offered: Hint) {
+    step_to(@current.hinted(offered))
+    select(offered.subject().id)
+  }
+
+  pub fn start_over() { step_to(@current.started_over()) }
+
+  // This and `change_to` are only for the workshop.
   pub fn restack(take films: Stack, joins_last_step: Bool = false) {
     change_to(Design { ..@work, stack: films }, joins_last_step: joins_last_step)
   }
 
   pub fn change_to(take next: Design, joins_last_step: Bool = false) {
-    if next == @work { return }
-    if not joins_last_step { @history.record(@work) }
-    @work = next
+    step_to(@current.redesigned(next), joins_last_step: joins_last_step)
+  }
+
+  fn step_to(take next: Bench, joins_last_step: Bool = false) {
+    if next == @current { return }
+    if not joins_last_step { @history.record(@current) }
+    @current = next
     finish_change()
   }
 
   pub fn step_back() {
-    if @history.undo(edit @work) { finish_change() }
+    if @history.undo(edit @current) { finish_change() }
   }
 
   pub fn step_forward() {
-    if @history.redo(edit @work) { finish_change() }
+    if @history.redo(edit @current) { finish_change() }
   }
 
   // Takes up another tab's work, which Undo mustn't then erase.
   pub fn adopt(take theirs: Design) {
     cancel_gesture()
     @history.clear()
-    @work = theirs
+    @current = @current.redesigned(theirs)
   }
 
   fn finish_change() {
@@ -86,7 +96,7 @@ pub helper board(first: Design, has_loose_pins: Bool = false, on.arrange: Design
   // A second finger is ignored while the first is down.
   pub fn press(pointer: Int, point: Point) {
     if @held is some(other) and other.pointer != pointer { return }
-    grip = grip_at(@pane, point, @selected, has_loose_pins: has_loose_pins)
+    grip = grip_at(@pane, point, @selected, has_loose_pins: @current.has_loose_pins())
     @held = Gesture { pointer, grip, from: point, to: point }
   }
 
@@ -102,7 +112,7 @@ pub helper board(first: Design, has_loose_pins: Bool = false, on.arrange: Design
     cancel_gesture()
     if ended.film() is some(id) { select(id) }
     if not ended.is_drag { return look_at(aim(ended.from, @work.spots)) }
-    restack(ended.applied_to(@stack))
+    step_to(@current.dragged(ended))
   }
 
   pub fn cancel_gesture() { @held = none }

@@ -31,6 +31,8 @@ pub fn handle_of(cut: Cut, turn: F64) -> Point {
 // A press takes the nearest handle, or else the smallest film that's under it. One on bare glass
 // sweeps the side view across the window.
 pub fn grip_at(pane: Pane, point: Point, selected: FilmId?, has_loose_pins: Bool = false) -> Grip {
+  claim has_loose_pins or result is not :carrying(_)
+
   if handle_at(pane, point, selected) is some(held) { return :turning(held.id) }
   held = pane.films_at(point).min_by(it => (it.cut.radius, it.id != selected)) else return :probing
   if has_loose_pins { :carrying(held.id) } else { :turning(held.id) }
@@ -56,6 +58,8 @@ pub fn aim(tap: Point, spots: [Spot]) -> Point {
 }
 
 pub fn Gesture.moved_to(self, point: Point) -> Gesture {
+  claim result.grip == @grip
+
   Gesture { ..self, to: point, is_drag: @is_drag or @from.distance_to(point) > wobble }
 }
 
@@ -68,6 +72,11 @@ pub fn Gesture.film(self) -> FilmId? {
 
 // The stack as it would be if the pointer were let go now.
 pub fn Gesture.applied_to(self, take films: Stack) -> Stack {
+  // A drag changes only the film that's held, and unless it's carrying that, only its turn.
+  claim result.films.size == old films.films.size
+  claim every i, was in old films.films { @film() == was.id or result.films[i] == was }
+  claim @grip is :carrying(_) or result.has_same_films_as(old films)
+
   if @is_drag and @film() is some(id) and films.film(id) is some(held) {
     pin = held.cut.pin()
     if @grip is :carrying(_) {

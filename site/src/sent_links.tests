@@ -11,7 +11,7 @@ import ./shapes { Shape }
 // Between them, these three have all twenty shapes.
 const disc_to_leaf: Str = embed "sent_links/disc_to_leaf.txt"
 const petal_to_fish: Str = embed "sent_links/petal_to_fish.txt"
-const house_to_cat: Str = embed "sent_links/house_to_cat.txt"
+pub const house_to_cat: Str = embed "sent_links/house_to_cat.txt"
 
 // A beam whose waist is exactly as wide as the patch on it.
 pub const touching_an_edge: Str = embed "sent_links/touching_an_edge.txt"

@@ -1,6 +1,6 @@
 import icons { Icon }
+import ../bench { Bench }
 import ../board { board }
-import ../design { Design }
 import ../hint { Hint, next_hint }
 import ../paint/glass { Glass }
 import ../paint/house { HouseAcross }
@@ -17,9 +17,10 @@ import ./window_frame { WindowFrame }
 
 // `children` says where to go once the sign is lit.
 pub view Play(puzzle: Puzzle, first: Stack, byline: Str, children: view(), on.arrange: Stack) {
-  live spots = puzzle.sign.patches.map(patch => patch.spot)
-  live window = board(Design { stack: first, spots: @spots }, on.arrange: note_move(value.stack))
+  live window = board(Bench.for_puzzle(puzzle, first), on.arrange: note_move(value.stack))
   var offered: Hint? = none
+
+  tested claim @window.shown.has_same_films_as(puzzle.sign.answer)
 
   // A drag that passes through the answer doesn't light the sign, and one that leaves it puts it
   // out.
@@ -62,7 +63,7 @@ pub view Play(puzzle: Puzzle, first: Stack, byline: Str, children: view(), on.ar
         <button
           class="ghost"
           disabled={@window.stack == puzzle.start}
-          on.click={@window.restack(puzzle.start)}
+          on.click={@window.start_over()}
         >
           "Start over"
         </button>
@@ -100,13 +101,8 @@ view Request(puzzle: Puzzle, byline: Str, is_answered: Bool) {
 }
 
 view HintCard(window: board, offered: Hint) {
-  fn follow() {
-    window.restack(offered.applied_to(window.stack))
-    window.select(offered.subject().id)
-  }
-
   <p class="hint">
     <span>{offered.text()}</span>
-    <button autofocus on.click={follow()}>"Show me"</button>
+    <button autofocus on.click={window.follow(offered)}>"Show me"</button>
   </p>
 }

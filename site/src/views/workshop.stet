@@ -1,5 +1,6 @@
 // Where the player cuts a sign of their own.
 import storage
+import ../bench { Bench }
 import ../board { board }
 import ../design { Design }
 import ../puzzle { piece, stack_of_pieces }
@@ -24,7 +25,7 @@ const sample = [
 pub view Workshop() {
   live draft =
     storage.slot("draft", Design { stack: stack_of_pieces(sample) }, on.outside_change: catch_up())
-  live window = board(@draft.value, has_loose_pins: true, on.arrange: @draft.set(value))
+  live window = board(Bench.for_workshop(@draft.value), on.arrange: @draft.set(value))
   live patches = @window.work.spots.map(spot => Patch.matching(@window.pane, spot))
 
   fn catch_up() { @window.adopt(@draft.value) }

@@ -1,0 +1,69 @@
+// Long, mixed sessions of play. After each event, Play's tested claim checks that the window has
+// the sign's own films.
+import random { Rng }
+import test_tabs { BrowserTab, css, open_tab }
+import ./browsing { follow_hints, point, press }
+import ./sent_links { house_to_cat }
+
+with test_tabs
+
+// The films' order and grains, and the light at each patch.
+fn window_shown(tab: BrowserTab) -> List<Text> { tab.texts(css(".film, .reading")) }
+
+fn make_a_move(tab: BrowserTab, edit rng: Rng) {
+  match rng.below(4) {
+    0 => if tab.is_enabled("Hint") {
+      tab.click("Hint")
+      tab.click("Show me")
+    }
+    1 => {
+      tab.press("{rng.between(1, 5)}")
+      tab.press(["left", "right", "w", "s"][rng.below(4)])
+    }
+    else => {
+      press(tab, F64(rng.between(-50, 50)), F64(rng.between(-50, 50)))
+      point(tab, F64(rng.between(-100, 100)), F64(rng.between(-100, 100)))
+      tab.pointer_up()
+    }
+  }
+}
+
+test "mixed play is undone and redone step by step, and leaves films that can light the sign" {
+  set_time_limit(5m)
+  tab = open_tab(each("/?morning=5", "/?sign={house_to_cat.trim()}"))
+  tab.set_reduced_motion(true)
+  var rng = random.new(3)
+  var seen: List<List<Text>> = [window_shown(tab)]
+  for _ in 0..16 {
+    make_a_move(tab, edit rng)
+    if window_shown(tab) != seen.last() { seen.push(window_shown(tab)) }
+  }
+
+  expect seen.size > 10
+  tab.click("Start over")
+  expect window_shown(tab) == seen[0]
+  for earlier in reverse seen {
+    tab.click("Undo")
+    expect window_shown(tab) == earlier
+  }
+
+  expect tab.is_disabled("Undo")
+  for later in seen[1..] {
+    tab.click("Redo")
+    expect window_shown(tab) == later
+  }
+
+  follow_hints(tab)
+  expect tab.is_visible("The sign is lit!")
+}
+
+test "a save from the first version is restored, unless a film in it has another pin" {
+  (pin, grain) = each((0, "grain 75°"), (1, "grain 30°"))
+  disc = `{"id":1,"cut":{"shape":"disc","radius":90,"x":0,"y":0,"grain":3},"turn":9}`
+  heart = `{"id":2,"cut":{"shape":"heart","radius":64,"x":PIN,"y":0,"grain":6},"turn":23}`
+  films = "[{disc},{heart.replace("PIN", "{pin}")}]"
+  tab = open_tab("/?view=street")
+  tab.store(:local, "progress", `{"windows":[[1,{"films":` + films + `}]],"lit":[]}`)
+  tab.visit("/?morning=1")
+  expect tab.texts(css(".film")) == ["Disc 1 grain 0°", "Heart 2 {grain}"]
+}
