@@ -20,6 +20,10 @@ pub fn Band.is_above(self, brightness: Brightness) -> Bool { brightness < @low *
 pub fn Band.around(darkest: Brightness, brightest: Brightness) -> Band {
   claim every brightness in darkest..=brightest { result.has(brightness) }
   claim every brightness: Brightness {
+    if darkest - 10_000 <= brightness <= brightest + 10_000 { result.has(brightness) }
+  }
+
+  claim every brightness: Brightness {
     if result.has(brightness) { darkest - 20_000 < brightness < brightest + 20_000 }
   }
 

@@ -63,6 +63,7 @@ pub data Patch { spot: Spot, band: Band }
 // A patch that asks for the light which this pane has there.
 pub fn Patch.matching(pane: Pane, spot: Spot) -> Patch {
   claim result.spot == spot and is_within_band(result, pane)
+  claim is_narrow(result, pane)
 
   reading = measure(pane, spot)
   Patch { spot, band: Band.around(reading.darkest, reading.brightest) }
@@ -72,6 +73,10 @@ pub type Verdict = right | too_dark | too_bright | split
 
 pub fn Patch.judge(self, pane: Pane) -> Verdict {
   claim (result == :right) == is_within_band(self, pane)
+  spec found = measure(pane, @spot)
+  claim (result == :split) == (result != :right and found.darkest != found.brightest)
+  claim if result == :too_dark { found.brightest < @band.low * 10_000 }
+  claim if result == :too_bright { found.darkest > @band.high * 10_000 }
 
   reading = measure(pane, @spot)
   if @band.has(reading.darkest) and @band.has(reading.brightest) { return :right }
@@ -80,6 +85,8 @@ pub fn Patch.judge(self, pane: Pane) -> Verdict {
 }
 
 pub fn count_right(patches: [Patch], pane: Pane) -> Size {
+  claim result == patches.count(patch => is_within_band(patch, pane))
+
   patches.count(patch => patch.judge(pane) == :right)
 }
 
@@ -87,10 +94,18 @@ spec fn is_within_band(patch: Patch, pane: Pane) -> Bool {
   every point in patch.spot.measured_points() { patch.band.has(pane.brightness_at(point)) }
 }
 
+// Whether the band stops less than two percentage points beyond the light that this pane has.
+spec fn is_narrow(patch: Patch, pane: Pane) -> Bool {
+  found = measure(pane, patch.spot)
+  found.darkest < (patch.band.low + 2) * 10_000 and (patch.band.high - 2) * 10_000 < found.brightest
+}
+
 // `answer` is how the neighbor made the sign. Any other stack that meets the bands passes too.
 pub type Sign { pub readonly answer: Stack, pub readonly patches: List<Patch> }
   // Every sign can be lit.
   claim every patch in @patches { is_within_band(patch, Pane(@answer)) }
+  // That isn't because its bands would pass any light.
+  claim every patch in @patches { is_narrow(patch, Pane(@answer)) }
 
 pub fn Sign.new(take answer: Stack, spots: [Spot]) -> Sign {
   claim result.answer == answer and result.patches.map(patch => patch.spot) == spots
