@@ -31,8 +31,25 @@ test "a forged link is refused" {
     (`"id":2`, `"id":1`),
     (`"radius":50`, `"radius":5000`),
     (`"disc"`, `"dragon"`),
+    (`"id":2`, `"id":8`),
+    (`"grain":3`, `"grain":12`),
+    (`"radius":50,"x":0`, `"radius":50,"x":81`),
+    (`"spots":[{"x":0`, `"spots":[{"x":97`),
   )
   text = json.encode(card(Spot(0, 0)))
   expect Postcard.from_code(codec.base64_url(text)) is not none
   expect Postcard.from_code(codec.base64_url(text.replace(honest, forged))) is none
+}
+
+test "a link may have eight patches and a note of 120 letters, but no more" {
+  (patches, letters, is_good) = each((8, 120, true), (9, 120, false), (8, 121, false))
+  text = json.encode(card(Spot(0, 0)))
+    .replace(`"spots":[`, `"spots":[` + `{"x":20,"y":0},`.repeat(patches - 1))
+    .replace(`"note":"`, `"note":"` + "ü".repeat(letters))
+  expect (Postcard.from_code(codec.base64_url(text))?.puzzle() is not none) == is_good
+}
+
+test "a link that's cut short anywhere is torn, and never opens as another sign" {
+  link = card(Spot(0, 0)).code()
+  for size in 0..link.size { expect Postcard.from_code(link[..size]) is none }
 }
