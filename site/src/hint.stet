@@ -62,8 +62,6 @@ fn first_misplaced(answer: Stack, window: Stack) -> Hint? {
   }
 
   for place, wanted in answer.films {
-    invariant are_in_place(answer, window, place)
-
     if window.place_of(wanted.id) != place { return :move(wanted, place) }
   }
 

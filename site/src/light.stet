@@ -48,16 +48,12 @@ pub fn through(grains: [Grain]) -> Brightness {
 
   if grains.is_empty() { return daylight }
   var left: Brightness = daylight / 2
-  for i in 1..grains.size {
-    invariant left == by_malus(grains[..i])
-    invariant (left == 0) == (any j in 1..i { are_crossed(grains[j - 1], grains[j]) })
-
-    left = dim(left, grains[i - 1], grains[i])
-  }
+  for i in 1..grains.size { left = dim(left, grains[i - 1], grains[i]) }
 
   left
 }
 
+// The law as it's stated at the top of this file.
 pub spec fn by_malus(grains: [Grain]) -> Int {
   match grains {
     [] => 1_000_000

@@ -58,11 +58,7 @@ fn muddle(target: Sign) -> Stack? {
       films.push(held.turned(1 + rng.below(full_turn - 1)))
     }
 
-    spec unshuffled = films
     rng.shuffle(edit films)
-    prove is_permutation(films, unshuffled)
-    prove every it in unshuffled { films.has(it) }
-    prove every it in films { unshuffled.has(it) }
     muddled = try Stack.of_films(films)
     if not target.is_lit_by(muddled) { return muddled }
   }

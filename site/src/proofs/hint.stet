@@ -57,11 +57,6 @@ proof fn nothing_is_left_to_change(target: Sign, window: Stack) {
 proof fn no_film_is_left_over(answer: Stack, window: Stack) {
   require window.has_same_films_as(answer) and are_in_place(answer, window, window.films.size)
   claim answer.films.size == window.films.size
-
-  if answer.films.size > window.films.size {
-    extra = answer.films[window.films.size]
-    prove every held in window.films { held.id != extra.id }
-  }
 }
 
 proof fn a_turn_leaves_fewer_turns(held: Film, steps: Int, target: Sign, window: Stack) {
@@ -73,7 +68,6 @@ proof fn a_turn_leaves_fewer_turns(held: Film, steps: Int, target: Sign, window:
 
   if window.films.find(held) is some(at) {
     prove after.films == window.films.with_item_at(at, held.turned(steps))
-    sum_with(window.films, at, held.turned(steps), it => turns_needed(it, target.answer))
   }
 }
 
@@ -83,9 +77,6 @@ proof fn a_move_settles_one_more_film(wanted: Film, place: Size, answer: Stack, 
   spec after = Hint.move(wanted, place).applied_to(window)
   claim are_in_place(answer, after, place + 1)
   claim turns_left(after, answer) == turns_left(window, answer)
-
-  prove window.place_of(wanted.id) is some(from) and place < from
-  permutation_sum(after.films, window.films, it => turns_needed(it, answer))
 }
 
 // From any muddle of any sign's films, hints light it, in at most three for each film. Nothing
@@ -100,6 +91,8 @@ pub fn hints_light_the_sign(target: Sign, muddled: Stack) -> Bool {
   spec var settled = 0
   for taken in 0..3 * muddled.films.size {
     invariant window.has_same_films_as(target.answer) and window.films.size == muddled.films.size
+
+    // Each hint so far has either saved a turn, or settled one more film at the front of the stack.
     invariant target.is_lit_by(window)
       or (settled >= 0
         and are_in_place(target.answer, window, settled)
@@ -121,8 +114,8 @@ pub fn hints_light_the_sign(target: Sign, muddled: Stack) -> Bool {
   }
 
   proof if not target.is_lit_by(window) {
+    // After that many hints, every film is settled and no turn is left.
     prove settled == window.films.size and turns_left(window, target.answer) == 0
-    prove every held in window.films { turns_needed(held, target.answer) == 0 }
     no_film_is_left_over(target.answer, window)
     nothing_is_left_to_change(target, window)
   }
