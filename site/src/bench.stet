@@ -50,7 +50,7 @@ pub fn Bench.dragged(self, drag: Gesture) -> Bench {
 }
 
 pub fn Bench.hinted(self, offered: Hint) -> Bench {
-  claim result.given == @given
+  claim result.given == @given and result.design.stack == offered.applied_to(@design.stack)
 
   @restacked(offered.applied_to(@design.stack))
 }

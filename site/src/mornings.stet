@@ -10,6 +10,7 @@ pub type MorningNumber = Int where 1 <= it <= count
 
 pub fn numbered(number: MorningNumber) -> Puzzle {
   claim never panics
+  claim terminates
 
   puzzles[number - 1]
 }
