@@ -43,3 +43,13 @@ test "a film that reaches a little way into a patch is noticed, from whichever s
   stack.turn(1, turn)
   expect measure(Pane(stack), Spot(7, -20)) == Reading { darkest, brightest: 1_000_000 }
 }
+
+test "a patch fails if a crack of daylight runs across it" {
+  // The squares end at x = -0.4 and x = 0.
+  cracked = stack_of([
+    Cut { shape: :square, radius: 28, x: -20 },
+    Cut { shape: :square, radius: 30, x: 21 },
+  ])
+  expect Pane(cracked).brightness_at(Point(-0.2, 0)) == 1_000_000
+  expect not Sign(stack_of([disc(0)]), [Spot(0, 0)]).is_lit_by(cracked)
+}
