@@ -1,5 +1,7 @@
-import ./film { Cut }
+import random
+import ./film { Cut, Film }
 import ./samples { disc, stack_of }
+import ./shapes { Shape }
 
 // The middle is to have 25% of the light, and the rim 50%.
 fn target() -> Sign {
@@ -52,4 +54,44 @@ test "a patch fails if a crack of daylight runs across it" {
   ])
   expect Pane(cracked).brightness_at(Point(-0.2, 0)) == 1_000_000
   expect not Sign(stack_of([disc(0)]), [Spot(0, 0)]).is_lit_by(cracked)
+}
+
+// A few films, each pinned so that some corner of it lies near the middle of the pane.
+fn crowded_stack(edit rng: random.Rng) -> Stack {
+  var stack = Stack()
+  for id in 1..=rng.between(1, 3) {
+    cut = Cut {
+      shape: rng.choice(Shape.all) else never,
+      radius: rng.between(10, 80),
+      grain: rng.below(12),
+    }
+
+    turn = rng.below(24)
+    corner = rng.choice(cut.outline(F64(turn))) else never
+    near = Point(F64(rng.between(-2, 2)), F64(rng.between(-2, 2)))
+    stack.add(Film { id, cut: cut.pinned_near(near - corner), turn })
+  }
+
+  stack
+}
+
+// Points a tenth of a unit apart, over all of a patch that its ring doesn't hide. They're a little
+// off the round numbers, where two edges may meet.
+fn fine_grid() -> List<Point> {
+  List
+    .filled_by(46 * 46, i => Point(F64(i % 46) - 22.537, F64(i / 46) - 22.471) * 0.1)
+    .filter(point => point.x.hypot(point.y) < 2.25)
+}
+
+// A unit is about two pixels, so four of the grid's points are a speck of half a pixel each way.
+test "a patch that passes is in its band all over, however edges and tips crowd it" {
+  var rng = random.new(each(0..8))
+  grid = fine_grid()
+  for _ in 0..50 {
+    stack = crowded_stack(edit rng)
+    made = Sign(stack, [Spot(0, 0)])
+    pane = Pane(stack)
+    expect made.is_lit_by(stack)
+    expect grid.count(point => not made.patches[0].band.has(pane.brightness_at(point))) <= 4
+  }
 }
