@@ -42,6 +42,29 @@ pub fn encloses(outline: [Point], point: Point) -> Bool {
   is_inside
 }
 
+// How far apart the points beside an edge are at most, and how far they are from it.
+const stride = 0.2
+const clearance = 0.005
+
+// Points on both sides of an edge, all along the part of it that's in a circle. However edges cut
+// the circle up, each piece lies beside one, so only a speck can miss all their points.
+pub fn points_beside(from: Point, to: Point, center: Point, radius: F64) -> List<Point> {
+  is_near = min(from.x, to.x) - radius < center.x < max(from.x, to.x) + radius
+    and min(from.y, to.y) - radius < center.y < max(from.y, to.y) + radius
+  if not is_near { return [] }
+
+  // No film has an edge that comes near this limit, which shows the prover that the list fits.
+  length = from.distance_to(to)
+  strides = (length / stride).ceil().to_int_clamped(0, 1_000_000)
+  points = List.filled_by(2 * strides, i => {
+    on_edge = from + (to - from) * ((F64(i / 2) + 0.5) / F64(strides))
+    aside = Point(from.y - to.y, to.x - from.x) * (clearance / length)
+    if i % 2 == 0 { on_edge + aside } else { on_edge - aside }
+  })
+
+  points.filter(point => point.distance_to(center) < radius)
+}
+
 test "a notch in an outline is outside it" {
   notched = [Point(0, 0), Point(5, 5), Point(10, 0), Point(10, 10), Point(0, 10)]
   expect encloses(notched, Point(1, 5)) and encloses(notched, Point(5, 6))

@@ -3,7 +3,7 @@ import json { Json }
 import ./band { Band }
 import ./light { Brightness }
 import ./pane { Pane }
-import ./plane { Point, ring }
+import ./plane { Point, points_beside, ring }
 import ./stack { Stack }
 
 pub const patch_radius = 2.6
@@ -30,9 +30,12 @@ const is_rim_even: Bool = every i, point in rim {
   (point.x.hypot(point.y) - patch_radius).abs() < 1e-9 and turned.distance_to(next) < 1e-9
 }
 
+// An edge that comes no nearer to a patch's middle than this only grazes its rim.
+const inner_radius = patch_radius - 0.1
+
 // A patch is measured all round its rim as well as in its middle, so one that's half covered can't
 // pass for covered.
-fn Spot.measured_points(self) -> List<Point> {
+fn Spot.fixed_points(self) -> List<Point> {
   claim result.size == 25 and identical(result[24], @point())
   claim result[24].x == F64(@x) and result[24].y == F64(@y)
   claim is_rim_even and (every i in 0..24 { identical(result[i], result[24] + rim[i]) })
@@ -42,20 +45,60 @@ fn Spot.measured_points(self) -> List<Point> {
   points
 }
 
+// A tip or a crack could slip between those, so it's also measured on both sides of each edge that
+// enters it. An edge is named by the corner that it starts from.
+fn Spot.points_by_edge(self, outline: [Point], corner: Size) -> List<Point> {
+  require corner < outline.size
+
+  points_beside(outline[corner], outline[(corner + 1) % outline.size], @point(), inner_radius)
+}
+
 // These two differ when the edge of a film crosses the patch.
 pub data Reading { darkest: Brightness, brightest: Brightness }
 
 pub fn measure(pane: Pane, spot: Spot) -> Reading {
-  spec points = spot.measured_points()
-  claim every point in points {
-    result.darkest <= pane.brightness_at(point) <= result.brightest
+  claim is_all_between(result.darkest, result.brightest, pane, spot)
+  claim is_found(result.darkest, pane, spot)
+  claim is_found(result.brightest, pane, spot)
+
+  found = spot.fixed_points().map(point => pane.brightness_at(point))
+  var darkest = found.min() else never
+  var brightest = found.max() else never
+  for layer in pane.layers {
+    for corner in 0..layer.outline.size {
+      for point in spot.points_by_edge(layer.outline, corner) {
+        brightness = pane.brightness_at(point)
+        darkest = min(darkest, brightness)
+        brightest = max(brightest, brightness)
+      }
+    }
   }
 
-  claim any point in points { pane.brightness_at(point) == result.darkest }
-  claim any point in points { pane.brightness_at(point) == result.brightest }
+  Reading { darkest, brightest }
+}
 
-  found = spot.measured_points().map(point => pane.brightness_at(point))
-  Reading { darkest: found.min() else never, brightest: found.max() else never }
+// Whether the light is in this range at every point that's measured.
+spec fn is_all_between(low: Int, high: Int, pane: Pane, spot: Spot) -> Bool {
+  (every point in spot.fixed_points() { low <= pane.brightness_at(point) <= high })
+    and (every layer in pane.layers {
+      every corner in 0..layer.outline.size {
+        every point in spot.points_by_edge(layer.outline, corner) {
+          low <= pane.brightness_at(point) <= high
+        }
+      }
+    })
+}
+
+// Whether some point that's measured has this light.
+spec fn is_found(brightness: Int, pane: Pane, spot: Spot) -> Bool {
+  (any point in spot.fixed_points() { pane.brightness_at(point) == brightness })
+    or (any layer in pane.layers {
+      any corner in 0..layer.outline.size {
+        any point in spot.points_by_edge(layer.outline, corner) {
+          pane.brightness_at(point) == brightness
+        }
+      }
+    })
 }
 
 pub data Patch { spot: Spot, band: Band }
@@ -87,11 +130,18 @@ pub fn Patch.judge(self, pane: Pane) -> Verdict {
 pub fn count_right(patches: [Patch], pane: Pane) -> Size {
   claim result == patches.count(patch => is_within_band(patch, pane))
 
-  patches.count(patch => patch.judge(pane) == :right)
+  var right: Size = 0
+  for i, patch in patches {
+    invariant right == patches[..i].count(it => is_within_band(it, pane))
+
+    if patch.judge(pane) == :right { right += 1 }
+  }
+
+  right
 }
 
 spec fn is_within_band(patch: Patch, pane: Pane) -> Bool {
-  every point in patch.spot.measured_points() { patch.band.has(pane.brightness_at(point)) }
+  is_all_between(patch.band.low * 10_000, patch.band.high * 10_000, pane, patch.spot)
 }
 
 // Whether the band stops less than two percentage points beyond the light that this pane has.
