@@ -179,3 +179,12 @@ test "the street doesn't count a lit morning that this version of the page doesn
   expect tab.texts(css(".glowing .nameplate")) == ["Fair winds"]
   expect tab.texts(css(".street p")) == ["1 of 12 signs lit. Knock on any door."]
 }
+
+test "a move in one tab doesn't erase what another has done to the same morning" {
+  first = open_tab("/?morning=1")
+  second = open_tab("/?morning=1")
+  for _ in 0..2 { first.click("Turn Heart 2 clockwise") }
+  second.click("Turn Disc 1 clockwise")
+  first.reload()
+  expect first.texts(css(".film")) == ["Disc 1 grain 15°", "Heart 2 grain 60°"]
+}
