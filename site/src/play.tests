@@ -67,3 +67,20 @@ test "a save from the first version is restored, unless a film in it has another
   tab.visit("/?morning=1")
   expect tab.texts(css(".film")) == ["Disc 1 grain 0°", "Heart 2 {grain}"]
 }
+
+test "two tabs show one window, whoever moves and however, and neither undoes the other's move" {
+  set_time_limit(5m)
+  address = each("/?morning=5", "/?view=workshop")
+  tabs = [open_tab(address), open_tab(address)]
+  for tab in tabs { tab.set_reduced_motion(true) }
+  var rng = random.new(4)
+  for _ in 0..12 {
+    who = rng.below(2)
+    before = tabs[who].texts(css(".film"))
+    tabs[who].press("{rng.between(1, 4)}")
+    tabs[who].press(["left", "right", "w", "s", "ctrl+z"][rng.below(5)])
+    after = tabs[who].texts(css(".film"))
+    expect tabs[1 - who].texts(css(".film")) == after
+    if after != before { expect tabs[1 - who].is_disabled("Undo") }
+  }
+}
