@@ -188,3 +188,15 @@ test "a move in one tab doesn't erase what another has done to the same morning"
   first.reload()
   expect first.texts(css(".film")) == ["Disc 1 grain 15°", "Heart 2 grain 60°"]
 }
+
+test "play and undo go on when nothing can be saved, and while another tab saves its morning" {
+  tab = open_tab("/?morning=1")
+  other = open_tab("/?morning=3")
+  tab.click("Turn Heart 2 clockwise")
+  other.click("Turn Star 3 clockwise")
+  tab.set_storage_full(true)
+  for _ in 0..3 { tab.click("Turn Heart 2 clockwise") }
+  expect tab.is_visible("The sign is lit!")
+  for _ in 0..4 { tab.click("Undo") }
+  expect tab.is_visible("grain 30°")
+}

@@ -67,6 +67,14 @@ pub fn Bench.redesigned(self, take next: Design) -> Bench {
   Bench.for_workshop(next)
 }
 
+// The same puzzle or workshop, as another tab has left it.
+pub fn Bench.caught_up(self, take theirs: Design) -> Bench {
+  require if @given is some(given) { theirs.stack.has_same_films_as(given) }
+  claim result.given == @given and result.design == theirs
+
+  Bench { design: theirs, given: @given }
+}
+
 fn Bench.restacked(self, take films: Stack) -> Bench {
   proved require if @given is some(given) { films.has_same_films_as(given) }
 

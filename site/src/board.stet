@@ -85,7 +85,7 @@ pub helper board(first: Bench, on.arrange: Design) {
   pub fn adopt(take theirs: Design) {
     cancel_gesture()
     @history.clear()
-    @current = @current.redesigned(theirs)
+    @current = @current.caught_up(theirs)
   }
 
   fn finish_change() {

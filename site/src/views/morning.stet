@@ -7,7 +7,7 @@ pub view MorningScreen(number: MorningNumber) {
   <Play
     key={number}
     puzzle={mornings.numbered(number)}
-    first={saved.so_far.window(number)}
+    kept={saved.so_far.window(number)}
     byline="Morning {number} of {mornings.count}, from {mornings.neighbor}"
     on.arrange={saved.record(number, value)}
   >

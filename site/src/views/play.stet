@@ -1,6 +1,7 @@
 import icons { Icon }
 import ../bench { Bench }
 import ../board { board }
+import ../design { Design }
 import ../hint { Hint, next_hint }
 import ../paint/glass { Glass }
 import ../paint/house { HouseAcross }
@@ -15,9 +16,9 @@ import ./shell { Room }
 import ./side_view { SideView }
 import ./window_frame { WindowFrame }
 
-// `children` says where to go once the sign is lit.
-pub view Play(puzzle: Puzzle, first: Stack, byline: Str, children: view(), on.arrange: Stack) {
-  live window = board(Bench.for_puzzle(puzzle, first), on.arrange: note_move(value.stack))
+// `kept` is the window as any tab last saved it. `children` says where to go once the sign is lit.
+pub view Play(puzzle: Puzzle, kept: Stack, byline: Str, children: view(), on.arrange: Stack) {
+  live window = board(Bench.for_puzzle(puzzle, kept), on.arrange: note_move(value.stack))
   var offered: Hint? = none
 
   tested claim @window.shown.has_same_films_as(puzzle.sign.answer)
@@ -32,11 +33,22 @@ pub view Play(puzzle: Puzzle, first: Stack, byline: Str, children: view(), on.ar
     if puzzle.sign.is_lit_by(arranged) { sound.fanfare() }
   }
 
+  task catch_up {
+    restart on kept
+
+    if kept == @window.stack { return }
+    @window.adopt(Design { ..@window.work, stack: kept })
+    @offered = none
+  }
+
   task tick_at_each_step {
     loop {
       heard = @window.shown
       await until @window.shown != heard
-      sound.tick(count_right(puzzle.sign.patches, @window.pane))
+
+      // Another tab's move leaves no history here, and has been sounded there.
+      is_ours = @window.is_pressed or @window.can_undo or @window.can_redo
+      if is_ours { sound.tick(count_right(puzzle.sign.patches, @window.pane)) }
     }
   }
 

@@ -64,7 +64,7 @@ pub view Received(code: Str) {
   live opened = Postcard.from_code(code)?.puzzle()
 
   if @opened is some(puzzle) {
-    <Play key={code} puzzle={puzzle} first={puzzle.start} byline="From a friend">
+    <Play key={code} puzzle={puzzle} kept={puzzle.start} byline="From a friend">
       <a class="button" href="?view=workshop"><Icon name={icons.scissors}/>"Cut a reply"</a>
     </Play>
   } else {
