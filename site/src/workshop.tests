@@ -134,3 +134,13 @@ test "a slide that ends where it began doesn't swallow the next step" {
   tab.click("Undo")
   expect tab.value("Size") == "70" and tab.is_visible("grain 105°")
 }
+
+test "the note for a friend is still there after a reload" {
+  tab = open_tab("/?view=workshop")
+  tab.click("Choose for me")
+  tab.click("Send it")
+  tab.type("A note to go with it", "Happy birthday!")
+  tab.reload()
+  tab.click("Send it")
+  expect tab.value("A note to go with it") == "Happy birthday!"
+}
