@@ -1,14 +1,14 @@
 // Sending a homemade sign, and opening one.
 import browser
 import icons { Icon }
+import storage
 import widgets/dialog
 import ../design { Design }
 import ../postcard { Note, Postcard, max_note_length }
 import ./play { Play }
 import ./shell { Shell }
 
-// This outlasts the dialog, so that it's still there after the sender has tried the puzzle.
-var note: Note = ""
+live note = storage.slot<Note>("note", "")
 
 pub view SendButton(work: Design) {
   var is_open = false
@@ -16,7 +16,7 @@ pub view SendButton(work: Design) {
   <button class="primary end" on.click={@is_open = true}><Icon name={icons.send}/>"Send it"</button>
   if @is_open {
     <dialog.Dialog aria-label="Send your sign" on.close={@is_open = false}>
-      card = Postcard { design: copy work, note: @note }
+      card = Postcard { design: copy work, note: @note.value }
       if card.puzzle() is none {
         <h2>"It isn't a puzzle yet"</h2>
         <p>
@@ -36,6 +36,11 @@ view Envelope(code: Str, on.close) {
   var outcome = ""
   live link = "{@home}?sign={code}"
 
+  fn reword(words: Note) {
+    @note.set(words)
+    @outcome = ""
+  }
+
   fn copy_link() {
     is_copied = await Clipboard.write(@link)
     @outcome = if is_copied {
@@ -49,7 +54,7 @@ view Envelope(code: Str, on.close) {
   <p>"Whoever opens this link gets your films in a muddle, and your sign to light."</p>
   <label>
     "A note to go with it"
-    <input maxlength={max_note_length} value={edit @note} on.input={@outcome = ""}/>
+    <input maxlength={max_note_length} value={@note.value} on.input={reword(value)}/>
   </label>
   <label>"Link" <input readonly value={@link}/></label>
   <p role="status">{@outcome}</p>
