@@ -122,13 +122,18 @@ test "patches can be chosen for the sender, who can try the puzzle and come back
   expect tab.count(css(".marks li")) == marks
 }
 
-test "a slide that ends where it began doesn't swallow the next step" {
-  tab = open_tab("/?view=workshop")
+// The chosen film's grain has to be 90°, as the sample's disc is.
+fn slide_there_and_back(tab: BrowserTab) {
   middle = tab.bounding_box("Grain").width * 6.0 / 11.0
   tab.point_at("Grain", middle, 8)
   tab.pointer_down()
   for x in [20.0, middle] { tab.point_at("Grain", x, 8) }
   tab.pointer_up()
+}
+
+test "a slide that ends where it began doesn't swallow the next step" {
+  tab = open_tab("/?view=workshop")
+  slide_there_and_back(tab)
   tab.click("Turn Disc 4 clockwise")
   tab.type("Size", "30")
   tab.click("Undo")
@@ -163,4 +168,13 @@ test "the link is the same in another tab and after a reload, whatever the note 
     tab.click("Send it")
     expect tab.value("Link") == link and tab.value("A note to go with it") == note
   }
+}
+
+test "undoing a slide doesn't take the patches that were marked before it" {
+  tab = open_tab("/?view=workshop")
+  slide_there_and_back(tab)
+  tab.click("Choose for me")
+  tab.type("Size", "30")
+  tab.click("Undo")
+  expect tab.value("Size") == "70" and tab.count(css(".marks li")) == 4
 }
