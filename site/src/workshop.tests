@@ -178,3 +178,26 @@ test "undoing a slide doesn't take the patches that were marked before it" {
   tab.click("Undo")
   expect tab.value("Size") == "70" and tab.count(css(".marks li")) == 4
 }
+
+fn draft(tab: BrowserTab) -> Text { tab.stored(:local, "draft") else panic("nothing was saved") }
+
+test "after any other step, a slide is a step of its own, and leaves nothing to redo" {
+  set_time_limit(3m)
+  tab = open_tab("/?view=workshop")
+  tab.set_reduced_motion(true)
+  touch(tab, 50, 0)
+  steps = [
+    "Undo", "Mark this spot", "Choose for me", "Unmark patch A", "Turn Leaf 2 clockwise",
+    "Add a star", "Take it down",
+  ]
+  for step in steps {
+    tab.click("Disc 4")
+    slide_there_and_back(tab)
+    tab.click(step)
+    before = draft(tab)
+    tab.type("Size", "30")
+    expect draft(tab) != before and tab.is_disabled("Redo")
+    tab.click("Undo")
+    expect draft(tab) == before
+  }
+}
