@@ -14,6 +14,7 @@ pub helper board(first: Bench, on.arrange: Design) {
   pub var probe: Point? = none  // This is the spot that the side view shows.
   var chosen: FilmId? = none
   var held: Gesture? = none
+  var is_sliding = false
   var history = undo.History<Bench>.new()
 
   pub live work = @current.design
@@ -57,14 +58,21 @@ pub helper board(first: Bench, on.arrange: Design) {
 
   pub fn start_over() { step_to(@current.started_over()) }
 
-  // This and `change_to` are only for the workshop.
-  pub fn restack(take films: Stack, joins_last_step: Bool = false) {
-    change_to(Design { ..@work, stack: films }, joins_last_step: joins_last_step)
+  // This, `change_to` and `slide_to` are only for the workshop.
+  pub fn restack(take films: Stack) { change_to(Design { ..@work, stack: films }) }
+
+  pub fn change_to(take next: Design) { step_to(@current.redesigned(next)) }
+
+  // One slide is one step to undo, however many values it passes through. A browser doesn't always
+  // report the end of a slide, so any other change ends it too.
+  pub fn slide_to(take films: Stack) {
+    next = @current.redesigned(Design { ..@work, stack: films })
+    if next == @current { return }
+    step_to(next, joins_last_step: @is_sliding)
+    @is_sliding = true
   }
 
-  pub fn change_to(take next: Design, joins_last_step: Bool = false) {
-    step_to(@current.redesigned(next), joins_last_step: joins_last_step)
-  }
+  pub fn end_slide() { @is_sliding = false }
 
   fn step_to(take next: Bench, joins_last_step: Bool = false) {
     if next == @current { return }
@@ -84,12 +92,14 @@ pub helper board(first: Bench, on.arrange: Design) {
   // Takes up another tab's work, which Undo mustn't then erase.
   pub fn adopt(take theirs: Design) {
     cancel_gesture()
+    end_slide()
     @history.clear()
     @current = @current.caught_up(theirs)
   }
 
   fn finish_change() {
     cancel_gesture()
+    end_slide()
     on.arrange(@work)
   }
 

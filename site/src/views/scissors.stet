@@ -5,7 +5,6 @@ import ../board { board }
 import ../film { Cut, Film, largest_radius, max_films, smallest_radius }
 import ../paint/swatch { Swatch }
 import ../shapes { Shape }
-import ../stack { Stack }
 
 pub view ShapeTray(window: board) {
   live next_id = window.stack.unused_id()
@@ -56,15 +55,10 @@ pub view CutControls(window: board) {
 }
 
 view Sliders(window: board, chosen: Film) {
-  // One slide is one step to undo, however many values it passes through. A browser doesn't always
-  // report the end of a slide, so any other change to the stack ends it too.
-  var slid_to: Stack? = none
-
   fn recut(cut: Cut) {
     var films = window.stack
     films.recut(chosen.id, cut)
-    window.restack(films, joins_last_step: @slid_to == window.stack)
-    @slid_to = films
+    window.slide_to(films)
   }
 
   fn remove() {
@@ -85,7 +79,7 @@ view Sliders(window: board, chosen: Film) {
       max={largest_radius}
       value={chosen.cut.radius}
       on.input={recut(Cut { ..chosen.cut, radius: value })}
-      on.change={@slid_to = none}
+      on.change={window.end_slide()}
     />
   </label>
   <label>
@@ -96,7 +90,7 @@ view Sliders(window: board, chosen: Film) {
       max={half_turn - 1}
       value={chosen.grain()}
       on.input={recut(chosen.with_grain(value).cut)}
-      on.change={@slid_to = none}
+      on.change={window.end_slide()}
     />
   </label>
 }
