@@ -47,3 +47,9 @@ test "the help's three films work, and its keys don't reach the window" {
   tab.press("left")
   expect tab.is_visible("grain 15°")
 }
+
+test "the right arrow on the size slider enlarges the film, and doesn't turn it" {
+  tab = open_tab("/?view=workshop")
+  tab.press_in("Size", "right")
+  expect tab.value("Size") == "71" and tab.texts(css(".film"))[3] == "Disc 4 grain 90°"
+}
