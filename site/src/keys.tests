@@ -53,3 +53,22 @@ test "the right arrow on the size slider enlarges the film, and doesn't turn it"
   tab.press_in("Size", "right")
   expect tab.value("Size") == "71" and tab.texts(css(".film"))[3] == "Disc 4 grain 90°"
 }
+
+test "on every slider in the workshop, each arrow does just what sliding one notch does" {
+  set_time_limit(3m)
+  tab = open_tab("/?view=workshop")
+  tab.set_reduced_motion(true)
+  sliders = tab.texts(css("label:has(input[type=range])"))
+  expect sliders.has("Size")
+  for slider in sliders {
+    for (key, notches) in [("left", -1), ("right", 1), ("down", -1), ("up", 1)] {
+      start = tab.value(slider).to_int() else panic("a slider has a number")
+      tab.type(slider, "{start + notches}")
+      slid = tab.stored(:local, "draft")
+      tab.press_in(slider, "ctrl+z")
+      expect tab.stored(:local, "draft") != slid
+      tab.press_in(slider, key)
+      expect tab.stored(:local, "draft") == slid
+    }
+  }
+}
