@@ -71,26 +71,37 @@ view Sliders(window: board, chosen: Film) {
     <h2>{chosen.name()}</h2>
     <button class="ghost small" on.click={remove()}><Icon name={icons.x}/>"Take it down"</button>
   </header>
+  <Slider
+    label="Size"
+    window={window}
+    low={smallest_radius}
+    high={largest_radius}
+    notch={chosen.cut.radius}
+    on.slide={recut(Cut { ..chosen.cut, radius: value })}
+  />
+  <Slider
+    label="Grain"
+    window={window}
+    low={0}
+    high={half_turn - 1}
+    notch={chosen.grain()}
+    on.slide={recut(chosen.with_grain(value).cut)}
+  />
+}
+
+// A slider keeps its arrow keys, which would otherwise turn the film.
+view Slider(label: Str, window: board, low: Int, high: Int, notch: Int, on.slide: Int) {
   <label>
-    "Size"
+    {label}
     <input
       type="range"
-      min={smallest_radius}
-      max={largest_radius}
-      value={chosen.cut.radius}
-      on.input={recut(Cut { ..chosen.cut, radius: value })}
+      min={low}
+      max={high}
+      value={notch}
+      on.input={on.slide(value)}
       on.change={window.end_slide()}
-    />
-  </label>
-  <label>
-    "Grain"
-    <input
-      type="range"
-      min="0"
-      max={half_turn - 1}
-      value={chosen.grain()}
-      on.input={recut(chosen.with_grain(value).cut)}
-      on.change={window.end_slide()}
+      on.keydown.left={event.stop_propagation()}
+      on.keydown.right={event.stop_propagation()}
     />
   </label>
 }
