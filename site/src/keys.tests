@@ -72,3 +72,22 @@ test "on every slider in the workshop, each arrow does just what sliding one not
     }
   }
 }
+
+test "the keys alone can move a film's pin" {
+  tab = open_tab("/?view=workshop")
+  tab.press("shift+up")
+  expect tab.texts(css(".stages span")).has("Disc 4")
+  tab.press_in("Across", "end")
+  expect tab.texts(css(".stages span")) == ["Daylight", "Sun 1", "Leaf 2", "Leaf 3"]
+}
+
+test "the keys alone can look between their usual steps" {
+  // The disc ends at 90, between the steps at 88 and 92.
+  tab = open_tab("/?morning=1")
+  for _ in 0..=23 { tab.press("shift+up") }
+  expect tab.texts(css(".stages b")) == ["100%"]
+  tab.press("ctrl+shift+down")
+  expect tab.texts(css(".stages b")) == ["100%"]
+  for _ in 0..2 { tab.press("ctrl+shift+down") }
+  expect tab.texts(css(".stages b")) == ["100%", "50%"]
+}
