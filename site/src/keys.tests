@@ -1,5 +1,6 @@
-import test_tabs { css, open_tab }
-import ./browsing { point, press }
+import random
+import test_tabs { BrowserTab, css, open_tab }
+import ./browsing { point, press, touch }
 
 with test_tabs
 
@@ -90,4 +91,40 @@ test "the keys alone can look between their usual steps" {
   expect tab.texts(css(".stages b")) == ["100%"]
   for _ in 0..2 { tab.press("ctrl+shift+down") }
   expect tab.texts(css(".stages b")) == ["100%", "50%"]
+}
+
+// Presses `more` this many times, or `less` if the count is negative.
+fn press_times(tab: BrowserTab, count: Int, less: Str, more: Str) {
+  for _ in 0..count.abs() {
+    tab.press(if count < 0 { less } else { more })
+  }
+}
+
+test "wherever the pointer pins a film and marks a patch, the keys can make the same draft" {
+  set_time_limit(3m)
+  var rng = random.new(each(0..3))
+  (pin_x, pin_y) = (rng.between(-20, 20), rng.between(-20, 20))
+  (x, y) = (rng.between(-50, 50), rng.between(-50, 50))
+
+  mouse = open_tab("/?view=workshop")
+  press(mouse, 0, 55)
+  point(mouse, 50, 0)
+  point(mouse, F64(pin_x), F64(55 + pin_y))
+  mouse.pointer_up()
+  touch(mouse, F64(x), F64(y))
+  mouse.click("Mark this spot")
+
+  keyboard = open_tab("/?view=workshop", browser: "keyboard")
+  keyboard.focus("Across")
+  press_times(keyboard, pin_x, "left", "right")
+  keyboard.focus("Up")
+  press_times(keyboard, pin_y, "up", "down")
+  keyboard.press("shift+up")
+  press_times(keyboard, x / 4, "shift+left", "shift+right")
+  press_times(keyboard, y / 4, "shift+up", "shift+down")
+  press_times(keyboard, x % 4, "ctrl+shift+left", "ctrl+shift+right")
+  press_times(keyboard, y % 4, "ctrl+shift+up", "ctrl+shift+down")
+  keyboard.press_in("Mark this spot", "enter")
+  expect keyboard.count(css(".marks li")) == 1
+  expect keyboard.stored(:local, "draft") == mouse.stored(:local, "draft")
 }
