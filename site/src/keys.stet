@@ -26,4 +26,12 @@ const digits = List.filled_by(max_films, i => Command {
   keys: "{i + 1}",
 })
 
-pub const all = listed + digits
+// The help covers these in another.
+const fine_looks: List<Command<Action>> = [
+  Command { id: :look(Point(-1, 0)), label: "Look a little left", keys: "mod+shift+left" },
+  Command { id: :look(Point(1, 0)), label: "Look a little right", keys: "mod+shift+right" },
+  Command { id: :look(Point(0, -1)), label: "Look a little up", keys: "mod+shift+up" },
+  Command { id: :look(Point(0, 1)), label: "Look a little down", keys: "mod+shift+down" },
+]
+
+pub const all = listed + digits + fine_looks

@@ -21,7 +21,7 @@
 
 .cut {
   display: grid;
-  height: 110px;
+  height: 160px;
   padding: 8px 14px;
   border-radius: var(--radius);
   background: var(--card);

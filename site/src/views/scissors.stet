@@ -2,7 +2,7 @@
 import icons { Icon }
 import ../angle { Grain, half_turn }
 import ../board { board }
-import ../film { Cut, Film, largest_radius, max_films, smallest_radius }
+import ../film { Cut, Film, farthest_pin, largest_radius, max_films, smallest_radius }
 import ../paint/swatch { Swatch }
 import ../shapes { Shape }
 
@@ -86,6 +86,22 @@ view Sliders(window: board, chosen: Film) {
     high={half_turn - 1}
     notch={chosen.grain()}
     on.slide={recut(chosen.with_grain(value).cut)}
+  />
+  <Slider
+    label="Across"
+    window={window}
+    low={-farthest_pin}
+    high={farthest_pin}
+    notch={chosen.cut.x}
+    on.slide={recut(Cut { ..chosen.cut, x: value })}
+  />
+  <Slider
+    label="Up"
+    window={window}
+    low={-farthest_pin}
+    high={farthest_pin}
+    notch={-chosen.cut.y}
+    on.slide={recut(Cut { ..chosen.cut, y: -value })}
   />
 }
 
