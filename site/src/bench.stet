@@ -26,7 +26,9 @@ pub fn Bench.for_workshop(take draft: Design) -> Bench { Bench { design: draft, 
 pub fn Bench.has_loose_pins(self) -> Bool { @given is none }
 
 pub fn Bench.turned(self, id: FilmId, steps: Int) -> Bench {
-  claim result.given == @given
+  claim result.given == @given and result.design.spots == @design.spots
+  claim result.design.stack.films
+    == @design.stack.films.map(was => if was.id == id { was.turned(steps) } else { was })
 
   var films = @design.stack
   films.turn(id, steps)
@@ -35,7 +37,9 @@ pub fn Bench.turned(self, id: FilmId, steps: Int) -> Bench {
 
 pub fn Bench.moved(self, from: Size, to: Size) -> Bench {
   require from < @design.stack.films.size and to < @design.stack.films.size
-  claim result.given == @given
+  claim result.given == @given and result.design.spots == @design.spots
+  claim result.design.stack.films[to] == @design.stack.films[from]
+  claim is_permutation(result.design.stack.films, @design.stack.films)
 
   var films = @design.stack
   films.move(from, to)
@@ -44,7 +48,8 @@ pub fn Bench.moved(self, from: Size, to: Size) -> Bench {
 
 pub fn Bench.dragged(self, drag: Gesture) -> Bench {
   require @has_loose_pins() or drag.grip is not :carrying(_)
-  claim result.given == @given
+  claim result.given == @given and result.design.spots == @design.spots
+  claim result.design.stack == drag.applied_to(@design.stack)
 
   @restacked(drag.applied_to(@design.stack))
 }
