@@ -53,3 +53,9 @@ test "a link that's cut short anywhere is torn, and never opens as another sign"
   link = card(Spot(0, 0)).code()
   for size in 0..link.size { expect Postcard.from_code(link[..size]) is none }
 }
+
+test "a sign that only one turn puts out is still a puzzle" {
+  // The patch is on bare glass, where the petal lies after a quarter turn.
+  stack = stack_of([Cut { shape: :petal, radius: 96 }])
+  expect Postcard { design: Design { stack, spots: [Spot(88, 0)] }, note: "" }.puzzle() is not none
+}
