@@ -31,7 +31,11 @@ pub view Help(on.close) {
       <summary>"Keyboard"</summary>
       <p>"Press a film's number to choose it."</p>
       <shortcuts.Sheet commands={keys.listed}/>
-      <p>"The side view takes finer steps with " <shortcuts.KeyCaps keys="mod+shift+left"/> " and so on."</p>
+      <p>
+        "The side view takes finer steps with "
+        <shortcuts.KeyCaps keys="mod+shift+left"/>
+        " and so on."
+      </p>
     </details>
     <footer><button class="primary" on.click={on.close()}>"Got it"</button></footer>
   </dialog.Dialog>
