@@ -27,12 +27,9 @@ pub fn Bench.has_loose_pins(self) -> Bool { @given is none }
 
 pub fn Bench.turned(self, id: FilmId, steps: Int) -> Bench {
   claim result.given == @given and result.design.spots == @design.spots
-  claim result.design.stack.films
-    == @design.stack.films.map(was => if was.id == id { was.turned(steps) } else { was })
+  claim result.design.stack == @design.stack.turned(id, steps)
 
-  var films = @design.stack
-  films.turn(id, steps)
-  @restacked(films)
+  @restacked(@design.stack.turned(id, steps))
 }
 
 pub fn Bench.moved(self, from: Size, to: Size) -> Bench {

@@ -30,6 +30,8 @@ pub fn Postcard.puzzle(self) -> Puzzle? {
     made.sign.answer == @design.stack and made.sign.patches.map(it => it.spot) == @design.spots
   }
 
+  claim if result is none { survives_every_turn(Sign(@design.stack, @design.spots)) }
+
   target = Sign(@design.stack, @design.spots)
   start = try muddle(target)
   Puzzle(
@@ -40,6 +42,12 @@ pub fn Postcard.puzzle(self) -> Puzzle? {
     tip: "Drag the films to turn them, and reorder the stack, until your window matches theirs.",
     reply: "Message received!",
   )
+}
+
+spec fn survives_every_turn(target: Sign) -> Bool {
+  every held in target.answer.films {
+    every steps in 1..24 { target.is_lit_by(target.answer.turned(held.id, steps)) }
+  }
 }
 
 // The seed is fixed, so that the sender can try the very puzzle that the friend will get.

@@ -59,6 +59,15 @@ pub fn Stack.turn(edit self, id: FilmId, steps: Int) {
   @films[place] = @films[place].turned(steps)
 }
 
+pub fn Stack.turned(self, id: FilmId, steps: Int) -> Stack {
+  claim result.films == @films.map(was => if was.id == id { was.turned(steps) } else { was })
+  claim result.has_same_films_as(self)
+
+  var changed = self
+  changed.turn(id, steps)
+  changed
+}
+
 // Slides one film out, and back in at another place. No film is lost, doubled or turned, and the
 // others keep their order.
 pub fn Stack.move(edit self, from: Size, to: Size) {

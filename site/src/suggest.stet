@@ -32,11 +32,7 @@ pub fn mark_telling_spots(edit work: Design) {
 fn near_misses(answer: Stack) -> List<Stack> {
   var misses = List<Stack>()
   for place, held in answer.films {
-    for steps in [-1, 1, half_turn] {
-      var turned = answer
-      turned.turn(held.id, steps)
-      misses.push(turned)
-    }
+    for steps in [-1, 1, half_turn] { misses.push(answer.turned(held.id, steps)) }
 
     if place == 0 { continue }
     var swapped = answer
