@@ -33,7 +33,7 @@ pub fn Postcard.puzzle(self) -> Puzzle? {
   claim if result is none { survives_every_turn(Sign(@design.stack, @design.spots)) }
 
   target = Sign(@design.stack, @design.spots)
-  start = try muddle(target)
+  start = try (muddle(target) else spoiled_by_one_turn(target))
   Puzzle(
     target,
     start,
@@ -53,6 +53,7 @@ spec fn survives_every_turn(target: Sign) -> Bool {
 // The seed is fixed, so that the sender can try the very puzzle that the friend will get.
 fn muddle(target: Sign) -> Stack? {
   claim if result is some(muddled) { muddled.has_same_films_as(target.answer) }
+  claim if result is some(muddled) { not target.is_lit_by(muddled) }
 
   var rng = random.new(1)
   for _ in 0..20 {
@@ -69,6 +70,23 @@ fn muddle(target: Sign) -> Stack? {
     rng.shuffle(edit films)
     muddled = try Stack.of_films(films)
     if not target.is_lit_by(muddled) { return muddled }
+  }
+
+  none
+}
+
+// Random muddles may all miss a patch that a film covers at just one of its turns.
+fn spoiled_by_one_turn(target: Sign) -> Stack? {
+  claim match result {
+    some(spoiled) => spoiled.has_same_films_as(target.answer) and not target.is_lit_by(spoiled)
+    none => survives_every_turn(target)
+  }
+
+  for held in target.answer.films {
+    for steps in 1..full_turn {
+      tried = target.answer.turned(held.id, steps)
+      if not target.is_lit_by(tried) { return tried }
+    }
   }
 
   none
