@@ -84,3 +84,19 @@ test "two tabs show one window, whoever moves and however, and neither undoes th
     if after != before { expect tabs[1 - who].is_disabled("Undo") }
   }
 }
+
+test "going back in the middle of a drag carries no film, hint or undo step to the other puzzle" {
+  tab = open_tab("/?morning=1")
+  follow_hints(tab)
+  tab.click("Next morning")
+  tab.click("Turn Sail 2 clockwise")
+  left = window_shown(tab)
+  tab.click("Hint")
+  press(tab, 0, -30)
+  point(tab, 40, -30)
+  tab.back()
+  tab.pointer_up()
+  expect tab.is_disabled("Undo") and tab.is_visible("The sign is lit!")
+  tab.forward()
+  expect window_shown(tab) == left and tab.is_disabled("Undo") and tab.count(css(".hint")) == 0
+}
