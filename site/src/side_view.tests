@@ -68,3 +68,10 @@ test "a film that's lined up with the one before takes no light" {
   for _ in 0..2 { tab.click("Turn Disc 1 clockwise") }
   expect stages(tab).last() == "Heart 2 50% lined up"
 }
+
+test "a touch on black beside a bright patch shows the black" {
+  tab = open_tab("/?morning=3")
+  touch(tab, 0, 80.5)
+  expect stages(tab) == ["Daylight 100%", "Disc 1 50% halved", "Disc 2 0% crossed"]
+  expect tab.is_visible("at the crosshairs")
+}
