@@ -1,0 +1,55 @@
+// Which spot a touch asks about, at the smallest, a middling and the largest size of window.
+import random
+import test_tabs { BrowserTab, css, open_tab, wait }
+import ./browsing { follow_hints, touch, window }
+import ./mornings
+import ./pane { Pane }
+import ./plane { Point }
+
+with test_tabs
+
+fn films_shown(tab: BrowserTab) -> List<Text> { tab.texts(css(".stages li + li span")) }
+
+fn films_over(pane: Pane, spot: Point) -> List<Text> { pane.films_at(spot).map(it => it.name()) }
+
+// Patch D has an edge close by on each side. The canvas itself says where its ring and letter are,
+// since nothing else near them is opaque.
+test "all round a patch, the side view has the touched spot's films, except on what's drawn" {
+  set_time_limit(5m)
+  (width, height, is_lit) =
+    each((390, 800, false), (1280, 800, false), (1600, 1100, false), (390, 800, true))
+  tab = open_tab("/?morning=3")
+  tab.set_reduced_motion(true)
+  tab.resize(width, height)
+  if is_lit { follow_hints(tab) }
+  wait(400ms)
+  puzzle = mornings.numbered(3)
+  pane = Pane(if is_lit { puzzle.sign.answer } else { puzzle.start })
+  middle = Point(0, 88)
+  scale = tab.bounding_box(css(window)).width / 220.0
+
+  // The middle of one pixel in each cell of a grid, and its opacity before any crosshairs are
+  // drawn.
+  var rng = random.new(width)
+  samples = List.filled_by(81, i => {
+    left = ((103.0 + 2.0 * (F64(i % 9) + rng.float())) * scale).floor()
+    top = ((187.0 + 2.0 * (F64(i / 9) + rng.float())) * scale).floor()
+    spot = Point((left + 0.5) / scale - 110.0, (top + 0.5) / scale - 110.0)
+    (spot, tab.color_at(css(window), left, top).a)
+  })
+
+  for (spot, opacity) in samples {
+    touch(tab, spot.x, spot.y)
+    means_patch = tab.is_visible("at patch D, which wants 49–51%")
+    is_in_ring = not is_lit and spot.distance_to(middle) <= 3.0
+    is_near_and_alike =
+      spot.distance_to(Point(2, 86)) <= 6.5 and films_over(pane, spot) == films_over(pane, middle)
+    if opacity == 255 or is_in_ring or is_near_and_alike {
+      expect means_patch
+    } else if opacity == 0 {
+      expect not means_patch
+    }
+
+    expect films_shown(tab) == films_over(pane, if means_patch { middle } else { spot })
+  }
+}
