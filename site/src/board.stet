@@ -117,11 +117,12 @@ pub helper board(first: Bench, on.arrange: Design) {
     if moved.film() is some(id) { select(id) } else { look_at(point) }
   }
 
-  pub fn release(pointer: Int) {
+  // `zoom` is that of the patches' letters, or none if they aren't drawn.
+  pub fn release(pointer: Int, zoom: F64?) {
     ended = gesture_of(pointer) else return
     cancel_gesture()
     if ended.film() is some(id) { select(id) }
-    if not ended.is_drag { return look_at(aim(ended.from, @work.spots)) }
+    if not ended.is_drag { return look_at(aim(ended.from, @pane, @work.spots, zoom)) }
     step_to(@current.dragged(ended))
   }
 

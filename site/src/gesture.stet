@@ -3,12 +3,18 @@ import ./angle { radians }
 import ./film { Cut, Film, FilmId }
 import ./pane { Pane }
 import ./plane { Point, half_pane }
-import ./sign { Spot }
+import ./sign { Spot, patch_radius }
 import ./stack { Stack }
 
 // Handles may stick out over the frame, which ends this far from the middle of the pane.
 pub const half_frame = 110.0
 pub const handle_radius = 4.6
+
+// A patch's ring and letter are painted to these sizes, and take a tap just where they're painted.
+pub const ring_radius = patch_radius + 0.4
+pub const ring_width = 1.5
+pub const letter_radius = 3.0
+pub const stud_outline = 0.8
 
 // A handle can be caught from a little way off, and a tap may wobble without becoming a drag.
 const catch_radius = 8.0
@@ -49,12 +55,44 @@ fn distance_to_handle(held: Film, point: Point) -> F64 {
   handle_of(held.cut, F64(held.turn)).distance_to(point)
 }
 
-// The spot that a tap asks about. One on a patch's ring or its letter means the middle of the
-// patch.
-pub fn aim(tap: Point, spots: [Spot]) -> Point {
+// Labels are enlarged in a window that's few pixels wide, where they couldn't otherwise be read.
+pub fn label_zoom(width: F64) -> F64 { (480.0 / width).clamp(0.8, 1.3) }
+
+// The middle of the stud that has a patch's letter.
+pub fn letter_of(spot: Spot, zoom: F64) -> Point {
+  spot.point() + Point(1, -1) * (2.2 + 2.2 * zoom)
+}
+
+// The spot that a tap asks about, which is the middle of a patch or else the very spot tapped.
+// `zoom` is none while the patches' rings and letters aren't drawn.
+pub fn aim(tap: Point, pane: Pane, spots: [Spot], zoom: F64?) -> Point {
+  // Except on a ring or a letter, the side view has just the films that cover the tap.
+  claim spots.any(it => is_on_mark(tap, it, zoom)) or pane.films_at(result) == pane.films_at(tap)
+
+  spec meant = spots.filter(it => is_on_mark(tap, it, zoom) or is_near_and_alike(tap, it, pane))
+  claim if meant.is_empty() {
+    identical(result, tap)
+  } else {
+    any spot in meant { identical(result, spot.point()) }
+  }
+
+  // Where marks overlap, the later one is on top.
+  if spots.last_where(it => is_on_mark(tap, it, zoom)) is some(top) { return top.point() }
+  near = spots.filter(it => is_near_and_alike(tap, it, pane))
+  near.min_by(it => tap.distance_to(it.point()))?.point() else tap
+}
+
+// Whether a tap is on or inside a patch's ring, or on its letter.
+fn is_on_mark(tap: Point, spot: Spot, zoom: F64?) -> Bool {
+  drawn = zoom else return false
+  tap.distance_to(spot.point()) <= ring_radius + ring_width / 2.0
+    or tap.distance_to(letter_of(spot, drawn)) <= letter_radius * drawn + stud_outline / 2.0
+}
+
+fn is_near_and_alike(tap: Point, spot: Spot, pane: Pane) -> Bool {
   toward_letter = Point(2, -2)
-  near = spots.map(spot => spot.point()).filter(it => tap.distance_to(it + toward_letter) <= 6.5)
-  near.min_by(it => tap.distance_to(it)) else tap
+  tap.distance_to(spot.point() + toward_letter) <= 6.5
+    and pane.films_at(tap) == pane.films_at(spot.point())
 }
 
 pub fn Gesture.moved_to(self, point: Point) -> Gesture {

@@ -31,3 +31,10 @@ test "a drag turns by the nearest whole step, even across the bottom of the dial
 
   expect drag.applied_to(stack_of([disc(0, x: 20)])).films[0].turn == turn
 }
+
+test "a letter takes a tap before a patch that's only near, and before a ring that it lies on" {
+  tap = Point(7, -5)
+  neighbor = each(Spot(10, -2), Spot(9, -5))
+  expect aim(tap, Pane(Stack()), [neighbor], 1.3) == neighbor.point()
+  expect aim(tap, Pane(Stack()), [neighbor, Spot(0, 0)], 1.3) == Point(0, 0)
+}

@@ -1,5 +1,5 @@
 import test_tabs { BrowserTab, css, open_tab, wait }
-import ./browsing { point, press, touch }
+import ./browsing { follow_hints, point, press, touch }
 
 with test_tabs
 
@@ -74,4 +74,20 @@ test "a touch on black beside a bright patch shows the black" {
   touch(tab, 0, 80.5)
   expect stages(tab) == ["Daylight 100%", "Disc 1 50% halved", "Disc 2 0% crossed"]
   expect tab.is_visible("at the crosshairs")
+}
+
+test "a touch means a patch if it's near under the same films, or on its letter while that's drawn" {
+  (width, height) = each((390, 800), (1280, 800), (1600, 1100))
+  tab = open_tab("/?morning=3")
+  tab.resize(width, height)
+  for (x, y) in [(5.0, 89.0), (4.5, 81.5)] {
+    touch(tab, x, y)
+    expect stages(tab) == ["Daylight 100%", "Disc 1 50% halved"]
+    expect tab.is_visible("at patch D, which wants 49–51%")
+    tab.click("Close the side view")
+  }
+
+  follow_hints(tab)
+  touch(tab, 4.5, 81.5)
+  expect stages(tab) == ["Daylight 100%", "Disc 1 50% halved", "Disc 2 0% crossed"]
 }

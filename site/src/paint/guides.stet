@@ -2,9 +2,12 @@
 import browser
 import ../angle { full_turn, radians }
 import ../film { Film, FilmId }
-import ../gesture { half_frame, handle_of, handle_radius, handle_reach }
+import ../gesture {
+  half_frame, handle_of, handle_radius, handle_reach, label_zoom, letter_of, letter_radius,
+  ring_radius, ring_width, stud_outline,
+}
 import ../plane { Point, half_pane, ring }
-import ../sign { Patch, patch_letter, patch_radius }
+import ../sign { Patch, patch_letter }
 import ./canvas { Pen, Sheet }
 import ./colors { ink, mint, tag_color }
 import ./strokes { center, circle, fill, follow, hatch, label, polygon, stroke }
@@ -25,8 +28,7 @@ pub fn Guides.paint(self, sheet: Sheet) {
   pen = sheet.pen
   center(pen, sheet.width, half_frame)
 
-  // Labels are enlarged in a small window, where they couldn't otherwise be read.
-  zoom = (480.0 / sheet.width).clamp(0.8, 1.3)
+  zoom = label_zoom(sheet.width)
   swings = @swings.sorted_by(swing => swing.film.id == @selected)
   for swing in swings { paint_edge(pen, swing, swing.film.id == @selected) }
   if swings.last() is some(top) and top.film.id == @selected { paint_dial(pen, top) }
@@ -69,7 +71,7 @@ fn paint_dial(pen: Pen, swing: Swing) {
 
 fn paint_stud(pen: Pen, middle: Point, radius: F64, color: Str) {
   circle(pen, middle, radius)
-  stroke(pen, ink, 0.8)
+  stroke(pen, ink, stud_outline)
   fill(pen, color)
 }
 
@@ -86,11 +88,11 @@ fn paint_handle(pen: Pen, swing: Swing, zoom: F64) {
 fn paint_mark(pen: Pen, mark: Mark, letter: Str, zoom: F64) {
   middle = mark.patch.spot.point()
   color = if mark.is_right { mint } else { "white" }
-  circle(pen, middle, patch_radius + 0.4)
-  stroke(pen, ink, 1.5)
+  circle(pen, middle, ring_radius)
+  stroke(pen, ink, ring_width)
   stroke(pen, color, 0.8)
-  tab = middle + Point(1, -1) * (2.2 + 2.2 * zoom)
-  paint_stud(pen, tab, 3.0 * zoom, color)
+  tab = letter_of(mark.patch.spot, zoom)
+  paint_stud(pen, tab, letter_radius * zoom, color)
   label(pen, letter, tab, 4.4 * zoom, ink)
 }
 

@@ -2,7 +2,7 @@
 import ../angle { full_turn, half_turn }
 import ../board { board }
 import ../film { Film, max_films }
-import ../gesture { half_frame }
+import ../gesture { half_frame, label_zoom }
 import ../paint/canvas { Canvas }
 import ../paint/glass { Glass }
 import ../paint/guides { Guides, Mark, Swing }
@@ -32,7 +32,7 @@ pub view WindowFrame(window: board, patches: List<Patch>, is_bare: Bool = false)
       on.paint={@overlay.paint(value)}
       on.pointerdown={if event.button == 0 { window.press(event.id, point_of(event)) }}
       on.pointermove={window.drag(event.id, point_of(event))}
-      on.pointerup={window.release(event.id)}
+      on.pointerup={window.release(event.id, if is_bare { none } else { label_zoom(event.width) })}
       on.pointercancel={window.cancel_gesture()}
     />
   </div>
