@@ -1,7 +1,7 @@
 // Which spot a touch asks about, at the smallest, a middling and the largest size of window.
 import random
 import test_tabs { BrowserTab, css, open_tab, wait }
-import ./browsing { follow_hints, touch, window }
+import ./browsing { follow_hints, point, press, touch, window }
 import ./mornings
 import ./pane { Pane }
 import ./plane { Point }
@@ -52,4 +52,21 @@ test "all round a patch, the side view has the touched spot's films, except on w
 
     expect films_shown(tab) == films_over(pane, if means_patch { middle } else { spot })
   }
+}
+
+test "a finger that slips a little opens the side view and turns nothing, and a longer drag turns" {
+  tab = open_tab("/?morning=1")
+  tab.resize(390, 800)
+  press(tab, 0, 4)
+  point(tab, 3, 4)
+  tab.pointer_up()
+  expect tab.texts(css(".film")) == ["Disc 1 grain 0°", "Heart 2 grain 30°"]
+  expect tab.is_disabled("Undo")
+  expect tab.texts(css(".stages li"))
+    == ["Daylight 100%", "Disc 1 50% halved", "Heart 2 37.5% 30° off"]
+
+  press(tab, 0, 70)
+  point(tab, 18, 68)
+  tab.pointer_up()
+  expect tab.texts(css(".film")) == ["Disc 1 grain 165°", "Heart 2 grain 30°"]
 }
