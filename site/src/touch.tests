@@ -1,7 +1,7 @@
-// Which spot a touch asks about, at the smallest, a middling and the largest size of window.
+// What counts as a touch, and which spot it asks about, in a small, a middling and a large window.
 import random
 import test_tabs { BrowserTab, css, open_tab, wait }
-import ./browsing { follow_hints, point, press, touch, window }
+import ./browsing { follow_hints, in_frame, point, press, touch, window }
 import ./mornings
 import ./pane { Pane }
 import ./plane { Point }
@@ -69,4 +69,43 @@ test "a finger that slips a little opens the side view and turns nothing, and a 
   point(tab, 18, 68)
   tab.pointer_up()
   expect tab.texts(css(".film")) == ["Disc 1 grain 165°", "Heart 2 grain 30°"]
+}
+
+// The pixels that a finger passes through, counted from where it came down.
+const slips: List<List<(F64, F64)>> = [
+  [(8, 0)],
+  [(0, -8)],
+  [(5, 6)],
+  [(-7, 0), (0, 7), (7, 0)],
+  [(8.5, 0)],
+  [(-6, -6)],
+  [(0, 9), (0, 0)],
+]
+
+// A slip would move a film most beside its pin, and would change the side view beside its edge.
+test "a press is a touch at its first spot exactly if it never strays more than 8 pixels" {
+  set_time_limit(5m)
+  (width, height) = each((390, 800), (1280, 800), (1600, 1100))
+  (address, edge) = each(("/?morning=1", 89.0), ("/?view=workshop", 69.0))
+  tab = open_tab(address)
+  tab.set_reduced_motion(true)
+  tab.resize(width, height)
+  for x in [1.0, edge] {
+    touch(tab, x, 0)
+    when_still = films_shown(tab)
+    expect not when_still.is_empty()
+    (left, top) = in_frame(tab, x, 0)
+    for slip in slips {
+      tab.press("escape")
+      tab.finger_down(css(window), left, top)
+      for (across, down) in slip { tab.finger_move(css(window), left + across, top + down) }
+      tab.finger_up()
+      if slip.all(((across, down)) => across.hypot(down) <= 8.0) {
+        expect films_shown(tab) == when_still and tab.is_disabled("Undo")
+      } else {
+        expect tab.count(css(".stages")) == 0
+        tab.press("ctrl+z")
+      }
+    }
+  }
 }
