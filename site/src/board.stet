@@ -3,7 +3,7 @@ import extra/undo
 import ./bench { Bench }
 import ./design { Design }
 import ./film { FilmId }
-import ./gesture { Gesture, aim, grip_at }
+import ./gesture { Gesture, Pixel, aim, grip_at }
 import ./hint { Hint }
 import ./pane { Pane }
 import ./plane { Point }
@@ -104,14 +104,14 @@ pub helper board(first: Bench, on.arrange: Design) {
   }
 
   // A second finger is ignored while the first is down.
-  pub fn press(pointer: Int, point: Point) {
+  pub fn press(pointer: Int, point: Point, pixel: Pixel) {
     if @held is some(other) and other.pointer != pointer { return }
     grip = grip_at(@pane, point, @selected, has_loose_pins: @current.has_loose_pins())
-    @held = Gesture { pointer, grip, from: point, to: point }
+    @held = Gesture { pointer, grip, first_pixel: pixel, from: point, to: point }
   }
 
-  pub fn drag(pointer: Int, point: Point) {
-    moved = gesture_of(pointer)?.moved_to(point) else return
+  pub fn drag(pointer: Int, point: Point, pixel: Pixel) {
+    moved = gesture_of(pointer)?.moved_to(point, pixel) else return
     @held = moved
     if not moved.is_drag { return }
     if moved.film() is some(id) { select(id) } else { look_at(point) }

@@ -16,13 +16,25 @@ pub const ring_width = 1.5
 pub const letter_radius = 3.0
 pub const stud_outline = 0.8
 
-// A handle can be caught from a little way off, and a tap may wobble without becoming a drag.
+// A handle can be caught from a little way off.
 const catch_radius = 8.0
-const wobble = 2.5
+
+// A finger wobbles as far in a small window as in a large one, so this is in CSS pixels.
+const wobble = 8.0
+
+// A place on the screen, in CSS pixels.
+pub data Pixel { x: F64, y: F64 }
 
 pub type Grip = probing | turning(FilmId) | carrying(FilmId)
 
-pub data Gesture { pointer: Int, grip: Grip, from: Point, to: Point, is_drag: Bool = false }
+pub data Gesture {
+  pointer: Int,
+  grip: Grip,
+  first_pixel: Pixel,
+  from: Point,
+  to: Point,
+  is_drag: Bool = false,
+}
 
 // A handle is at the top of its film, or nearer if it would otherwise swing out of the frame.
 pub fn handle_reach(cut: Cut) -> F64 {
@@ -95,10 +107,12 @@ fn is_near_and_alike(tap: Point, spot: Spot, pane: Pane) -> Bool {
     and pane.films_at(tap) == pane.films_at(spot.point())
 }
 
-pub fn Gesture.moved_to(self, point: Point) -> Gesture {
-  claim result.grip == @grip
+pub fn Gesture.moved_to(self, point: Point, pixel: Pixel) -> Gesture {
+  claim result.grip == @grip and identical(result.from, @from)
+  claim if @is_drag { result.is_drag }
 
-  Gesture { ..self, to: point, is_drag: @is_drag or @from.distance_to(point) > wobble }
+  strayed = (pixel.x - @first_pixel.x).hypot(pixel.y - @first_pixel.y)
+  Gesture { ..self, to: point, is_drag: @is_drag or strayed > wobble }
 }
 
 pub fn Gesture.film(self) -> FilmId? {
@@ -114,6 +128,9 @@ pub fn Gesture.applied_to(self, take films: Stack) -> Stack {
   claim result.films.size == old films.films.size
   claim every i, was in old films.films { @film() == was.id or result.films[i] == was }
   claim @grip is :carrying(_) or result.has_same_films_as(old films)
+
+  // A touch never turns or moves a film.
+  claim @is_drag or result == old films
 
   if @is_drag and @film() is some(id) and films.film(id) is some(held) {
     pin = held.cut.pin()

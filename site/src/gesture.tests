@@ -24,6 +24,7 @@ test "a drag turns by the nearest whole step, even across the bottom of the dial
   drag = Gesture {
     pointer: 0,
     grip: :turning(1),
+    first_pixel: Pixel { x: 0, y: 0 },
     from: Point(20, 0) + Point.toward(F64(from).to_radians(), 30),
     to: Point(20, 0) + Point.toward(F64(to).to_radians(), 70),
     is_drag: true,

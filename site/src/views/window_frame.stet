@@ -2,7 +2,7 @@
 import ../angle { full_turn, half_turn }
 import ../board { board }
 import ../film { Film, max_films }
-import ../gesture { half_frame, label_zoom }
+import ../gesture { Pixel, half_frame, label_zoom }
 import ../paint/canvas { Canvas }
 import ../paint/glass { Glass }
 import ../paint/guides { Guides, Mark, Swing }
@@ -30,8 +30,8 @@ pub view WindowFrame(window: board, patches: List<Patch>, is_bare: Bool = false)
       aria-label="Your window"
       shows={@overlay}
       on.paint={@overlay.paint(value)}
-      on.pointerdown={if event.button == 0 { window.press(event.id, point_of(event)) }}
-      on.pointermove={window.drag(event.id, point_of(event))}
+      on.pointerdown={if event.button == 0 { window.press(event.id, point_of(event), pixel_of(event)) }}
+      on.pointermove={window.drag(event.id, point_of(event), pixel_of(event))}
       on.pointerup={window.release(event.id, if is_bare { none } else { label_zoom(event.width) })}
       on.pointercancel={window.cancel_gesture()}
     />
@@ -41,6 +41,8 @@ pub view WindowFrame(window: board, patches: List<Patch>, is_bare: Bool = false)
 fn point_of(event: PointerEvent) -> Point {
   Point(event.x / event.width - 0.5, event.y / event.height - 0.5) * (2.0 * half_frame)
 }
+
+fn pixel_of(event: PointerEvent) -> Pixel { Pixel { x: event.client_x, y: event.client_y } }
 
 // Eases each outline toward its film's turn. The light doesn't wait, and is always that of whole
 // steps.
