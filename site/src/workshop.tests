@@ -201,3 +201,15 @@ test "after any other step, a slide is a step of its own, and leaves nothing to 
     expect draft(tab) == before
   }
 }
+
+test "a slide that ends where it began takes no Undo, and leaves Redo" {
+  tab = open_tab("/?view=workshop")
+  tab.click("Turn Leaf 2 clockwise")
+  tab.click("Disc 4")
+  slide_there_and_back(tab)
+  tab.click("Undo")
+  expect tab.texts(css(".film"))[1] == "Leaf 2 grain 30°"
+  slide_there_and_back(tab)
+  tab.click("Redo")
+  expect tab.texts(css(".film"))[1] == "Leaf 2 grain 45°"
+}
