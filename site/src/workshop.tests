@@ -213,3 +213,45 @@ test "a slide that ends where it began takes no Undo, and leaves Redo" {
   tab.click("Redo")
   expect tab.texts(css(".film"))[1] == "Leaf 2 grain 45°"
 }
+
+// One press that passes through these shares of the slider's length.
+fn slide_through(tab: BrowserTab, slider: Str, shares: [F64]) {
+  width = tab.bounding_box(slider).width
+  tab.point_at(slider, width * shares[0], 8)
+  tab.pointer_down()
+  for share in shares[1..] { tab.point_at(slider, width * share, 8) }
+  tab.pointer_up()
+}
+
+test "on every slider, Undo and Redo have a step for just those slides that end somewhere new" {
+  set_time_limit(5m)
+  tab = open_tab("/?view=workshop")
+  tab.set_reduced_motion(true)
+  tab.click("Turn Leaf 2 clockwise")
+  sliders = tab.texts(css("label:has(input[type=range])"))
+  expect sliders.has("Size")
+  for slider in sliders {
+    tab.reload()
+    var seen: List<Text> = [draft(tab)]
+    for shares in [[0.3, 0.9, 0.2], [0.2, 0.8, 0.2], [0.4, 0.2, 0.8], [0.8, 0.4, 0.2]] {
+      slide_through(tab, slider, shares)
+      if draft(tab) != seen.last() { seen.push(draft(tab)) }
+    }
+
+    expect seen.size == 4
+    tab.click("Undo")
+    slide_through(tab, slider, [0.8, 0.2, 0.8])
+    for earlier in reverse seen[..2] {
+      tab.click("Undo")
+      expect draft(tab) == earlier
+    }
+
+    expect tab.is_disabled("Undo")
+    for later in seen[1..] {
+      tab.click("Redo")
+      expect draft(tab) == later
+    }
+
+    expect tab.is_disabled("Redo")
+  }
+}
