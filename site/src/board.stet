@@ -14,8 +14,10 @@ pub helper board(first: Bench, on.arrange: Design) {
   pub var probe: Point? = none  // This is the spot that the side view shows.
   var chosen: FilmId? = none
   var held: Gesture? = none
-  var is_sliding = false
   var history = undo.History<Bench>.new()
+
+  // Where a slide began, for as long as it's somewhere else. It enters the history when it ends.
+  var slid_from: Bench? = none
 
   pub live work = @current.design
   pub live stack = @work.stack
@@ -30,8 +32,8 @@ pub helper board(first: Bench, on.arrange: Design) {
   pub live shown = if @held is some(held) { @current.dragged(held).design.stack } else { @stack }
   pub live pane = Pane(@shown)
   pub live is_pressed = @held is not none
-  pub live can_undo = @history.can_undo()
-  pub live can_redo = @history.can_redo()
+  pub live can_undo = @slid_from is not none or @history.can_undo()
+  pub live can_redo = @slid_from is none and @history.can_redo()
 
   pub fn select(id: FilmId) { @chosen = id }
 
@@ -63,29 +65,37 @@ pub helper board(first: Bench, on.arrange: Design) {
 
   pub fn change_to(take next: Design) { step_to(@current.redesigned(next)) }
 
-  // One slide is one step to undo, however many values it passes through. A browser doesn't always
-  // report the end of a slide, so any other change ends it too.
+  // One slide is one step to undo, however many values it passes through, or none if it ends where it
+  // began. A browser doesn't always report the end of a slide, so any other change ends it too.
   pub fn slide_to(take films: Stack) {
     next = @current.redesigned(Design { ..@work, stack: films })
     if next == @current { return }
-    step_to(next, joins_last_step: @is_sliding)
-    @is_sliding = true
+    began = @slid_from else @current
+    @slid_from = if next == began { none } else { began }
+    @current = next
+    finish_change()
   }
 
-  pub fn end_slide() { @is_sliding = false }
+  pub fn end_slide() {
+    @history.record(@slid_from else return)
+    @slid_from = none
+  }
 
-  fn step_to(take next: Bench, joins_last_step: Bool = false) {
+  fn step_to(take next: Bench) {
     if next == @current { return }
-    if not joins_last_step { @history.record(@current) }
+    end_slide()
+    @history.record(@current)
     @current = next
     finish_change()
   }
 
   pub fn step_back() {
+    end_slide()
     if @history.undo(edit @current) { finish_change() }
   }
 
   pub fn step_forward() {
+    end_slide()
     if @history.redo(edit @current) { finish_change() }
   }
 
@@ -99,7 +109,6 @@ pub helper board(first: Bench, on.arrange: Design) {
 
   fn finish_change() {
     cancel_gesture()
-    end_slide()
     on.arrange(@work)
   }
 

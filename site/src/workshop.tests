@@ -186,6 +186,7 @@ test "after any other step, a slide is a step of its own, and leaves nothing to 
   tab = open_tab("/?view=workshop")
   tab.set_reduced_motion(true)
   touch(tab, 50, 0)
+  tab.click("Turn Leaf 2 clockwise")  // This is for the first step to undo.
   steps = [
     "Undo", "Mark this spot", "Choose for me", "Unmark patch A", "Turn Leaf 2 clockwise",
     "Add a star", "Take it down",
