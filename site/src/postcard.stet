@@ -5,8 +5,9 @@ import random
 import ./angle { full_turn }
 import ./design { Design }
 import ./film { Film }
+import ./pane { Pane }
 import ./puzzle { Puzzle }
-import ./sign { Sign }
+import ./sign { Sign, Spot }
 import ./stack { Stack }
 
 pub const max_note_length = 120
@@ -15,7 +16,30 @@ pub type Note = Text where it.char_count() <= max_note_length
 
 pub data Postcard is Json { design: Design, note: Note }
 
-pub fn Postcard.code(self) -> Text { codec.base64_url(json.encode(self)) }
+// A link for a friend, or why there's none.
+pub type Offer = link(code: Text) | on_edges(spots: List<Spot>) | no_puzzle
+
+pub fn Postcard.offer(self) -> Offer {
+  spec uneven = @design.spots.filter(it => it.is_on_edge(Pane(@design.stack)))
+  claim match result {
+    :on_edges(named) => not uneven.is_empty() and named == uneven
+    :no_puzzle => uneven.is_empty() and @puzzle() is none
+    :link(code) => uneven.is_empty() and @puzzle() is not none and code == @code()
+  }
+
+  // No friend is asked for a band that's more than three percentage points wide.
+  claim if result is :link(_) and @puzzle() is some(made) {
+    every patch in made.sign.patches { patch.band.high - patch.band.low <= 3 }
+  }
+
+  pane = Pane(@design.stack)
+  on_edges = @design.spots.filter(it => it.is_on_edge(pane))
+  if not on_edges.is_empty() { return :on_edges(on_edges) }
+  if @puzzle() is none { :no_puzzle } else { :link(@code()) }
+}
+
+// This is private, so that every link comes from `offer`.
+fn Postcard.code(self) -> Text { codec.base64_url(json.encode(self)) }
 
 // Reading tests every limit of the types, so a damaged or forged link can't break a rule.
 pub fn Postcard.from_code(code: Str) -> Postcard? {

@@ -59,3 +59,12 @@ test "a sign that only one turn puts out is still a puzzle" {
   stack = stack_of([Cut { shape: :petal, radius: 96 }])
   expect Postcard { design: Design { stack, spots: [Spot(88, 0)] }, note: "" }.puzzle() is not none
 }
+
+test "a patch on an edge stops the link, even of a sign that isn't a puzzle" {
+  expect card(Spot(0, 0)).offer() == :link(card(Spot(0, 0)).code())
+  expect card(Spot(90, 90)).offer() == :no_puzzle
+  expect card(Spot(50, 0)).offer() == :on_edges([Spot(50, 0)])
+
+  lone = Postcard { design: Design { stack: stack_of([disc(0)]), spots: [Spot(50, 0)] }, note: "" }
+  expect lone.puzzle() is none and lone.offer() == :on_edges([Spot(50, 0)])
+}

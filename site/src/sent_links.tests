@@ -117,6 +117,19 @@ test "hints light a sent sign whose patch touches an edge" with test_tabs {
   expect tab.is_visible("The sign is lit!")
 }
 
+test "a sent sign with a patch across an edge still opens, and hints light it" with test_tabs {
+  set_time_limit(2m)
+  tab = open_tab("/?sign={petal_to_fish.trim()}")
+  tab.set_reduced_motion(true)
+  expect tab.texts(css(".wanted"))[0] == "wants 11–51%"
+  expect tab.texts(css(".film")) == [
+    "Petal 1 grain 90°", "Square 4 grain 60°", "Cup 6 grain 90°", "Hull 3 grain 30°",
+    "Fish 5 grain 45°", "Wisp 2 grain 60°", "Sail 7 grain 165°",
+  ]
+  follow_hints(tab)
+  expect tab.is_visible("The sign is lit!")
+}
+
 // A checksum of a shape's outline on the pane, at every turn, to a ten-thousandth of a unit.
 fn outline_checksum(shape: Shape) -> Text {
   var sum: u32 = 0

@@ -101,6 +101,15 @@ spec fn is_found(brightness: Int, pane: Pane, spot: Spot) -> Bool {
     })
 }
 
+// An edge with equal light on both sides doesn't count.
+pub fn Spot.is_on_edge(self, pane: Pane) -> Bool {
+  spec middle = pane.brightness_at(@point())
+  claim result == not is_all_between(middle, middle, pane, self)
+
+  reading = measure(pane, self)
+  reading.darkest != reading.brightest
+}
+
 pub data Patch { spot: Spot, band: Band }
 
 // A patch that asks for the light which this pane has there.

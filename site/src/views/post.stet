@@ -5,6 +5,7 @@ import storage
 import widgets/dialog
 import ../design { Design }
 import ../postcard { Note, Postcard, max_note_length }
+import ../sign { Spot, patch_letter }
 import ./play { Play }
 import ./shell { Shell }
 
@@ -17,18 +18,35 @@ pub view SendButton(work: Design) {
   if @is_open {
     <dialog.Dialog aria-label="Send your sign" on.close={@is_open = false}>
       card = Postcard { design: copy work, note: @note.value }
-      if card.puzzle() is none {
-        <h2>"It isn't a puzzle yet"</h2>
-        <p>
-          "A friend would have nothing to do. Mark a spot where two films overlap, or "
-          "press “Choose for me”."
-        </p>
-        <footer><button on.click={@is_open = false}>"Close"</button></footer>
-      } else {
-        <Envelope code={card.code()} on.close={@is_open = false}/>
+      match card.offer() {
+        :on_edges(spots) => {
+          <h2>{edge_warning(spots, work.spots)}</h2>
+          <p>"Your friend needs one brightness to match. Move a film or unmark the patch."</p>
+          <footer><button on.click={@is_open = false}>"Close"</button></footer>
+        }
+        :no_puzzle => {
+          <h2>"It isn't a puzzle yet"</h2>
+          <p>
+            "A friend would have nothing to do. Mark a spot where two films overlap, or "
+            "press “Choose for me”."
+          </p>
+          <footer><button on.click={@is_open = false}>"Close"</button></footer>
+        }
+        :link(code) => <Envelope code={code} on.close={@is_open = false}/>
       }
     </dialog.Dialog>
   }
+}
+
+fn edge_warning(on_edges: [Spot], marked: [Spot]) -> Text {
+  var letters = List<Text>()
+  for i, spot in marked {
+    if on_edges.has(spot) { letters.push(patch_letter(i)) }
+  }
+
+  last = letters.pop() else panic("no patch is on an edge")
+  if letters.is_empty() { return "Patch {last} is on an edge" }
+  "Patches {letters.join(", ")} and {last} are each on an edge"
 }
 
 view Envelope(code: Str, on.close) {
