@@ -1,6 +1,6 @@
 // Homemade patches that an edge crosses.
-import test_tabs { BrowserTab, css, open_tab }
-import ./browsing { touch }
+import test_tabs { BrowserTab, css, open_tab, wait }
+import ./browsing { in_frame, point, press, touch, window }
 
 with test_tabs
 
@@ -34,12 +34,15 @@ fn try_to_send(tab: BrowserTab) -> Text {
 test "a sign can't be sent while the light differs across a patch" {
   set_time_limit(2m)
   tab = mark_crossed_discs([0, 50])
+  expect tab.texts(css(".marks li")) == ["A 0–1%", "B on an edge"]
   expect try_to_send(tab) == "Patch B is on an edge"
   tab.type("Size", "60")
+  expect tab.texts(css(".marks li")) == ["A 0–1%", "B 0–1%"]
   expect try_to_send(tab) == "Send your sign"
   tab.click("Undo")
   expect try_to_send(tab) == "Patch B is on an edge"
   tab.type("Grain", "0")
+  expect tab.texts(css(".marks li")) == ["A 49–51%", "B 49–51%"]
   expect try_to_send(tab) == "Send your sign"
 }
 
@@ -54,4 +57,26 @@ test "each patch on an edge is named, until another tab has unmarked the last" {
   expect tab.texts(css("dialog h2")) == ["Patches B and C are each on an edge"]
   for _ in 0..2 { other.click("Unmark patch B") }
   expect tab.is_visible("Try it")
+}
+
+fn is_ring_green(tab: BrowserTab, x: F64) -> Bool {
+  wait(400ms)
+  (left, top) = in_frame(tab, x - 2.1, 2.1)
+  color = tab.color_at(css(window), left, top)
+  color.g - color.r > 50
+}
+
+test "a patch's row, ring and side view follow an edge that's dragged onto it" {
+  set_time_limit(2m)
+  tab = mark_crossed_discs([0, 30])
+  expect tab.texts(css(".marks .right")) == ["A 0–1%", "B 0–1%"] and is_ring_green(tab, 30)
+  expect tab.is_visible("at patch B, which wants 0–1%")
+  press(tab, 0, 20)
+  point(tab, -20, 20)
+  expect tab.texts(css(".marks li")) == ["A 0–1%", "B on an edge"]
+  expect tab.texts(css(".marks .right")) == ["A 0–1%"]
+  expect is_ring_green(tab, 0) and not is_ring_green(tab, 30)
+  expect tab.is_visible("at patch B, which is on an edge")
+  tab.press("escape")
+  expect tab.count(css(".marks .right")) == 2 and is_ring_green(tab, 30)
 }

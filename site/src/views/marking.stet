@@ -6,7 +6,7 @@ import ../design { Design, max_spots, nearest_spot }
 import ../sign { Patch, Spot, patch_letter }
 import ../suggest { mark_telling_spots }
 
-pub view Marking(window: board, patches: List<Patch>) {
+pub view Marking(window: board, patches: List<Patch>, on_edges: List<Spot>) {
   live touched = window.probe.map(point => nearest_spot(point))
   live can_mark = @touched is some(spot) and window.work.can_mark(spot)
 
@@ -37,9 +37,10 @@ pub view Marking(window: board, patches: List<Patch>) {
     </div>
     <ul class="marks" tabindex="-1">
       for i, patch in patches key i {
-        <li class="right">
+        is_on_edge = on_edges.has(patch.spot)
+        <li class.right={not is_on_edge}>
           <b class="letter">{patch_letter(i)}</b>
-          " {patch.band.text()}"
+          if is_on_edge { " on an edge" } else { " {patch.band.text()}" }
           <button
             class="icon ghost small"
             aria-label="Unmark patch {patch_letter(i)}"

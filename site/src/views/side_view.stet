@@ -6,13 +6,13 @@ import ../paint/beam { Beam }
 import ../paint/colors { tag_color }
 import ../pane { Stage }
 import ../plane { Point }
-import ../sign { Patch, patch_letter }
+import ../sign { Patch, Spot, patch_letter }
 
-pub view SideView(window: board, patches: List<Patch>) {
+pub view SideView(window: board, patches: List<Patch>, on_edges: List<Spot> = []) {
   <section class="side-view" aria-label="Side view" tabindex="-1">
     if window.probe is some(spot) {
       <header>
-        <h2>"Side view " <small>{place_name(spot, patches)}</small></h2>
+        <h2>"Side view " <small>{place_name(spot, patches, on_edges)}</small></h2>
         <button
           class="icon ghost small"
           aria-label="Close the side view"
@@ -45,8 +45,9 @@ pub view Stages(stages: List<Stage>) {
   </ol>
 }
 
-fn place_name(spot: Point, patches: [Patch]) -> Text {
+fn place_name(spot: Point, patches: [Patch], on_edges: [Spot]) -> Text {
   i = patches.find_where(patch => patch.spot.point() == spot) else return "at the crosshairs"
+  if on_edges.has(patches[i].spot) { return "at patch {patch_letter(i)}, which is on an edge" }
   "at patch {patch_letter(i)}, which wants {patches[i].band.text()}"
 }
 

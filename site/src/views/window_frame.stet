@@ -8,14 +8,18 @@ import ../paint/glass { Glass }
 import ../paint/guides { Guides, Mark, Swing }
 import ../pane { Layer, Pane }
 import ../plane { Point }
-import ../sign { Patch }
+import ../sign { Patch, Spot }
 
-// A window that `is_bare` has no marks on it, so that its sign can be admired.
-pub view WindowFrame(window: board, patches: List<Patch>, is_bare: Bool = false) {
+// A window that `is_bare` has no marks on it, so that its sign can be admired. The workshop's
+// patches that are `on_edges` can't be sent, so they're never right.
+pub view WindowFrame(window: board, patches: List<Patch>, on_edges: List<Spot> = [], is_bare: Bool = false) {
   live motion = swinging(window.shown.films)
   live layers =
     @motion.swings.map(it => Layer { film: it.film, outline: it.film.cut.outline(it.turn) })
-  live marks = patches.map(patch => Mark { patch, is_right: patch.judge(window.pane) == :right })
+  live marks = patches.map(patch => Mark {
+    patch,
+    is_right: not on_edges.has(patch.spot) and patch.judge(window.pane) == :right,
+  })
   live overlay = if is_bare {
     Guides { probe: window.probe }
   } else {

@@ -27,17 +27,18 @@ pub view Workshop() {
     storage.slot("draft", Design { stack: stack_of_pieces(sample) }, on.outside_change: catch_up())
   live window = board(Bench.for_workshop(@draft.value), on.arrange: @draft.set(value))
   live patches = @window.work.spots.map(spot => Patch.matching(@window.pane, spot))
+  live on_edges = @window.work.spots.filter(spot => spot.is_on_edge(@window.pane))
 
   fn catch_up() { @window.adopt(@draft.value) }
 
   <Room title="Cut your own" window={@window}>
     <div class="column">
       <ShapeTray window={@window}/>
-      <Marking window={@window} patches={@patches}/>
+      <Marking window={@window} patches={@patches} on_edges={@on_edges}/>
     </div>
     <div class="column">
-      <WindowFrame window={@window} patches={@patches}/>
-      <SideView window={@window} patches={@patches}/>
+      <WindowFrame window={@window} patches={@patches} on_edges={@on_edges}/>
+      <SideView window={@window} patches={@patches} on_edges={@on_edges}/>
     </div>
     <div class="column">
       <CutControls window={@window}/>
