@@ -70,7 +70,7 @@ test "a save from the first version is restored, unless a film in it has another
 
 test "two tabs show one window, whoever moves and however, and neither undoes the other's move" {
   set_time_limit(5m)
-  address = each("/?morning=5", "/?view=workshop")
+  address = each("/?morning=5", "/?view=workshop", "/?sign={house_to_cat.trim()}")
   tabs = [open_tab(address), open_tab(address)]
   for tab in tabs { tab.set_reduced_motion(true) }
   var rng = random.new(4)

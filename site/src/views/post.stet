@@ -5,6 +5,7 @@ import storage
 import widgets/dialog
 import ../design { Design }
 import ../postcard { Note, Postcard, max_note_length }
+import ../saved
 import ../sign { Spot, patch_letter }
 import ./play { Play }
 import ./shell { Shell }
@@ -87,7 +88,7 @@ pub view Received(code: Str) {
   live opened = Postcard.from_code(code)?.puzzle()
 
   if @opened is some(puzzle) {
-    <Play key={code} puzzle={puzzle} kept={puzzle.start} byline="From a friend">
+    <Play key={code} puzzle={puzzle} kept={saved.from_friends.window(code, puzzle)} byline="From a friend" on.arrange={saved.record_link(code, value)}>
       <a class="button" href="?view=workshop"><Icon name={icons.scissors}/>"Cut a reply"</a>
     </Play>
   } else {
