@@ -80,3 +80,14 @@ test "a patch's row, ring and side view follow an edge that's dragged onto it" {
   tab.press("escape")
   expect tab.count(css(".marks .right")) == 2 and is_ring_green(tab, 30)
 }
+
+// On a tablet the rows are above the window, so one that grew could move it in mid-drag.
+test "a row is no taller on an edge" {
+  set_time_limit(2m)
+  tab = mark_crossed_discs([-50, 50])
+  tab.resize(768, 800)
+  on_edges = tab.bounding_box(css(".marks")).height
+  expect tab.count(css(".marks .right")) == 0 and not tab.overflows_horizontally(css(".marks"))
+  tab.type("Size", "60")
+  expect tab.count(css(".marks .right")) == 2 and tab.bounding_box(css(".marks")).height == on_edges
+}

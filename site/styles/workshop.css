@@ -50,3 +50,6 @@
   border-radius: 8px;
   background: var(--card);
 }
+
+/* "On an edge" keeps to one line, so that the rows don't jump as a film is dragged. */
+.marks li:not(.right) { font-size: 0.75rem; white-space: nowrap }
