@@ -65,8 +65,8 @@ pub helper board(first: Bench, on.arrange: Design) {
 
   pub fn change_to(take next: Design) { step_to(@current.redesigned(next)) }
 
-  // One slide is one step to undo, however many values it passes through, or none if it ends where it
-  // began. A browser doesn't always report the end of a slide, so any other change ends it too.
+  // One slide is one step to undo, however many values it passes through, or none if it ends where
+  // it began. A browser doesn't always report the end of a slide, so any other change ends it too.
   pub fn slide_to(take films: Stack) {
     next = @current.redesigned(Design { ..@work, stack: films })
     if next == @current { return }

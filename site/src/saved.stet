@@ -17,6 +17,4 @@ live mailbox_slot = storage.slot("mailbox", Mailbox {}, from_text: mailbox.from_
 
 pub live from_friends = @mailbox_slot.value
 
-pub fn record_link(code: Str, stack: Stack) {
-  @mailbox_slot.change(it => it.record(code, stack))
-}
+pub fn record_link(code: Str, stack: Stack) { @mailbox_slot.change(it => it.record(code, stack)) }

@@ -88,7 +88,13 @@ pub view Received(code: Str) {
   live opened = Postcard.from_code(code)?.puzzle()
 
   if @opened is some(puzzle) {
-    <Play key={code} puzzle={puzzle} kept={saved.from_friends.window(code, puzzle)} byline="From a friend" on.arrange={saved.record_link(code, value)}>
+    <Play
+      key={code}
+      puzzle={puzzle}
+      kept={saved.from_friends.window(code, puzzle)}
+      byline="From a friend"
+      on.arrange={saved.record_link(code, value)}
+    >
       <a class="button" href="?view=workshop"><Icon name={icons.scissors}/>"Cut a reply"</a>
     </Play>
   } else {

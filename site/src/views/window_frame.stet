@@ -12,7 +12,12 @@ import ../sign { Patch, Spot }
 
 // A window that `is_bare` has no marks on it, so that its sign can be admired. The workshop's
 // patches that are `on_edges` can't be sent, so they're never right.
-pub view WindowFrame(window: board, patches: List<Patch>, on_edges: List<Spot> = [], is_bare: Bool = false) {
+pub view WindowFrame(
+  window: board,
+  patches: List<Patch>,
+  on_edges: List<Spot> = [],
+  is_bare: Bool = false,
+) {
   live motion = swinging(window.shown.films)
   live layers =
     @motion.swings.map(it => Layer { film: it.film, outline: it.film.cut.outline(it.turn) })
@@ -20,6 +25,7 @@ pub view WindowFrame(window: board, patches: List<Patch>, on_edges: List<Spot> =
     patch,
     is_right: not on_edges.has(patch.spot) and patch.judge(window.pane) == :right,
   })
+
   live overlay = if is_bare {
     Guides { probe: window.probe }
   } else {
@@ -34,7 +40,9 @@ pub view WindowFrame(window: board, patches: List<Patch>, on_edges: List<Spot> =
       aria-label="Your window"
       shows={@overlay}
       on.paint={@overlay.paint(value)}
-      on.pointerdown={if event.button == 0 { window.press(event.id, point_of(event), pixel_of(event)) }}
+      on.pointerdown={
+        if event.button == 0 { window.press(event.id, point_of(event), pixel_of(event)) }
+      }
       on.pointermove={window.drag(event.id, point_of(event), pixel_of(event))}
       on.pointerup={window.release(event.id, if is_bare { none } else { label_zoom(event.width) })}
       on.pointercancel={window.cancel_gesture()}
