@@ -1,11 +1,14 @@
 import json { Json }
 import ./film { Cut, Film, FilmId, max_films }
 
-// The films in a window, in the order that the light meets them.
-pub type Stack { pub readonly films: List<Film> }
+// The films that hang in a window, in the order that the light meets them, and those that lie on
+// its sill, by number.
+pub type Stack { pub readonly films: List<Film>, pub readonly sill: List<Film> = [] }
   claim has_distinct_ids(@films)
+  claim is_by_number(@sill) and share_no_id(@films, @sill)
 
-pub Stack is Json
+// An empty sill isn't written, so a sign without spares has the link that it always had.
+pub Stack is Json { omits_defaults = true }
 
 fn has_distinct_ids(films: [Film]) -> Bool {
   every later in 0..films.size {
@@ -13,18 +16,44 @@ fn has_distinct_ids(films: [Film]) -> Bool {
   }
 }
 
-pub fn Stack.new() -> Stack { Stack { films: [] } }
-
-pub fn Stack.of_films(take films: List<Film>) -> Stack? {
-  if has_distinct_ids(films) { Stack { films } } else { none }
+fn is_by_number(films: [Film]) -> Bool {
+  every later in 0..films.size {
+    every earlier in 0..later { films[earlier].id < films[later].id }
+  }
 }
 
+fn share_no_id(films: [Film], others: [Film]) -> Bool {
+  films.all(one => { others.all(other => one.id != other.id) })
+}
+
+pub fn Stack.new() -> Stack { Stack { films: [] } }
+
+// This is none if two films have the same number.
+pub fn Stack.of_films(take films: List<Film>, take sill: List<Film> = []) -> Stack? {
+  sill.sort_by(it => it.id)
+  if has_distinct_ids(films) and is_by_number(sill) and share_no_id(films, sill) {
+    Stack { films, sill }
+  } else {
+    none
+  }
+}
+
+// This finds only a film that's hanging.
 pub fn Stack.film(self, id: FilmId) -> Film? {
   claim every it in @films { it.id != id or result == it }
   claim if result is some(found) { found.id == id and @films.has(found) }
 
   @films.first_where(it => it.id == id)
 }
+
+pub fn Stack.on_sill(self, id: FilmId) -> Film? {
+  claim every it in @sill { it.id != id or result == it }
+  claim if result is some(found) { found.id == id and @sill.has(found) }
+
+  @sill.first_where(it => it.id == id)
+}
+
+pub fn Stack.anywhere(self, id: FilmId) -> Film? { @film(id) else @on_sill(id) }
 
 pub fn Stack.place_of(self, id: FilmId) -> Size? {
   claim every place, it in @films { it.id != id or result == place }
@@ -33,11 +62,13 @@ pub fn Stack.place_of(self, id: FilmId) -> Size? {
   @films.find_where(it => it.id == id)
 }
 
-// Whether the two differ only in how their films are turned and ordered.
+// Whether the two differ only in how their films are turned and ordered, and which of them hang.
 pub fn Stack.has_same_films_as(self, other: Stack) -> Bool {
-  claim result == (are_among(@films, other.films) and are_among(other.films, @films))
+  spec ours = @films + @sill
+  spec theirs = other.films + other.sill
+  claim result == (are_among(ours, theirs) and are_among(theirs, ours))
 
-  every id in 1..=max_films { @film(id)?.cut == other.film(id)?.cut }
+  every id in 1..=max_films { @anywhere(id)?.cut == other.anywhere(id)?.cut }
 }
 
 spec fn are_among(films: [Film], others: [Film]) -> Bool {
@@ -53,7 +84,7 @@ pub fn Stack.turn(edit self, id: FilmId, steps: Int) {
     @films[i] == if was.id == id { was.turned(steps) } else { was }
   }
 
-  claim @has_same_films_as(old self)
+  claim @sill == old @sill and @has_same_films_as(old self)
 
   place = @place_of(id) else return
   @films[place] = @films[place].turned(steps)
@@ -61,7 +92,7 @@ pub fn Stack.turn(edit self, id: FilmId, steps: Int) {
 
 pub fn Stack.turned(self, id: FilmId, steps: Int) -> Stack {
   claim result.films == @films.map(was => if was.id == id { was.turned(steps) } else { was })
-  claim result.has_same_films_as(self)
+  claim result.sill == @sill and result.has_same_films_as(self)
 
   var changed = self
   changed.turn(id, steps)
@@ -77,6 +108,7 @@ pub fn Stack.move(edit self, from: Size, to: Size) {
   claim without(@films, to) == without(old @films, from)
   claim is_permutation(@films, old @films)
   claim every id in 1..=max_films { @film(id) == (old self).film(id) }
+  claim @sill == old @sill
 
   moved = @films.remove(from)
   @films.insert(to, moved)
@@ -88,21 +120,52 @@ spec fn without(films: [Film], place: Size) -> [Film] {
   films[..place] + films[place + 1..]
 }
 
+// The other films keep their order.
+pub fn Stack.put_on_sill(edit self, id: FilmId) {
+  claim match (old self).place_of(id) {
+    some(place) => @films == without(old @films, place) and @on_sill(id) == (old @films)[place]
+    none => self == old self
+  }
+
+  // Every film keeps its cut, its pin and its turn.
+  claim every other in 1..=max_films { @anywhere(other) == (old self).anywhere(other) }
+
+  taken = @films.remove(@place_of(id) else return)
+  @sill.insert(@sill.partition_point(it => it.id < id), taken)
+}
+
+// Takes a film from the sill, and puts it last in the stack.
+pub fn Stack.hang(edit self, id: FilmId) {
+  claim match (old self).on_sill(id) {
+    some(taken) => @films == old @films + [taken]
+    none => self == old self
+  }
+
+  // Every film keeps its cut, its pin and its turn.
+  claim every other in 1..=max_films { @anywhere(other) == (old self).anywhere(other) }
+
+  taken = @sill.remove(@sill.find_where(it => it.id == id) else return)
+  @films.push(taken)
+}
+
 pub fn Stack.unused_id(self) -> FilmId? {
   for id in 1..=max_films {
-    if @film(id) is none { return id }
+    if @anywhere(id) is none { return id }
   }
 
   none
 }
 
 pub fn Stack.add(edit self, added: Film) {
-  require @film(added.id) is none
+  require @anywhere(added.id) is none
 
   @films.push(added)
 }
 
-pub fn Stack.remove(edit self, id: FilmId) { _ = @films.remove(@place_of(id) else return) }
+pub fn Stack.remove(edit self, id: FilmId) {
+  if @place_of(id) is some(place) { _ = @films.remove(place) }
+  if @sill.find_where(it => it.id == id) is some(place) { _ = @sill.remove(place) }
+}
 
 pub fn Stack.recut(edit self, id: FilmId, cut: Cut) {
   place = @place_of(id) else return
