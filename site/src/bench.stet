@@ -6,24 +6,74 @@ import ./hint { Hint }
 import ./puzzle { Puzzle }
 import ./stack { Stack }
 
-// `given` is the stack that a puzzle begins with. The workshop has none, and may cut any films.
-pub type Bench { pub readonly design: Design, pub readonly given: Stack? }
-  // Play only turns and reorders. The steps to undo are benches too, so this covers them.
-  claim if @given is some(given) { @design.stack.has_same_films_as(given) }
+// `given` is the puzzle that's being played. The workshop has none, and may cut any films.
+pub type Bench { pub readonly design: Design, pub readonly given: Puzzle? }
+  // Play only turns and reorders films, and moves them between the hooks and the sill. The steps to
+  // undo are benches too, so this covers them.
+  claim if @given is some(given) { @design.stack.fits(given.sign.answer) }
 
 // `left` is the window as the player last left it.
 pub fn Bench.for_puzzle(asked: Puzzle, take left: Stack) -> Bench {
-  require left.has_same_films_as(asked.sign.answer)
-  claim result.given == asked.start and result.design.stack == left
+  require left.fits(asked.sign.answer)
+  claim result.given == asked and result.design.stack == left
 
   spots = asked.sign.patches.map(patch => patch.spot)
-  Bench { design: Design { stack: left, spots }, given: asked.start }
+  Bench { design: Design { stack: left, spots }, given: asked }
 }
 
 pub fn Bench.for_workshop(take draft: Design) -> Bench { Bench { design: draft, given: none } }
 
 // Where pins are loose, dragging a film carries it about, and only its handle turns it.
 pub fn Bench.has_loose_pins(self) -> Bool { @given is none }
+
+pub fn Bench.has_sill(self) -> Bool {
+  given = @given else return true
+  not given.sign.answer.sill.is_empty()
+}
+
+// This is none in the workshop, where hooks never run out.
+pub fn Bench.free_hooks(self) -> Size? {
+  (try @given).sign.answer.films.size - @design.stack.films.size
+}
+
+pub fn Bench.hung(self, id: FilmId) -> Bench {
+  claim result.given == @given and result.design.spots == @design.spots
+
+  // A film on the sill is hung last, unless every hook is taken.
+  spec was = @design.stack
+  spec is_full = @given is some(given) and was.films.size == given.sign.answer.films.size
+  claim if was.on_sill(id) is some(taken) and not is_full {
+    result.design.stack.films == was.films + [taken]
+  } else {
+    result.design.stack == was
+  }
+
+  claim every other: FilmId { result.design.stack.anywhere(other) == was.anywhere(other) }
+
+  var films = @design.stack
+  if @free_hooks() != 0 { films.hang(id) }
+  @restacked(films)
+}
+
+pub fn Bench.put_on_sill(self, id: FilmId) -> Bench {
+  claim result.given == @given and result.design.spots == @design.spots
+
+  // A hanging film goes to the sill, unless the sign has no spares.
+  spec was = @design.stack
+  spec has_no_spares = @given is some(given) and given.sign.answer.sill.is_empty()
+  claim if was.film(id) is some(taken) and not has_no_spares {
+    result.design.stack.on_sill(id) == taken
+      and result.design.stack.films == was.films.filter(it => it.id != id)
+  } else {
+    result.design.stack == was
+  }
+
+  claim every other: FilmId { result.design.stack.anywhere(other) == was.anywhere(other) }
+
+  var films = @design.stack
+  if @has_sill() { films.put_on_sill(id) }
+  @restacked(films)
+}
 
 pub fn Bench.turned(self, id: FilmId, steps: Int) -> Bench {
   claim result.given == @given and result.design.spots == @design.spots
@@ -58,9 +108,9 @@ pub fn Bench.hinted(self, offered: Hint) -> Bench {
 }
 
 pub fn Bench.started_over(self) -> Bench {
-  claim result.given == @given and result.design.stack == @given
+  claim result.given == @given and result.design.stack == @given?.start
 
-  @restacked(@given else panic("only a puzzle has a start"))
+  @restacked(@given?.start else panic("only a puzzle has a start"))
 }
 
 pub fn Bench.redesigned(self, take next: Design) -> Bench {
@@ -71,14 +121,14 @@ pub fn Bench.redesigned(self, take next: Design) -> Bench {
 
 // The same puzzle or workshop, as another tab has left it.
 pub fn Bench.caught_up(self, take theirs: Design) -> Bench {
-  require if @given is some(given) { theirs.stack.has_same_films_as(given) }
+  require if @given is some(given) { theirs.stack.fits(given.sign.answer) }
   claim result.given == @given and result.design == theirs
 
   Bench { design: theirs, given: @given }
 }
 
 fn Bench.restacked(self, take films: Stack) -> Bench {
-  proved require if @given is some(given) { films.has_same_films_as(given) }
+  proved require if @given is some(given) { films.fits(given.sign.answer) }
 
   Bench { design: Design { ..@design, stack: films }, given: @given }
 }

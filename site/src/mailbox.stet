@@ -19,7 +19,7 @@ pub fn Mailbox.record(edit self, code: Str, take stack: Stack) {
 
   // It opens as it was left.
   claim every asked: Puzzle {
-    if stack.has_same_films_as(asked.sign.answer) { @window(code, asked) == stack }
+    if stack.fits(asked.sign.answer) { @window(code, asked) == stack }
   }
 
   // So does every other link, unless it has dropped out.
@@ -30,17 +30,13 @@ pub fn Mailbox.record(edit self, code: Str, take stack: Stack) {
   @links.insert(0, Played { code, stack })
 }
 
-// A window that was saved with other films might never light.
+// A window that was saved with other films, or with too many hanging, is passed over.
 pub fn Mailbox.window(self, code: Str, asked: Puzzle) -> Stack {
   // These hold whatever was saved.
-  claim result.has_same_films_as(asked.sign.answer)
+  claim result.fits(asked.sign.answer)
   claim result == asked.start or (any it in @links { it.code == code and it.stack == result })
 
-  if @left(code) is some(saved) and saved.has_same_films_as(asked.sign.answer) {
-    saved
-  } else {
-    asked.start
-  }
+  if @left(code) is some(saved) and saved.fits(asked.sign.answer) { saved } else { asked.start }
 }
 
 fn Mailbox.left(self, code: Str) -> Stack? { @links.first_where(it => it.code == code)?.stack }

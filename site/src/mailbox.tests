@@ -1,5 +1,6 @@
 import random
 import ./mornings
+import ./samples { puzzle_with_spare }
 
 const heart = mornings.numbered(1)
 
@@ -53,4 +54,15 @@ test "a save that's damaged or has other films is passed over, and the links bes
   mailbox = from_text(text) else panic("the whole save was lost")
   expect ["a", "b", "c"].map(code => mailbox.window(code, heart))
     == [turned(1), heart.start, turned(1)]
+}
+
+test "a save is restored with its sill, unless it hangs more films than there are hooks" {
+  asked = puzzle_with_spare()
+  var mailbox = Mailbox {}, window = copy asked.start
+  for id in [4, 2, 1, 3] {
+    window.hang(id)
+    mailbox.record("a", window)
+    restored = from_text(json.encode(mailbox))?.window("a", asked)
+    expect restored == if window.films.size <= 3 { window } else { asked.start }
+  }
 }

@@ -13,9 +13,7 @@ pub fn Progress.record(edit self, morning: MorningNumber, take stack: Stack) {
   claim every other: Int { other == morning or @lit.has(other) == (old @lit).has(other) }
 
   // The morning opens as it was left, and so does every other.
-  claim if stack.has_same_films_as(mornings.numbered(morning).sign.answer) {
-    @window(morning) == stack
-  }
+  claim if stack.fits(mornings.numbered(morning).sign.answer) { @window(morning) == stack }
 
   claim every other: MorningNumber {
     other == morning or @window(other) == (old self).window(other)
@@ -30,13 +28,13 @@ pub fn Progress.record(edit self, morning: MorningNumber, take stack: Stack) {
   @windows[morning] = stack
 }
 
-// A window that was saved with other films, by another version of the page, might never light.
+// Another version of the page may have saved a window with other films, or with too many hanging.
 pub fn Progress.window(self, morning: MorningNumber) -> Stack {
   // This holds whatever was saved.
-  claim result.has_same_films_as(mornings.numbered(morning).sign.answer)
+  claim result.fits(mornings.numbered(morning).sign.answer)
 
   puzzle = mornings.numbered(morning)
-  if @windows.get(morning) is some(saved) and saved.has_same_films_as(puzzle.sign.answer) {
+  if @windows.get(morning) is some(saved) and saved.fits(puzzle.sign.answer) {
     saved
   } else {
     puzzle.start

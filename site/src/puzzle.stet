@@ -13,8 +13,9 @@ pub type Puzzle {
   pub readonly sign: Sign,
   pub readonly start: Stack,
 }
-  // The player is given the sign's own films, cut and pinned as they are there.
-  claim @start.has_same_films_as(@sign.answer)
+  // The player is given the sign's own films, cut and pinned as they are there, and no more of them
+  // hang than there are hooks.
+  claim @start.fits(@sign.answer)
 
 pub fn Puzzle.new(
   take target: Sign,
@@ -24,7 +25,7 @@ pub fn Puzzle.new(
   tip: Str = "",
   reply: Str = "",
 ) -> Puzzle {
-  proved require start.has_same_films_as(target.answer)
+  proved require start.fits(target.answer)
 
   Puzzle { title, note, tip, reply, sign: target, start }
 }

@@ -159,7 +159,8 @@ spec fn is_narrow(patch: Patch, pane: Pane) -> Bool {
   found.darkest < (patch.band.low + 2) * 10_000 and (patch.band.high - 2) * 10_000 < found.brightest
 }
 
-// `answer` is how the neighbor made the sign. Any other stack that meets the bands passes too.
+// `answer` is how the neighbor made the sign, with any spares on its sill. Any other stack that
+// meets the bands passes too.
 pub type Sign { pub readonly answer: Stack, pub readonly patches: List<Patch> }
   // Every sign can be lit.
   claim every patch in @patches { is_within_band(patch, Pane(@answer)) }
@@ -183,6 +184,13 @@ pub fn Sign.is_lit_by(self, stack: Stack) -> Bool {
 
   pane = Pane(stack)
   @patches.all(patch => patch.judge(pane) == :right)
+}
+
+// Only the hanging films reach the pane, from which all light, side views and verdicts are read.
+pub proof fn the_sill_changes_no_light(target: Sign, one: Stack, other: Stack) {
+  require one.films == other.films
+  claim identical(Pane(one), Pane(other))
+  claim target.is_lit_by(one) == target.is_lit_by(other)
 }
 
 // Films have numbers, so patches have letters.

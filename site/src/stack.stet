@@ -71,6 +71,14 @@ pub fn Stack.has_same_films_as(self, other: Stack) -> Bool {
   every id in 1..=max_films { @anywhere(id)?.cut == other.anywhere(id)?.cut }
 }
 
+// Whether this is a window of the puzzle that has this answer. It has as many hooks as the answer
+// hangs films, and a sill only if the answer has spares.
+pub fn Stack.fits(self, answer: Stack) -> Bool {
+  @has_same_films_as(answer)
+    and @films.size <= answer.films.size
+    and (@sill.is_empty() or not answer.sill.is_empty())
+}
+
 spec fn are_among(films: [Film], others: [Film]) -> Bool {
   every one in films {
     any other in others { other.id == one.id and other.cut == one.cut }

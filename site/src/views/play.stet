@@ -21,7 +21,7 @@ pub view Play(puzzle: Puzzle, kept: Stack, byline: Str, children: view(), on.arr
   live window = board(Bench.for_puzzle(puzzle, kept), on.arrange: note_move(value.stack))
   var offered: Hint? = none
 
-  tested claim @window.shown.has_same_films_as(puzzle.sign.answer)
+  tested claim @window.shown.fits(puzzle.sign.answer)
 
   // A drag that passes through the answer doesn't light the sign, and one that leaves it puts it
   // out.

@@ -1,0 +1,24 @@
+import ./mornings
+import ./samples { puzzle_with_spare, star_and_spare_heart }
+
+test "a puzzle has as many hooks as the neighbor hangs films, and a spare may take one" {
+  asked = puzzle_with_spare()
+  bare = Bench.for_puzzle(asked, asked.start)
+  full = bare.hung(1).hung(4).hung(2)
+  expect bare.free_hooks() == 3 and full.free_hooks() == 0
+  expect full.hung(3) == full
+  expect full.put_on_sill(4).hung(3).design.stack.films.map(it => Int(it.id)) == [1, 2, 3]
+  expect full.started_over() == bare
+}
+
+test "a sign without spares has no sill" {
+  asked = mornings.numbered(3)
+  bench = Bench.for_puzzle(asked, asked.start)
+  expect not bench.has_sill() and bench.put_on_sill(3) == bench
+}
+
+test "the workshop has a sill, and never runs out of hooks" {
+  full = Bench.for_workshop(Design { stack: star_and_spare_heart() }).hung(4)
+  expect full.design.stack.films.size == 4 and full.free_hooks() is none
+  expect full.put_on_sill(4).design.stack == star_and_spare_heart()
+}
