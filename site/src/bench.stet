@@ -102,6 +102,7 @@ pub fn Bench.dragged(self, drag: Gesture) -> Bench {
 }
 
 pub fn Bench.hinted(self, offered: Hint) -> Bench {
+  require if @given is some(given) { offered.applied_to(@design.stack).fits(given.sign.answer) }
   claim result.given == @given and result.design.stack == offered.applied_to(@design.stack)
 
   @restacked(offered.applied_to(@design.stack))

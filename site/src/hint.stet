@@ -6,17 +6,34 @@ import ./stack { Stack }
 
 part proofs/hint
 
-pub type Hint = turn(film: Film, steps: Int) | move(film: Film, place: Size)
+pub type Hint =
+  | put_on_sill(film: Film)
+  | hang(film: Film)
+  | turn(film: Film, steps: Int)
+  | move(film: Film, place: Size)
 
-// Turns come first, since they can be read off the picture, and the order is the better puzzle.
 pub fn next_hint(target: Sign, window: Stack) -> Hint? {
-  // There's a hint until the sign is lit, and each one brings that nearer.
-  claim if window.has_same_films_as(target.answer) { (result is none) == target.is_lit_by(window) }
-  claim if window.has_same_films_as(target.answer) and result is some(offered) {
-    is_helpful(offered, target, window)
+  // There's a hint until the sign is lit. Each one brings that nearer, and can be followed.
+  claim if window.fits(target.answer) { (result is none) == target.is_lit_by(window) }
+  claim if window.fits(target.answer) and result is some(offered) {
+    is_helpful(offered, target, window) and offered.applied_to(window).fits(target.answer)
   }
 
   if target.is_lit_by(window) { return none }
+  first_exchange(target.answer, window) else first_adjustment(target, window)
+}
+
+// The spares come down first, which frees a hook for each film that's missing.
+fn first_exchange(answer: Stack, window: Stack) -> Hint? {
+  if window.films.first_where(it => answer.film(it.id) is none) is some(spare) {
+    return :put_on_sill(spare)
+  }
+
+  :hang(try window.sill.first_where(it => answer.film(it.id) is not none))
+}
+
+// Turns come first, since they can be read off the picture, and the order is the better puzzle.
+fn first_adjustment(target: Sign, window: Stack) -> Hint? {
   for held in window.films {
     steps = steps_between(held, try target.answer.film(held.id))
     if steps != 0 { return :turn(held, steps) }
@@ -88,7 +105,10 @@ fn first_reversed(answer: Stack, window: Stack) -> Hint? {
 // The window once the hint has been followed.
 pub fn Hint.applied_to(self, take window: Stack) -> Stack {
   claim result.has_same_films_as(old window)
-  claim result.films.size == old window.films.size
+  claim if self is :turn(_, _) | :move(_, _) {
+    result.films.size == old window.films.size and result.sill == old window.sill
+  }
+
   claim if self is :turn(held, steps) {
     every i, was in old window.films {
       result.films[i] == if was.id == held.id { was.turned(steps) } else { was }
@@ -104,6 +124,8 @@ pub fn Hint.applied_to(self, take window: Stack) -> Stack {
   }
 
   match self {
+    :put_on_sill(held) => window.put_on_sill(held.id)
+    :hang(held) => window.hang(held.id)
     :turn(held, steps) => window.turn(held.id, steps)
     :move(held, place) => if window.place_of(held.id) is some(from) and place < window.films.size {
       window.move(from, place)
@@ -115,7 +137,7 @@ pub fn Hint.applied_to(self, take window: Stack) -> Stack {
 
 pub fn Hint.subject(self) -> Film {
   match self {
-    :turn(held, _) | :move(held, _) => held
+    :put_on_sill(held) | :hang(held) | :turn(held, _) | :move(held, _) => held
   }
 }
 
@@ -123,6 +145,8 @@ const ordinals = ["first", "second", "third", "fourth", "fifth", "sixth", "seven
 
 pub fn Hint.text(self) -> Text {
   match self {
+    :put_on_sill(held) => "Put {held.name()} on the sill."
+    :hang(held) => "Hang {held.name()}."
     :turn(held, steps) if steps > 0 => "Turn {held.name()} clockwise by {degrees(steps)}°."
     :turn(held, steps) => "Turn {held.name()} counterclockwise by {degrees(-steps)}°."
     :move(held, place) => "Make {held.name()} the {ordinals[place]} film in the stack."

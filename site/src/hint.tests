@@ -2,7 +2,7 @@ import random
 import ./design { nearest_spot }
 import ./film { Cut }
 import ./mornings { MorningNumber }
-import ./samples { disc, stack_of }
+import ./samples { disc, puzzle_with_spare, stack_of }
 import ./sent_links { opened, touching_an_edge }
 import ./shapes { Shape }
 import ./sign { Spot }
@@ -23,32 +23,35 @@ test "a disc that's upside down isn't worth a hint" {
   expect next_hint(puzzle.sign, window)?.text() == first_hint(1)
 }
 
+fn follow(offered: Hint, edit window: Stack) {
+  match offered {
+    :put_on_sill(held) => window.put_on_sill(held.id)
+    :hang(held) => window.hang(held.id)
+    :turn(held, steps) => window.turn(held.id, steps)
+    :move(held, place) => window.move(window.place_of(held.id) else never, place)
+  }
+}
+
 test "from any muddle, hints light the sign in at most two moves for each film" {
   target = mornings.numbered(each(1..=mornings.count)).sign
   var rng = random.new(each(0..4))
   var films = target.answer.films.map(it => it.turned(rng.below(24)))
   rng.shuffle(edit films)
   var window = Stack.of_films(films) else never
-  for _ in 0..2 * films.size {
-    match next_hint(target, window) else break {
-      :turn(held, steps) => window.turn(held.id, steps)
-      :move(held, place) => window.move(window.place_of(held.id) else never, place)
-    }
-  }
+  for _ in 0..2 * films.size { follow(next_hint(target, window) else break, edit window) }
 
   expect target.is_lit_by(window)
 }
 
 // Follows the hints as a player would, and returns what they said.
 fn follow_to_the_end(target: Sign, take window: Stack) -> List<Text> {
+  each_film = if target.answer.sill.is_empty() { 3 } else { 4 }
   var said = List<Text>()
   while next_hint(target, window) is some(offered) {
     said.push(offered.text())
-    expect said.size <= 3 * window.films.size
-    match offered {
-      :turn(held, steps) => window.turn(held.id, steps)
-      :move(held, place) => window.move(window.place_of(held.id) else never, place)
-    }
+    expect said.size <= each_film * (window.films.size + window.sill.size)
+    follow(offered, edit window)
+    expect window.films.size <= target.answer.films.size
   }
 
   expect target.is_lit_by(window)
@@ -90,4 +93,37 @@ test "hints light homemade signs of every size, whose patches lie across edges" 
   }
 
   _ = follow_to_the_end(Sign(answer, spots), muddled)
+
+  // Then some of the films are made spares, and the hooks are filled at random.
+  for id in 1..=7 {
+    if rng.chance(0.3) { answer.put_on_sill(id) }
+  }
+
+  while muddled.films.size > answer.films.size { muddled.put_on_sill(rng.between(1, 7)) }
+  _ = follow_to_the_end(Sign(answer, spots), muddled)
+}
+
+test "hints take spares down in stack order, then hang what's missing by number, and go on" {
+  var answer = stack_of([disc(0), disc(4), disc(6), disc(5), disc(3)])
+  for id in [2, 4] { answer.put_on_sill(id) }
+  answer.move(2, 1)
+  var window = answer.turned(5, 1)
+  for id in [5, 1] { window.put_on_sill(id) }
+  for id in [4, 2] { window.hang(id) }
+  expect follow_to_the_end(Sign(answer, [Spot(0, 0)]), window) == [
+    "Put Disc 4 on the sill.",
+    "Put Disc 2 on the sill.",
+    "Hang Disc 1.",
+    "Hang Disc 5.",
+    "Turn Disc 5 counterclockwise by 15°.",
+    "Make Disc 5 the second film in the stack.",
+  ]
+}
+
+test "there's no hint for a window that's lit with a spare" {
+  asked = puzzle_with_spare()
+  var window = copy asked.start
+  for id in [1, 4, 2] { window.hang(id) }
+  expect next_hint(asked.sign, window)?.text() == "Put Heart 4 on the sill."
+  expect next_hint(asked.sign, window.turned(4, 1)) is none
 }

@@ -38,6 +38,8 @@ spec fn is_first_misplaced(wanted: Film, place: Size, answer: Stack, window: Sta
 
 spec fn is_helpful(offered: Hint, target: Sign, window: Stack) -> Bool {
   match offered {
+    :put_on_sill(held) => window.films.has(held) and target.answer.film(held.id) is none
+    :hang(held) => window.sill.has(held) and target.answer.films.any(it => it.id == held.id)
     :turn(held, steps) => window.films.has(held)
       and turns_needed(held.turned(steps), target.answer) < turns_needed(held, target.answer)
     :move(held, place) => target.is_lit_by(offered.applied_to(window))
@@ -101,6 +103,7 @@ pub fn hints_light_the_sign(target: Sign, muddled: Stack) -> Bool {
     offered = next_hint(target, window) else break
     proof if not target.is_lit_by(offered.applied_to(window)) {
       match offered {
+        :put_on_sill(_) | :hang(_) => {}
         :turn(held, steps) => a_turn_leaves_fewer_turns(held, steps, target, window)
         :move(wanted, place) => {
           a_move_settles_one_more_film(wanted, place, target.answer, window)
