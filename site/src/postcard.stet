@@ -3,6 +3,7 @@ import codec
 import json { Json }
 import random
 import ./angle { full_turn }
+import ./deal { deal }
 import ./design { Design }
 import ./film { Film }
 import ./pane { Pane }
@@ -49,21 +50,49 @@ pub fn Postcard.from_code(code: Str) -> Postcard? {
 
 // This is none if no way was found to put the sign out, as when it has no patches.
 pub fn Postcard.puzzle(self) -> Puzzle? {
+  spec sent = @design.stack
+  spec sent_sign = Sign(sent, @design.spots)
   claim if result is some(made) { not made.sign.is_lit_by(made.start) }
-  claim if result is some(made) {
-    made.sign.answer == @design.stack and made.sign.patches.map(it => it.spot) == @design.spots
+  claim if result is some(made) { made.sign.patches.map(it => it.spot) == @design.spots }
+  claim if sent.sill.is_empty() {
+    match result {
+      some(made) => made.sign.answer == sent
+      none => survives_every_turn(sent_sign)
+    }
   }
 
-  claim if result is none { survives_every_turn(Sign(@design.stack, @design.spots)) }
+  // With spares, the friend begins with a bare window, and the sender's films with new numbers.
+  claim if not sent.sill.is_empty() { (result is none) == sent_sign.is_lit_by(Stack()) }
+  claim if not sent.sill.is_empty() and result is some(made) {
+    made.start.films.is_empty() and made.sign.answer.is_renumbering_of(sent)
+  }
 
-  target = Sign(@design.stack, @design.spots)
-  start = try (muddle(target) else spoiled_by_one_turn(target))
+  if @design.stack.sill.is_empty() {
+    target = Sign(@design.stack, @design.spots)
+    start = try (muddle(target) else spoiled_by_one_turn(target))
+    return @worded(target, start, muddle_tip)
+  }
+
+  dealt = deal(@design.stack)
+  target = Sign(dealt.answer, @design.spots)
+  if target.is_lit_by(dealt.start) { none } else { @worded(target, dealt.start, sill_tip) }
+}
+
+const muddle_tip =
+  "Drag the films to turn them, and reorder the stack, until your window matches theirs."
+
+const sill_tip =
+  "Not every film on the sill is in their window. Hang the right ones, then turn and reorder them."
+
+fn Postcard.worded(self, take target: Sign, take start: Stack, tip: Str) -> Puzzle {
+  proved require start.fits(target.answer)
+
   Puzzle(
     target,
     start,
     title: "A sign for you",
     note: if @note.is_blank() { "I cut this one myself. Can you light it?" } else { @note },
-    tip: "Drag the films to turn them, and reorder the stack, until your window matches theirs.",
+    tip: tip,
     reply: "Message received!",
   )
 }
@@ -76,7 +105,8 @@ spec fn survives_every_turn(target: Sign) -> Bool {
 
 // The seed is fixed, so that the sender can try the very puzzle that the friend will get.
 fn muddle(target: Sign) -> Stack? {
-  claim if result is some(muddled) { muddled.has_same_films_as(target.answer) }
+  proved require target.answer.sill.is_empty()
+  claim if result is some(muddled) { muddled.fits(target.answer) }
   claim if result is some(muddled) { not target.is_lit_by(muddled) }
 
   var rng = random.new(1)
@@ -102,7 +132,7 @@ fn muddle(target: Sign) -> Stack? {
 // Random muddles may all miss a patch that a film covers at just one of its turns.
 fn spoiled_by_one_turn(target: Sign) -> Stack? {
   claim match result {
-    some(spoiled) => spoiled.has_same_films_as(target.answer) and not target.is_lit_by(spoiled)
+    some(spoiled) => spoiled.fits(target.answer) and not target.is_lit_by(spoiled)
     none => survives_every_turn(target)
   }
 

@@ -1,5 +1,5 @@
-import ./film { Cut }
-import ./samples { disc, stack_of }
+import ./film { Cut, FilmId }
+import ./samples { disc, stack_of, star_and_spare_heart, with_on_sill }
 import ./sign { Spot }
 
 test "any sign comes back from its link, with the films to light it" (
@@ -67,4 +67,35 @@ test "a patch on an edge stops the link, even of a sign that isn't a puzzle" {
 
   lone = Postcard { design: Design { stack: stack_of([disc(0)]), spots: [Spot(50, 0)] }, note: "" }
   expect lone.puzzle() is none and lone.offer() == :on_edges([Spot(50, 0)])
+}
+
+test "any sign with spares comes back from its link, and asks for the sender's light" (
+  cuts: List<Cut>,
+  spares: List<FilmId>,
+  spots: List<Spot>,
+) {
+  films = with_on_sill(stack_of([disc(0)] + cuts[..min(cuts.size, 6)]), spares + [1])
+  design = Design { stack: films, spots: spots[..min(spots.size, 8)] }
+  sent = Postcard { design, note: "" }
+  expect Postcard.from_code(sent.code()) == sent
+
+  wanted = Sign(films, design.spots)
+  expect (sent.puzzle() is none) == wanted.patches.all(it => it.band.high == 100)
+  made = sent.puzzle() else return
+  expect made.sign.patches == wanted.patches
+  expect made.sign.answer.films.map(it => (it.cut, it.turn))
+    == films.films.map(it => (it.cut, it.turn))
+  expect made.start.sill.map(it => Int(it.id))
+    == List.filled_by(films.films.size + films.sill.size, i => i + 1)
+}
+
+test "a sign with spares isn't a puzzle if a bare window lights it, and an edge is refused first" {
+  var sent = Postcard { design: Design { stack: star_and_spare_heart() }, note: "" }
+  expect sent.offer() == :no_puzzle
+  sent.design.spots = [Spot(90, 90)]
+  expect sent.offer() == :no_puzzle
+  sent.design.spots = [Spot(90, 90), Spot(90, 0)]
+  expect sent.offer() == :on_edges([Spot(90, 0)])
+  sent.design.spots = [Spot(90, 90), Spot(70, 0)]
+  expect sent.offer() == :link(sent.code())
 }

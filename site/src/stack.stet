@@ -79,6 +79,14 @@ pub fn Stack.fits(self, answer: Stack) -> Bool {
     and (@sill.is_empty() or not answer.sill.is_empty())
 }
 
+// Whether the two differ only in their films' numbers.
+pub spec fn Stack.is_renumbering_of(self, other: Stack) -> Bool {
+  @films.map(unnumbered) == other.films.map(unnumbered)
+    and is_permutation(@sill.map(unnumbered), other.sill.map(unnumbered))
+}
+
+pub spec fn unnumbered(held: Film) -> (Cut, Int) { (held.cut, held.turn) }
+
 spec fn are_among(films: [Film], others: [Film]) -> Bool {
   every one in films {
     any other in others { other.id == one.id and other.cut == one.cut }
