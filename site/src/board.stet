@@ -21,11 +21,13 @@ pub helper board(first: Bench, on.arrange: Design) {
 
   pub live work = @current.design
   pub live stack = @work.stack
+  pub live has_sill = @current.has_sill()
+  pub live free_hooks = @current.free_hooks()
 
-  pub live selected: FilmId? = if @stack.films.any(it => it.id == @chosen) {
-    @chosen
+  pub live selected: FilmId? = if @chosen is some(id) and @stack.anywhere(id) is not none {
+    id
   } else {
-    @stack.films.last()?.id
+    (@stack.films.last() else @stack.sill.first())?.id
   }
 
   // A drag only changes what's shown until it's let go, so canceling one leaves nothing to undo.
@@ -50,6 +52,16 @@ pub helper board(first: Bench, on.arrange: Design) {
     from = @stack.place_of(id) else return
     if not 0 <= to < @stack.films.size { return }
     step_to(@current.moved(from, to))
+    select(id)
+  }
+
+  pub fn hang(id: FilmId) {
+    step_to(@current.hung(id))
+    select(id)
+  }
+
+  pub fn put_on_sill(id: FilmId) {
+    step_to(@current.put_on_sill(id))
     select(id)
   }
 

@@ -24,6 +24,10 @@ pub fn touch(tab: BrowserTab, x: F64, y: F64) {
   tab.pointer_up()
 }
 
+pub fn hanging(tab: BrowserTab) -> List<Text> { tab.texts(css(".films .film")) }
+
+pub fn on_sill(tab: BrowserTab) -> List<Text> { tab.texts(css(".sill .film")) }
+
 pub fn follow_hints(tab: BrowserTab) {
   while tab.is_enabled("Hint") {
     tab.click("Hint")

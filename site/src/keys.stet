@@ -3,13 +3,22 @@ import widgets/shortcuts { Command }
 import ./film { FilmId, max_films }
 import ./plane { Point }
 
-pub type Action = choose(FilmId) | turn(Int) | move(Int) | look(Point) | back | forward | dismiss
+pub type Action =
+  | choose(FilmId)
+  | turn(Int)
+  | move(Int)
+  | exchange
+  | look(Point)
+  | back
+  | forward
+  | dismiss
 
 pub const listed: List<Command<Action>> = [
   Command { id: :turn(-1), label: "Turn it counterclockwise", keys: "left" },
   Command { id: :turn(1), label: "Turn it clockwise", keys: "right" },
   Command { id: :move(-1), label: "Move it up the stack", keys: "w" },
   Command { id: :move(1), label: "Move it down the stack", keys: "s" },
+  Command { id: :exchange, label: "Hang it, or put it on the sill", keys: "h" },
   Command { id: :look(Point(-4, 0)), label: "Side view: look left", keys: "shift+left" },
   Command { id: :look(Point(4, 0)), label: "Side view: look right", keys: "shift+right" },
   Command { id: :look(Point(0, -4)), label: "Side view: look up", keys: "shift+up" },

@@ -46,12 +46,12 @@ test "each slide is one step to undo" {
   expect tab.value("Size") == "30"
 }
 
-test "a window holds seven films, and a number is free again once its film is down" {
+test "a window holds seven films, and a number is free again once its film is thrown away" {
   tab = open_tab("/?view=workshop")
   for _ in 0..3 { tab.click("Add a star") }
   expect tab.is_disabled("Add a star")
   tab.click("Leaf 2")
-  tab.click("Take it down")
+  tab.click("Throw away")
   tab.click("Add a cat")
   expect tab.texts(css(".film b"))
     == ["Sun 1", "Leaf 3", "Disc 4", "Star 5", "Star 6", "Star 7", "Cat 2"]
@@ -186,10 +186,11 @@ test "after any other step, a slide is a step of its own, and leaves nothing to 
   tab = open_tab("/?view=workshop")
   tab.set_reduced_motion(true)
   touch(tab, 50, 0)
+  tab.click("Put Sun 1 on the sill")
   tab.click("Turn Leaf 2 clockwise")  // This is for the first step to undo.
   steps = [
-    "Undo", "Mark this spot", "Choose for me", "Unmark patch A", "Turn Leaf 2 clockwise",
-    "Add a star", "Take it down",
+    "Undo", "Hang Sun 1", "Mark this spot", "Choose for me", "Unmark patch A",
+    "Turn Leaf 2 clockwise", "Add a star", "Throw away",
   ]
   for step in steps {
     tab.click("Disc 4")

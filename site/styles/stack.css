@@ -44,9 +44,11 @@
   font-size: 0.8rem;
 }
 
-.films ul { gap: 5px }
+.films ul { gap: 5px; min-height: 0 }
 
-.films li:has([aria-pressed="true"]) {
+.films, .sill { outline: none }
+
+:is(.films, .sill) li:has([aria-pressed="true"]) {
   border-color: var(--gold);
   background: var(--accent);
 }
@@ -72,6 +74,55 @@
   width: 36px;
   height: 36px;
 }
+
+/* A row with a third button has to fit the narrowest column. */
+.films li:has(.to-sill) { gap: 0; padding-right: 2px }
+.films li:has(.to-sill) .icon { width: 32px; min-width: 0 }
+
+.to-sill {
+  flex: none;
+  width: 48px;
+  padding: 0 2px;
+  font-size: 0.72rem;
+  line-height: 1.15;
+  white-space: normal;
+}
+
+.hooks {
+  display: flex;
+  align-items: center;
+  gap: 8px;
+  height: 34px;
+  margin: 5px 0 0;
+  padding: 0 12px;
+  border: 1px dashed var(--border);
+  border-radius: var(--radius);
+  color: var(--muted-foreground);
+  font-size: 0.8rem;
+}
+
+.hook { width: 12px; fill: none; stroke: var(--gold); stroke-width: 1.6; stroke-linecap: round }
+
+/* The sill's films lie on a ledge like the window's own. */
+.sill ul {
+  display: grid;
+  gap: 5px;
+  padding-bottom: 12px;
+  background: linear-gradient(#b0826f 35%, #533749 36%) bottom / 100% 7px no-repeat;
+}
+
+.sill li {
+  display: flex;
+  align-items: center;
+  margin: 0;
+  padding: 4px 8px;
+  border: 1px solid var(--border);
+  border-radius: var(--radius);
+  background: var(--card);
+}
+
+.sill .small { border: 1px solid #6b6294 }
+.sill .aside { margin: 4px 0 0; font-size: 0.8rem }
 
 .tools {
   display: flex;

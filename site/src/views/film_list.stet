@@ -7,7 +7,7 @@ import ../paint/colors { tag_color }
 import ../paint/swatch { Swatch }
 
 pub view FilmList(window: board) {
-  <section class="films">
+  <section class="films" tabindex="-1">
     <h2>"The stack " <small>"Drag to reorder"</small></h2>
     <p class="stack-end"><Icon name={icons.sun}/>"Light comes in here"</p>
     <Sortable
@@ -19,11 +19,52 @@ pub view FilmList(window: board) {
     >
       view row(shown) { <FilmRow window={window} shown={shown}/> }
     </Sortable>
+    if window.has_sill and window.free_hooks is some(free) and free > 0 { <FreeHooks count={free}/> }
     <p class="stack-end"><Icon name={icons.eye}/>"and comes out here"</p>
+  </section>
+  if window.has_sill { <Sill window={window}/> }
+}
+
+view FreeHooks(count: Size) {
+  <p class="hooks">
+    for _ in 0..count {
+      <svg class="hook" viewBox="0 0 12 20" aria-hidden="true">
+        <path d="M5 2h6M8 2v7a4.5 4.5 0 1 1 -6 4"/>
+      </svg>
+    }
+    {count.with_noun("free hook", "free hooks")}
+  </p>
+}
+
+view Sill(window: board) {
+  live is_full = window.free_hooks == 0
+
+  <section class="sill" tabindex="-1">
+    <h2>"The sill"</h2>
+    <ul aria-label="Films on the sill">
+      for shown in window.stack.sill {
+        <li>
+          <FilmButton window={window} shown={shown}/>
+          <button
+            class="small"
+            aria-label="Hang {shown.name()}"
+            disabled={@is_full}
+            on.click={window.hang(shown.id)}
+          >
+            "Hang"
+          </button>
+        </li>
+      }
+    </ul>
+    if @is_full {
+      <p class="aside">"No hook is free. Put a film on the sill first."</p>
+    } else if window.free_hooks is none {
+      <p class="aside">"Films on the sill are sent as spares."</p>
+    }
   </section>
 }
 
-view FilmRow(window: board, shown: Film) {
+view FilmButton(window: board, shown: Film) {
   <button
     class="plain film"
     aria-label={shown.name()}
@@ -37,6 +78,10 @@ view FilmRow(window: board, shown: Film) {
       <small>"grain {degrees(shown.grain())}°"</small>
     </span>
   </button>
+}
+
+view FilmRow(window: board, shown: Film) {
+  <FilmButton window={window} shown={shown}/>
   <button
     class="icon ghost"
     aria-label="Turn {shown.name()} counterclockwise"
@@ -51,6 +96,15 @@ view FilmRow(window: board, shown: Film) {
   >
     <Icon name={icons.rotate_cw}/>
   </button>
+  if window.has_sill {
+    <button
+      class="ghost to-sill"
+      aria-label="Put {shown.name()} on the sill"
+      on.click={window.put_on_sill(shown.id)}
+    >
+      "Put on the sill"
+    </button>
+  }
 }
 
 pub view UndoButtons(window: board) {

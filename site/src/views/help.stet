@@ -27,6 +27,10 @@ pub view Help(on.close) {
       "The middle film's grain: {degrees(@slant)}°"
       <input type="range" min="0" max={quarter_turn} value={edit @slant}/>
     </label>
+    <p>
+      "Some signs come with spare films, and too few hooks to hang them all. A film on the sill "
+      "changes no light. A number key chooses any film, and H hangs it or puts it on the sill."
+    </p>
     <details>
       <summary>"Keyboard"</summary>
       <p>"Press a film's number to choose it."</p>

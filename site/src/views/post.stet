@@ -27,10 +27,14 @@ pub view SendButton(work: Design) {
         }
         :no_puzzle => {
           <h2>"It isn't a puzzle yet"</h2>
-          <p>
-            "A friend would have nothing to do. Mark a spot where two films overlap, or "
-            "press “Choose for me”."
-          </p>
+          if work.stack.sill.is_empty() {
+            <p>
+              "A friend would have nothing to do. Mark a spot where two films overlap, or "
+              "press “Choose for me”."
+            </p>
+          } else {
+            <p>"A bare window would light it. Mark a spot that a hanging film covers."</p>
+          }
           <footer><button on.click={@is_open = false}>"Close"</button></footer>
         }
         :link(code) => <Envelope code={code} on.close={@is_open = false}/>

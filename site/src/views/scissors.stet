@@ -46,7 +46,7 @@ fn fresh_cut(shape: Shape, earlier: [Film]) -> Cut {
 
 pub view CutControls(window: board) {
   <section class="cut">
-    if window.selected is some(id) and window.stack.film(id) is some(chosen) {
+    if window.selected is some(id) and window.stack.anywhere(id) is some(chosen) {
       <Sliders key={id} window={window} chosen={chosen}/>
     } else {
       <p class="invitation">"The window is bare. Choose a shape to begin."</p>
@@ -69,7 +69,7 @@ view Sliders(window: board, chosen: Film) {
 
   <header>
     <h2>{chosen.name()}</h2>
-    <button class="ghost small" on.click={remove()}><Icon name={icons.x}/>"Take it down"</button>
+    <button class="ghost small" on.click={remove()}><Icon name={icons.x}/>"Throw away"</button>
   </header>
   <Slider
     label="Size"
@@ -107,6 +107,8 @@ view Sliders(window: board, chosen: Film) {
 
 // A slider keeps its arrow keys, which would otherwise turn the film.
 view Slider(label: Str, window: board, low: Int, high: Int, notch: Int, on.slide: Int) {
+  live is_spare = window.selected is some(id) and window.stack.on_sill(id) is not none
+
   <label>
     {label}
     <input
@@ -114,6 +116,7 @@ view Slider(label: Str, window: board, low: Int, high: Int, notch: Int, on.slide
       min={low}
       max={high}
       value={notch}
+      disabled={@is_spare}
       on.input={on.slide(value)}
       on.change={window.end_slide()}
       on.keydown.left={event.stop_propagation()}

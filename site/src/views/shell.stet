@@ -25,11 +25,15 @@ pub view Room(title: Str, window: board, children: view(), ...main) {
 
   fn run(command: Action) {
     match command {
-      :choose(id) => if window.stack.film(id) is not none { window.select(id) }
+      :choose(id) => if window.stack.anywhere(id) is not none { window.select(id) }
       :turn(steps) => window.turn(window.selected else return, steps)
       :move(places) => {
         id = window.selected else return
         window.move(id, (window.stack.place_of(id) else return) + places)
+      }
+      :exchange => {
+        id = window.selected else return
+        if window.stack.film(id) is none { window.hang(id) } else { window.put_on_sill(id) }
       }
       :look(way) => window.look_at(window.probe.map(spot => spot + way) else Point(0, 0))
       :back => window.step_back()
