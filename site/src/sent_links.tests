@@ -1,8 +1,8 @@
-// Links that the first version of the page made. Friends keep such links, so they must always open
+// Links that earlier versions of the page made. Friends keep such links, so they must always open
 // as the same puzzles. If a test here fails, mend the page, and leave sent_links/ as it is.
 import crc
 import test_tabs { css, open_tab }
-import ./browsing { follow_hints }
+import ./browsing { follow_hints, hanging }
 import ./film { Cut, Film }
 import ./postcard { Postcard }
 import ./puzzle { Puzzle }
@@ -15,6 +15,9 @@ pub const house_to_cat: Str = embed "sent_links/house_to_cat.txt"
 
 // A beam whose waist is exactly as wide as the patch on it.
 pub const touching_an_edge: Str = embed "sent_links/touching_an_edge.txt"
+
+// The first version with spares made this one: a star between crossed discs, and a heart to spare.
+pub const spare_heart: Str = embed "sent_links/spare_heart.txt"
 
 pub fn opened(link: Str) -> Puzzle {
   Postcard.from_code(link.trim())?.puzzle() else panic("a link that was sent is torn")
@@ -96,6 +99,36 @@ test "a sent link keeps the band of a patch that only just touches an edge" {
   made = opened(touching_an_edge)
   expect films(made) == ["Beam 1, size 65 at (0, 0), grain 0, turn 6"]
   expect patches(made) == ["(0, 0) 49–51%"] and muddle(made) == [(1, 23)]
+}
+
+test "a sent link with a spare keeps its films' new numbers and turns" {
+  made = opened(spare_heart)
+  expect films(made) == [
+    "Disc 1, size 90 at (0, 0), grain 0, turn 0",
+    "Star 2, size 50 at (0, 0), grain 3, turn 0",
+    "Disc 4, size 50 at (0, 0), grain 6, turn 0",
+  ]
+  expect patches(made) == ["(0, 0) 11–14%", "(0, 70) 49–51%"] and muddle(made).is_empty()
+  expect made.start.sill.map(it => "{it.name()}, turn {it.turn}")
+    == ["Disc 1, turn 18", "Star 2, turn 16", "Heart 3, turn 6", "Disc 4, turn 17"]
+}
+
+test "a sign without spares is sent with the link that it always had" {
+  link = each(disc_to_leaf, touching_an_edge).trim()
+  expect Postcard.from_code(link)?.offer() == :link(link)
+}
+
+test "a sign without spares has no sill, and H does nothing there" with test_tabs {
+  set_time_limit(2m)
+  links = [disc_to_leaf, petal_to_fish, house_to_cat, touching_an_edge]
+  tab = open_tab("/")
+  for address in links.map(it => "/?sign={it.trim()}") + ["/?morning=3"] {
+    tab.visit(address)
+    before = hanging(tab)
+    for key in ["h", "1", "h"] { tab.press(key) }
+    expect hanging(tab) == before and tab.is_disabled("Undo")
+    expect tab.count(css(".sill, .hooks, .to-sill")) == 0
+  }
 }
 
 test "a sent link opens at its address, as the same puzzle in a browser" with test_tabs {

@@ -1,6 +1,7 @@
 // The workshop's sill.
 import test_tabs { BrowserTab, css, open_tab }
 import ./browsing { color_of, hanging, on_sill, rose, touch }
+import ./sent_links { spare_heart }
 
 with test_tabs
 
@@ -36,6 +37,10 @@ test "a film on the workshop's sill changes no band, side view or pixel, also af
       == ["Disc 1 50% halved", "Star 3 25% 45° off", "Disc 2 12.5% 45° off"]
     tab.reload()
   }
+
+  // spares.tests plays this link.
+  tab.click("Send it")
+  expect tab.value("Link").ends_with("?sign={spare_heart.trim()}")
 }
 
 test "a sign with spares is a puzzle once a film hangs over a patch" {
