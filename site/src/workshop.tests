@@ -26,6 +26,21 @@ test "a film is cut, sized, given a grain and carried, and is still there after 
   expect color_of(tab, 40, 0) == orange and color_of(tab, 20, 0) == gold
 }
 
+test "each slider shows its value, whether the film is slid, turned, carried or on the sill" {
+  tab = open_bare_workshop()
+  tab.click("Add a heart")
+  expect tab.texts(css(".slider span")) == ["90", "0°", "0", "0"]
+  tab.type("Size", "64")
+  tab.type("Grain", "7")
+  tab.click("Turn Heart 1 clockwise")
+  press(tab, 0, 5)
+  point(tab, -30, -15)
+  tab.pointer_up()
+  expect tab.texts(css(".slider span")) == ["64", "120°", "-30", "20"]
+  tab.press("h")
+  expect tab.texts(css(".slider span")) == ["64", "120°", "-30", "20"]
+}
+
 test "a film can't be carried out of the window" {
   tab = open_bare_workshop()
   tab.click("Add a disc")

@@ -30,6 +30,8 @@
 .cut header { display: flex; align-items: center; justify-content: space-between }
 .cut label { display: flex; flex-direction: row; align-items: center; justify-content: space-between }
 .cut input { width: calc(100% - 3.2rem) }
+.slider { display: grid; grid-template-columns: 1fr 2.3rem; align-items: center }
+.slider span { font-size: 0.85rem; font-variant-numeric: tabular-nums; text-align: right }
 .aside { margin: 0 0 10px; color: var(--muted-foreground) }
 
 .room .marks {

@@ -1,6 +1,6 @@
 // The workshop's controls for cutting films.
 import icons { Icon }
-import ../angle { Grain, half_turn }
+import ../angle { Grain, degrees, half_turn }
 import ../board { board }
 import ../film { Cut, Film, farthest_pin, largest_radius, max_films, smallest_radius }
 import ../paint/swatch { Swatch }
@@ -77,6 +77,7 @@ view Sliders(window: board, chosen: Film) {
     low={smallest_radius}
     high={largest_radius}
     notch={chosen.cut.radius}
+    reading="{chosen.cut.radius}"
     on.slide={recut(Cut { ..chosen.cut, radius: value })}
   />
   <Slider
@@ -85,6 +86,7 @@ view Sliders(window: board, chosen: Film) {
     low={0}
     high={half_turn - 1}
     notch={chosen.grain()}
+    reading="{degrees(chosen.grain())}°"
     on.slide={recut(chosen.with_grain(value).cut)}
   />
   <Slider
@@ -93,6 +95,7 @@ view Sliders(window: board, chosen: Film) {
     low={-farthest_pin}
     high={farthest_pin}
     notch={chosen.cut.x}
+    reading="{chosen.cut.x}"
     on.slide={recut(Cut { ..chosen.cut, x: value })}
   />
   <Slider
@@ -101,26 +104,39 @@ view Sliders(window: board, chosen: Film) {
     low={-farthest_pin}
     high={farthest_pin}
     notch={-chosen.cut.y}
+    reading="{-chosen.cut.y}"
     on.slide={recut(Cut { ..chosen.cut, y: -value })}
   />
 }
 
 // A slider keeps its arrow keys, which would otherwise turn the film.
-view Slider(label: Str, window: board, low: Int, high: Int, notch: Int, on.slide: Int) {
+view Slider(
+  label: Str,
+  window: board,
+  low: Int,
+  high: Int,
+  notch: Int,
+  reading: Str,
+  on.slide: Int,
+) {
   live is_spare = window.selected is some(id) and window.stack.on_sill(id) is not none
 
-  <label>
-    {label}
-    <input
-      type="range"
-      min={low}
-      max={high}
-      value={notch}
-      disabled={@is_spare}
-      on.input={on.slide(value)}
-      on.change={window.end_slide()}
-      on.keydown.left={event.stop_propagation()}
-      on.keydown.right={event.stop_propagation()}
-    />
-  </label>
+  <div class="slider">
+    <label>
+      {label}
+      <input
+        type="range"
+        min={low}
+        max={high}
+        value={notch}
+        aria-valuetext={reading}
+        disabled={@is_spare}
+        on.input={on.slide(value)}
+        on.change={window.end_slide()}
+        on.keydown.left={event.stop_propagation()}
+        on.keydown.right={event.stop_propagation()}
+      />
+    </label>
+    <span>{reading}</span>
+  </div>
 }
