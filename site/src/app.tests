@@ -1,5 +1,5 @@
 import test_tabs { css, open_tab }
-import ./browsing { black, color_of, follow_hints, rose, touch }
+import ./browsing { black, color_of, follow_hints, hanging, on_sill, rose, touch }
 
 with test_tabs
 
@@ -71,14 +71,14 @@ test "the street shows the signs that two tabs have lit at the same time" {
   for key in ["space", "up", "space"] { second.press_in("Move Star 3", key) }
   first.click("Turn Heart 2 clockwise")
   first.click("Mornings")
-  expect first.is_visible("2 of 12 signs lit. Knock on any door.")
+  expect first.is_visible("2 of 18 signs lit. Knock on any door.")
   expect first.texts(css(".glowing .nameplate")) == ["Good morning", "Out of the dark"]
   first.click(css(".house", showing: "Tea?"))
   expect first.texts(css("h1")) == ["Tea?"]
 }
 
 test "an address with no such morning opens the one that's due" {
-  tab = open_tab("/?morning={each("0", "13", "tea")}")
+  tab = open_tab("/?morning={each("0", "19", "tea")}")
   expect tab.texts(css("h1")) == ["Good morning"]
 }
 
@@ -109,17 +109,17 @@ test "a hint selects its film, and goes once it's out of date" {
   expect tab.texts(css(".film"))[0] == "Disc 1 grain 0°"
 }
 
-test "all twelve mornings can be played through" {
-  set_time_limit(5m)
+test "all eighteen mornings can be played through" {
+  set_time_limit(10m)
   tab = open_tab("/")
   tab.set_reduced_motion(true)
-  for number in 1..=12 {
+  for number in 1..=18 {
     follow_hints(tab)
-    tab.click(if number < 12 { "Next morning" } else { "See the whole street" })
+    tab.click(if number < 18 { "Next morning" } else { "See the whole street" })
   }
 
   tab.visit("/")
-  expect tab.is_visible("12 of 12 signs lit. Knock on any door.")
+  expect tab.is_visible("18 of 18 signs lit. Knock on any door.")
 }
 
 test "the sound stays off after a reload" {
@@ -141,7 +141,7 @@ test "saved progress that breaks a rule is set aside" {
 
 test "the page survives someone who presses anything" {
   set_time_limit(5m)
-  open_tab(each("/?morning=5", "/?view=workshop")).run_random_steps(50)
+  open_tab(each("/?morning=5", "/?morning=15", "/?view=workshop")).run_random_steps(50)
 }
 
 test "a patch says when it's too dark, and when an edge crosses it" {
@@ -174,10 +174,10 @@ test "two tabs that take turns on different mornings both keep their windows" {
 
 test "the street doesn't count a lit morning that this version of the page doesn't have" {
   tab = open_tab("/?view=street")
-  tab.store(:local, "progress", `{"windows":[],"lit":[2,13]}`)
+  tab.store(:local, "progress", `{"windows":[],"lit":[2,19]}`)
   tab.reload()
   expect tab.texts(css(".glowing .nameplate")) == ["Fair winds"]
-  expect tab.texts(css(".street p")) == ["1 of 12 signs lit. Knock on any door."]
+  expect tab.texts(css(".street p")) == ["1 of 18 signs lit. Knock on any door."]
 }
 
 test "a move in one tab doesn't erase what another has done to the same morning" {
@@ -199,4 +199,31 @@ test "play and undo go on when nothing can be saved, and while another tab saves
   expect tab.is_visible("The sign is lit!")
   for _ in 0..4 { tab.click("Undo") }
   expect tab.is_visible("grain 30°")
+}
+
+test "the thirteenth sign lights when the right film is hung, and then moved between the others" {
+  tab = open_tab("/?morning=13")
+  expect hanging(tab) == ["Leaf 1 grain 0°", "Disc 2 grain 90°"] and tab.is_visible("1 free hook")
+  expect tab.texts(css(".patch"))[4] == "E wants 11–14% 0% too dark"
+  tab.click("Hang Star 4")
+  expect tab.texts(css(".patch"))[4] == "E wants 11–14% 0% too dark"
+  tab.drag("Move Star 4", "Move Disc 2")
+  expect tab.is_visible("The sign is lit!")
+  for _ in 0..2 { tab.click("Undo") }
+  expect on_sill(tab) == ["Heart 3 grain 45°", "Star 4 grain 45°"] and tab.is_disabled("Undo")
+}
+
+test "someone who lit all twelve mornings before there were more goes on to the thirteenth" {
+  disc = `{"id":1,"cut":{"shape":"disc","radius":90,"x":0,"y":0,"grain":3},"turn":9}`
+  heart = `{"id":2,"cut":{"shape":"heart","radius":64,"x":0,"y":0,"grain":6},"turn":0}`
+  windows = `"windows":[[1,{"films":[` + "{disc},{heart}" + `]}]]`
+  tab = open_tab("/?view=street")
+  tab.store(:local, "progress", "\{{windows}," + `"lit":[1,2,3,4,5,6,7,8,9,10,11,12]}`)
+  tab.visit("/")
+  expect tab.is_visible("Morning 13 of 18, from Mina")
+  tab.click("Mornings")
+  expect tab.count(css(".house")) == 18 and tab.texts(css("h1")) == ["Eighteen mornings"]
+  expect tab.is_visible("12 of 18 signs lit. Knock on any door.")
+  tab.visit("/?morning=1")
+  expect tab.is_visible("The sign is lit!")
 }

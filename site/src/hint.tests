@@ -32,8 +32,8 @@ fn follow(offered: Hint, edit window: Stack) {
   }
 }
 
-test "from any muddle, hints light the sign in at most two moves for each film" {
-  target = mornings.numbered(each(1..=mornings.count)).sign
+test "from any muddle, hints light a morning without spares in at most two moves for each film" {
+  target = mornings.numbered(each(1..=12)).sign
   var rng = random.new(each(0..4))
   var films = target.answer.films.map(it => it.turned(rng.below(24)))
   rng.shuffle(edit films)
@@ -56,6 +56,24 @@ fn follow_to_the_end(target: Sign, take window: Stack) -> List<Text> {
 
   expect target.is_lit_by(window)
   said
+}
+
+test "from any window, hints light a morning with spares" {
+  target = mornings.numbered(each(13..=mornings.count)).sign
+  var rng = random.new(each(0..8))
+  var films = (target.answer.films + target.answer.sill).map(it => it.turned(rng.below(24)))
+  rng.shuffle(edit films)
+  hung = rng.between(0, target.answer.films.size)
+  _ = follow_to_the_end(target, Stack.of_films(films[..hung], sill: films[hung..]) else never)
+}
+
+test "each morning with spares takes more hints than the one before" {
+  counts = List.filled_by(6, i => {
+    puzzle = mornings.numbered(13 + i)
+    follow_to_the_end(puzzle.sign, puzzle.start).size
+  })
+
+  expect counts == counts.sorted() and Set.of(counts).size == 6
 }
 
 test "a reversible film is turned over after all, if a patch that touches it needs that" {

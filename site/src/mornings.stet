@@ -1,10 +1,10 @@
-// The neighbor's twelve signs. Each lists its films in an order that lights it.
+// The neighbor's eighteen signs. Each lists its films in an order that lights it.
 import ./puzzle { Morning, Puzzle, piece }
 import ./sign { Spot }
 
 pub const neighbor = "Mina"
 
-pub const count = 12
+pub const count = 18
 
 pub type MorningNumber = Int where 1 <= it <= count
 
@@ -31,6 +31,12 @@ const all: List<Morning> = [
   lighthouse,
   lotus,
   sunrise,
+  eye,
+  balloon,
+  windmill,
+  candle,
+  snail,
+  clover,
 ]
 
 const heart = Morning {
@@ -218,4 +224,115 @@ const sunrise = Morning {
     piece(4, :disc, radius: 92, turn: 1, grain: 6),
   ],
   spots: [Spot(0, -44), Spot(-12, -10), Spot(-76, 0), Spot(10, 18), Spot(-42, 42), Spot(22, 80)],
+}
+
+const eye = Morning {
+  title: "A twinkle",
+  note: "Every film I own, I said. Then I opened the kitchen drawer. Guess what's in my eye!",
+  tip: "One hook is free, and two films lie on the sill. Hang the right one, then find its place in the stack.",
+  reply: "There it is! Keep the other one. I have drawers full.",
+  pieces: [
+    piece(1, :leaf, radius: 98, turn: 6, grain: 0),
+    piece(4, :star, radius: 27, y: 1, grain: 3, on_sill: true),
+    piece(2, :disc, radius: 32, turn: 3, grain: 6),
+  ],
+  spares: [piece(3, :heart, radius: 22, grain: 3, on_sill: true)],
+  spots: [Spot(-24, -32), Spot(-18, -12), Spot(62, 0), Spot(20, 8), Spot(-10, 14)],
+}
+
+const balloon = Morning {
+  title: "Look up!",
+  note: "There's a balloon over the harbor, and somebody in the basket is waving.",
+  tip: "The two wings are twins, cut along different grains. Only one gives the right light when it's upright.",
+  reply: "I waved back for both of us.",
+  pieces: [
+    piece(3, :disc, radius: 97, turn: 21, grain: 0, askew: 2),
+    piece(5, :wing, radius: 122, y: 46, grain: 3, askew: 2, on_sill: true),
+    piece(1, :leaf, radius: 60, y: -15, grain: 6, askew: -3),
+    piece(4, :square, radius: 20, y: 58, grain: 6),
+  ],
+  spares: [piece(2, :wing, radius: 122, y: 46, grain: 5, askew: -3, on_sill: true)],
+  spots: [Spot(32, -80), Spot(-22, -66), Spot(42, -46), Spot(8, 12), Spot(4, 52)],
+}
+
+const windmill = Morning {
+  title: "Out of flour",
+  note: "I blame all that bread. Will you walk up to the mill with me?",
+  tip: "A film that's already hanging may be a spare. Put it on the sill to free its hook.",
+  reply: "You carry the sack, and I'll do the talking.",
+  pieces: [
+    piece(4, :disc, radius: 96, turn: 20, grain: 0, askew: -3),
+    piece(2, :beam, radius: 66, y: -20, turn: 3, grain: 3, askew: 2, on_sill: true),
+    piece(6, :beam, radius: 66, y: -20, turn: 9, grain: 4, askew: -4, on_sill: true),
+    piece(1, :tower, radius: 104, y: -18, grain: 6, askew: 3),
+  ],
+  spares: [
+    piece(3, :beam, radius: 66, y: -20, turn: 9, grain: 2, askew: 1),
+    piece(5, :door, radius: 96, y: 76, grain: 6, askew: -2, on_sill: true),
+  ],
+  spots: [Spot(-16, -80), Spot(-34, -66), Spot(32, -60), Spot(-6, -28), Spot(-6, -14), Spot(0, 30)],
+}
+
+const candle = Morning {
+  title: "Lights out",
+  note: "The whole street's lost its power. I have one candle, and no matches.",
+  tip: "Make the night first. Whatever glows in it has to hang between the two discs.",
+  reply: "That's better. Bring your book, and we'll share it.",
+  pieces: [
+    piece(5, :disc, radius: 97, turn: 21, grain: 0, askew: 3),
+    piece(7, :sun, radius: 46, y: -38, turn: 4, grain: 1, askew: -3, on_sill: true),
+    piece(2, :petal, radius: 58, y: -8, grain: 3, askew: 4, on_sill: true),
+    piece(4, :door, radius: 80, y: 76, grain: 3, askew: -2),
+    piece(1, :disc, radius: 90, turn: 4, grain: 6, askew: -2),
+  ],
+  spares: [
+    piece(6, :petal, radius: 58, y: -8, grain: 5, askew: -3),
+    piece(3, :star, radius: 46, y: -38, grain: 1, askew: 2, on_sill: true),
+  ],
+  spots: [
+    Spot(-32, -76), Spot(24, -54), Spot(-2, -52), Spot(-26, -30), Spot(4, -18), Spot(0, 0),
+    Spot(4, 30),
+  ],
+}
+
+const snail = Morning {
+  title: "The lettuce thief",
+  note: "I've caught whoever has been at my window box. It wasn't much of a chase.",
+  tip: "There are two pairs of twins. Set the outlines, and let the side view say which grain is wrong.",
+  reply: "I've named him Brewster. He can keep the lettuce.",
+  pieces: [
+    piece(6, :disc, radius: 97, turn: 20, grain: 0, askew: 4),
+    piece(4, :disc, radius: 46, x: -14, y: -2, turn: 19, grain: 3, askew: -2, on_sill: true),
+    piece(7, :hull, radius: 82, y: 40, grain: 4, askew: 2, on_sill: true),
+    piece(2, :fish, radius: 40, x: 54, y: 8, turn: 13, grain: 4, askew: 5),
+    piece(3, :moon, radius: 32, x: -14, y: -4, turn: 8, grain: 6, askew: -7, on_sill: true),
+  ],
+  spares: [
+    piece(1, :moon, radius: 32, x: -14, y: -4, turn: 8, grain: 5, askew: 4),
+    piece(5, :hull, radius: 82, y: 40, grain: 3, askew: -1),
+  ],
+  spots: [
+    Spot(-14, -32), Spot(80, -8), Spot(-44, -4), Spot(0, 20), Spot(40, 20), Spot(44, 34),
+    Spot(-10, 36), Spot(-38, 54),
+  ],
+}
+
+const clover = Morning {
+  title: "Lucky me",
+  note: "I found this by your step. I don't need it, since I got you for a neighbor.",
+  tip: "Five hearts, and only four leaves. Where two leaves overlap, the light tells which comes first.",
+  reply: "Press it in a book. And that really is the last drawer.",
+  pieces: [
+    piece(5, :disc, radius: 97, turn: 20, grain: 0, askew: -4),
+    piece(7, :heart, radius: 43, x: 21, y: -33, turn: 3, grain: 3, askew: 7, on_sill: true),
+    piece(2, :heart, radius: 43, x: 21, y: 9, turn: 9, grain: 4, askew: -5, on_sill: true),
+    piece(6, :heart, radius: 43, x: -21, y: 9, turn: 15, grain: 3, askew: 4, on_sill: true),
+    piece(1, :heart, radius: 43, x: -21, y: -33, turn: 21, grain: 4, askew: -8, on_sill: true),
+    piece(3, :wisp, radius: 56, y: 38, turn: 12, grain: 6, askew: 6),
+  ],
+  spares: [piece(4, :heart, radius: 43, x: -21, y: 9, turn: 15, grain: 5, askew: -3)],
+  spots: [
+    Spot(-40, -80), Spot(14, -70), Spot(-42, -30), Spot(-46, -12), Spot(-2, -12), Spot(40, -12),
+    Spot(-36, 4), Spot(4, 72),
+  ],
 }

@@ -1,4 +1,5 @@
 import ./band { percent_text }
+import ./film { Cut, Film }
 import ./pane { Pane }
 import ./plane { ring }
 import ./sign { patch_radius }
@@ -10,6 +11,8 @@ test "each morning begins unlit, and its own films can light it" {
   puzzle = all[each(0..all.size)].puzzle()
   expect not puzzle.sign.is_lit_by(puzzle.start)
   var stack = puzzle.start
+  for spare in puzzle.sign.answer.sill { stack.put_on_sill(spare.id) }
+  for wanted in puzzle.sign.answer.films { stack.hang(wanted.id) }
   for place, wanted in puzzle.sign.answer.films {
     stack.move(stack.place_of(wanted.id) else panic("a film is missing"), place)
     stack.turn(wanted.id, wanted.turn - stack.films[place].turn)
@@ -56,7 +59,7 @@ test "the sunrise gets brighter with each film that's added" {
 // The ring that's drawn round a patch hides its outer 0.35 units.
 test "at no turn can a film's tip slip into view in a patch without being measured" {
   target = all[each(0..all.size)].puzzle().sign
-  for held in target.answer.films {
+  for held in target.answer.films + target.answer.sill {
     for steps in 0..24 {
       alone = Pane(Stack.of_films([held.turned(steps)]) else never)
       for patch in target.patches {
@@ -67,4 +70,45 @@ test "at no turn can a film's tip slip into view in a patch without being measur
       }
     }
   }
+}
+
+test "only mornings 13 to 18 have spares, and from 15 on one of them begins on a hook" {
+  number = each(1..=count)
+  puzzle = numbered(number)
+  answer = puzzle.sign.answer
+  expect if number <= 12 { answer.sill.is_empty() } else { 1 <= answer.sill.size <= 3 }
+  expect answer.films.any(it => puzzle.start.on_sill(it.id) is not none) == (number >= 13)
+  expect answer.sill.any(it => puzzle.start.film(it.id) is not none) == (number >= 15)
+}
+
+fn are_twins(one: Film, other: Film) -> Bool {
+  one.cut.grain != other.cut.grain and one.cut == Cut { ..other.cut, grain: one.cut.grain }
+}
+
+test "at least three mornings have a spare that's a needed film's twin" {
+  answers = puzzles.map(it => copy it.sign.answer)
+  expect answers.count(it => it.sill.any(spare => it.films.any(held => are_twins(held, spare))))
+    >= 3
+}
+
+test "a morning with spares needs each of its films, and no spare can stand in for one" {
+  target = numbered(each(13..=count)).sign
+  for wanted in target.answer.films {
+    var short = copy target.answer
+    short.put_on_sill(wanted.id)
+    expect not target.is_lit_by(short)
+    for spare in target.answer.sill {
+      for place in 0..=short.films.size {
+        var mended = copy short
+        mended.hang(spare.id)
+        mended.move(short.films.size, place)
+        for steps in 0..24 { expect not target.is_lit_by(mended.turned(spare.id, steps)) }
+      }
+    }
+  }
+}
+
+test "no two mornings have the same words" {
+  words = all.flat_map(it => [it.title, it.note, it.tip, it.reply])
+  expect Set.of(words).size == 4 * count
 }

@@ -37,11 +37,13 @@ pub data Morning {
   tip: Text,
   reply: Text,
   pieces: List<Piece>,
+  spares: List<Piece> = [],
   spots: List<Spot>,
 }
 
-// A film as it lies in the finished sign, and how many steps from there it begins.
-pub data Piece { film: Film, askew: Int }
+// A film as it lies in the finished sign, how many steps from there it begins, and whether it begins
+// on the sill.
+pub data Piece { film: Film, askew: Int, on_sill: Bool }
 
 // Here `grain` is the way that the grain runs in the finished sign, once the film has been turned.
 pub fn piece(
@@ -53,25 +55,34 @@ pub fn piece(
   turn: Turn = 0,
   grain: Grain = 0,
   askew: Int = 0,
+  on_sill: Bool = false,
 ) -> Piece {
-  Piece { film: Film { id, cut: Cut { shape, radius, x, y }, turn }.with_grain(grain), askew }
+  finished = Film { id, cut: Cut { shape, radius, x, y }, turn }.with_grain(grain)
+  Piece { film: finished, askew, on_sill }
 }
 
 // The films begin in the order of their numbers, so that the numbers give nothing away.
 pub fn Morning.puzzle(self) -> Puzzle {
-  start = @pieces.map(it => it.film.turned(it.askew)).sorted_by(it => it.id)
+  all = (@pieces + @spares).sorted_by(it => it.film.id)
+  var start = stacked(all.map(it => it.film.turned(it.askew)))
+  for it in all {
+    if it.on_sill { start.put_on_sill(it.film.id) }
+  }
+
   Puzzle {
     title: @title,
     note: @note,
     tip: @tip,
     reply: @reply,
-    sign: Sign(stack_of_pieces(@pieces), @spots),
-    start: stacked(start),
+    sign: Sign(stack_of_pieces(@pieces, spares: @spares), @spots),
+    start,
   }
 }
 
-pub fn stack_of_pieces(pieces: [Piece]) -> Stack { stacked(pieces.map(it => it.film)) }
+pub fn stack_of_pieces(pieces: [Piece], spares: [Piece] = []) -> Stack {
+  stacked(pieces.map(it => it.film), sill: spares.map(it => it.film))
+}
 
-fn stacked(take films: List<Film>) -> Stack {
-  Stack.of_films(films) else panic("two pieces have the same number")
+fn stacked(take films: List<Film>, take sill: List<Film> = []) -> Stack {
+  Stack.of_films(films, sill: sill) else panic("two pieces have the same number")
 }

@@ -52,7 +52,7 @@ test "each link opens as it was left, and playing them changes no morning and no
   expect films(tab) == drafted
   expect ["progress", "draft"].map(key => tab.stored(:local, key)) == own_work
   tab.click("Mornings")
-  expect tab.is_visible("1 of 12 signs lit. Knock on any door.")
+  expect tab.is_visible("1 of 18 signs lit. Knock on any door.")
 }
 
 test "a sender who tries a sign again finds it as it was left" {

@@ -110,7 +110,7 @@ test "a friend gets the sign and its note from the link, and lighting it isn't a
   follow_hints(friend)
   expect friend.is_visible("The sign is lit!")
   friend.click("Mornings")
-  expect friend.is_visible("0 of 12 signs lit. Knock on any door.")
+  expect friend.is_visible("0 of 18 signs lit. Knock on any door.")
 }
 
 test "a sign with no patches can't be sent" {

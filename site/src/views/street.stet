@@ -8,7 +8,7 @@ import ./shell { Shell }
 pub view Street() {
   <Shell title="Mornings">
     <main class="street">
-      <h1>"Twelve mornings"</h1>
+      <h1>"Eighteen mornings"</h1>
       <p>"{saved.so_far.count_lit()} of {mornings.count} signs lit. Knock on any door."</p>
       <ol>
         for number in 1..=mornings.count { <li><House number={number}/></li> }
