@@ -227,3 +227,31 @@ test "someone who lit all twelve mornings before there were more goes on to the 
   tab.visit("/?morning=1")
   expect tab.is_visible("The sign is lit!")
 }
+
+test "a save that breaks a morning's rules is passed over, and costs no other morning anything" {
+  set_time_limit(2m)
+  tab = open_tab("/?morning=1")
+  for _ in 0..4 { tab.click("Turn Heart 2 clockwise") }
+  tab.visit("/?morning=13")
+  start = (hanging(tab), on_sill(tab))
+  tab.click("Hang Heart 3")
+  saved = tab.stored(:local, "progress") else panic("nothing was saved")
+
+  // The star, which is on the sill, is hung too, takes the heart's number, is recut, or is lost.
+  spoilings = [
+    (`],"sill":[`, ","),
+    (`"id":4`, `"id":3`),
+    (`"radius":27`, `"radius":28`),
+    (`"sill"`, `"floor"`),
+  ]
+  for (sound, spoiled) in spoilings {
+    tab.store(:local, "progress", saved.replace(sound, spoiled))
+    tab.visit("/?morning=13")
+    expect (hanging(tab), on_sill(tab)) == start
+    tab.click("Hang Star 4")
+    tab.visit("/?morning=1")
+    expect tab.is_visible("The sign is lit!")
+    tab.click("Mornings")
+    expect tab.is_visible("1 of 18 signs lit. Knock on any door.")
+  }
+}

@@ -5,7 +5,8 @@ import ./stack { Stack }
 
 // `windows` has each morning's films as they were left. A morning stays in `lit` even if its films
 // are disturbed afterward.
-pub data Progress is Json { windows: Map<Int, Stack> = Map(), lit: Set<Int> = Set() }
+pub data Progress { windows: Map<Int, Stack> = Map(), lit: Set<Int> = Set() }
+pub Progress is Json { is_saved = true }
 
 pub fn Progress.record(edit self, morning: MorningNumber, take stack: Stack) {
   claim @lit.has(morning)
@@ -53,4 +54,19 @@ pub fn Progress.first_unlit(self) -> MorningNumber? {
   }
 
   none
+}
+
+data Unread is Json { windows: Map<Int, json.RawJson> = Map(), lit: Set<Int> = Set() }
+
+pub fn from_text(text: Str) -> Progress? { json.try_decode<Progress>(text) else salvaged(text) }
+
+// Each window is read by itself, so that one with a film in two places costs no other morning.
+fn salvaged(text: Str) -> Progress? {
+  unread = try json.try_decode<Unread>(text)
+  var windows = Map<Int, Stack>()
+  for morning, raw in unread.windows {
+    if json.try_decode<Stack>(raw.text()) is some(saved) { windows[morning] = saved }
+  }
+
+  Progress { windows, lit: unread.lit }
 }

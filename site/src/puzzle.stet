@@ -41,8 +41,8 @@ pub data Morning {
   spots: List<Spot>,
 }
 
-// A film as it lies in the finished sign, how many steps from there it begins, and whether it begins
-// on the sill.
+// A film as it lies in the finished sign, how many steps from there it begins, and whether it
+// begins on the sill.
 pub data Piece { film: Film, askew: Int, on_sill: Bool }
 
 // Here `grain` is the way that the grain runs in the finished sign, once the film has been turned.

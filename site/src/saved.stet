@@ -5,7 +5,7 @@ import ./mornings { MorningNumber }
 import ./progress { Progress }
 import ./stack { Stack }
 
-live progress_slot = storage.slot("progress", Progress {})
+live progress_slot = storage.slot("progress", Progress {}, from_text: progress.from_text)
 
 pub live so_far = @progress_slot.value
 

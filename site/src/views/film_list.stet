@@ -19,7 +19,9 @@ pub view FilmList(window: board) {
     >
       view row(shown) { <FilmRow window={window} shown={shown}/> }
     </Sortable>
-    if window.has_sill and window.free_hooks is some(free) and free > 0 { <FreeHooks count={free}/> }
+    if window.has_sill and window.free_hooks is some(free) and free > 0 {
+      <FreeHooks count={free}/>
+    }
     <p class="stack-end"><Icon name={icons.eye}/>"and comes out here"</p>
   </section>
   if window.has_sill { <Sill window={window}/> }
