@@ -61,6 +61,9 @@ html { background: #171528 }
   min-width: 0;
 }
 
+/* A long stack and sill scroll past the window. */
+.puzzle > .column:has(.in-sight) { position: sticky; top: 8px; align-self: start }
+
 .room section h2 {
   display: flex;
   align-items: baseline;

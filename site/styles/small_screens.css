@@ -51,3 +51,54 @@
   .cheer { display: grid; grid-template-columns: 1fr auto; padding: 8px 12px }
   .cheer .button { grid-area: 1 / 2 / 3; margin: auto 0 auto 8px }
 }
+
+/* On a phone, held either way, a puzzle's glass stays in sight and the controls scroll past it. So
+   does an open side view. `--covered` is how much of the top of the screen those two may hide. */
+@media (max-width: 700px), (max-width: 1040px) and (max-height: 520px) {
+  .page { --frame: min(100vw - 24px, 46svh); --under-glass: calc(var(--frame) + 16px) }
+  .puzzle { --covered: var(--under-glass); display: flex; flex-direction: column; gap: 10px }
+  .puzzle:has(.stages) { --covered: calc(var(--under-glass) + 140px) }
+  .puzzle > .column { display: contents }
+  .puzzle :is(.request, .tip) { order: -1 }
+  .puzzle .patches { order: 1 }
+  .puzzle .frame { width: var(--frame); margin-inline: auto }
+  .puzzle .beam { height: 46px }
+  .puzzle .stages { min-height: 38px }
+  .puzzle .side-view { min-height: 0 }
+
+  .in-sight {
+    position: sticky;
+    top: 0;
+    z-index: 3;
+    margin-inline: -12px;
+    padding-top: 4px;
+    background: var(--background);
+  }
+
+  .puzzle .side-view:has(.stages) {
+    position: sticky;
+    top: var(--under-glass);
+    z-index: 2;
+    box-shadow: 0 0 0 6px var(--background);
+  }
+
+  .puzzle :is(.films, .sill, .tools, .news, .patches) * {
+    scroll-margin-block: calc(var(--covered) + 12px) 20px;
+  }
+}
+
+/* Held sideways, it has the glass on the left. */
+@media (max-width: 1040px) and (max-height: 520px) and (orientation: landscape) {
+  .page:has(.puzzle) {
+    --frame: min(100svh - 28px, 44vw);
+    --under-glass: 0px;
+    padding-inline: calc(var(--frame) + 36px) 12px;
+  }
+
+  .in-sight { position: fixed; top: 4px; left: 16px; margin: 0; background: none }
+  .page:has(.puzzle) .top :is(.button, button) { min-width: 0; width: 38px; padding: 0 }
+  .page:has(.puzzle) .wordmark { font-size: 1.15rem }
+  .puzzle .request { grid-template-columns: 45% 1fr }
+  .puzzle .note { font-size: 0.88rem }
+  .puzzle .stages { font-size: 0.64rem }
+}

@@ -18,11 +18,18 @@ pub view PatchList(window: board, patches: List<Patch>) {
 view PatchRow(window: board, patch: Patch, letter: Str) {
   live verdict = patch.judge(window.pane)
 
+  // On a phone the side view opens above the rows, and might cover this one or push it off.
+  fn open() {
+    window.look_at(patch.spot.point())
+    Window.scroll_into_view("patch-{letter}")
+  }
+
   <button
+    id="patch-{letter}"
     class="plain patch"
     class.right={@verdict == :right}
     aria-pressed={window.probe == patch.spot.point()}
-    on.click={window.look_at(patch.spot.point())}
+    on.click={open()}
   >
     <b class="letter">{letter}</b>
     <span class="wanted">" wants {patch.band.text()} "</span>

@@ -58,13 +58,15 @@ pub view Play(puzzle: Puzzle, kept: Stack, byline: Str, children: view(), on.arr
     @offered = found
   }
 
-  <Room title={puzzle.title} window={@window} class.lit={@is_lit}>
+  <Room title={puzzle.title} window={@window} class="puzzle" class.lit={@is_lit}>
     <div class="column">
       <Request puzzle={puzzle} byline={byline} is_answered={@is_lit}/>
       <PatchList window={@window} patches={puzzle.sign.patches}/>
     </div>
     <div class="column">
-      <WindowFrame window={@window} patches={puzzle.sign.patches} is_bare={@is_lit}/>
+      <div class="in-sight">
+        <WindowFrame window={@window} patches={puzzle.sign.patches} is_bare={@is_lit}/>
+      </div>
       <SideView window={@window} patches={puzzle.sign.patches}/>
     </div>
     <div class="column">
