@@ -7,10 +7,15 @@ import ./sent_links { house_to_cat }
 
 with test_tabs
 
-// The films' order and grains, and the light at each patch.
-fn window_shown(tab: BrowserTab) -> List<Text> { tab.texts(css(".film, .reading")) }
+// The films' order and grains, the free hooks, and the light at each patch.
+fn window_shown(tab: BrowserTab) -> List<Text> { tab.texts(css(".film, .hooks, .reading")) }
 
 fn make_a_move(tab: BrowserTab, edit rng: Rng) {
+  if tab.count(css(".sill")) > 0 and rng.chance(0.4) {
+    for key in ["{rng.between(1, 7)}", "h"] { tab.press(key) }
+    return
+  }
+
   match rng.below(4) {
     0 => if tab.is_enabled("Hint") {
       tab.click("Hint")
@@ -30,7 +35,7 @@ fn make_a_move(tab: BrowserTab, edit rng: Rng) {
 
 test "mixed play is undone and redone step by step, and leaves films that can light the sign" {
   set_time_limit(5m)
-  tab = open_tab(each("/?morning=5", "/?sign={house_to_cat.trim()}"))
+  tab = open_tab(each("/?morning=5", "/?morning=17", "/?sign={house_to_cat.trim()}"))
   tab.set_reduced_motion(true)
   var rng = random.new(3)
   var seen: List<List<Text>> = [window_shown(tab)]
@@ -83,6 +88,18 @@ test "two tabs show one window, whoever moves and however, and neither undoes th
     expect tabs[1 - who].texts(css(".film")) == after
     if after != before { expect tabs[1 - who].is_disabled("Undo") }
   }
+}
+
+test "putting a film on the sill in the middle of its drag ends the drag" {
+  tab = open_tab("/?morning=13")
+  press(tab, 0, -20)
+  point(tab, 20, 0)
+  expect tab.texts(css(".films .film"))[1] == "Disc 2 grain 0°"
+  tab.press("h")
+  tab.pointer_up()
+  expect tab.texts(css(".sill .film"))[0] == "Disc 2 grain 90°"
+  tab.click("Undo")
+  expect tab.is_disabled("Undo") and tab.is_disabled("Start over")
 }
 
 test "going back in the middle of a drag carries no film, hint or undo step to the other puzzle" {
