@@ -2,7 +2,7 @@
 import ./angle { degrees, half_turn, quarter_turn, shortest_way }
 import ./film { Cut, Film }
 import ./sign { Sign }
-import ./stack { Stack }
+import ./stack { Stack, count_ids, has_id }
 
 part proofs/hint
 
@@ -16,7 +16,11 @@ pub fn next_hint(target: Sign, window: Stack) -> Hint? {
   // There's a hint until the sign is lit. Each one brings that nearer, and can be followed.
   claim if window.fits(target.answer) { (result is none) == target.is_lit_by(window) }
   claim if window.fits(target.answer) and result is some(offered) {
-    is_helpful(offered, target, window) and offered.applied_to(window).fits(target.answer)
+    is_helpful(offered, target, window)
+  }
+
+  claim if window.fits(target.answer) and result is some(offered) {
+    offered.applied_to(window).fits(target.answer)
   }
 
   if target.is_lit_by(window) { return none }
@@ -25,15 +29,32 @@ pub fn next_hint(target: Sign, window: Stack) -> Hint? {
 
 // The spares come down first, which frees a hook for each film that's missing.
 fn first_exchange(answer: Stack, window: Stack) -> Hint? {
+  claim if window.fits(answer) { (result is none) == hangs_right_films(window, answer) }
+  claim if window.fits(answer) and result is some(offered) {
+    is_first_exchange(offered, answer, window) and offered.applied_to(window).fits(answer)
+  }
+
   if window.films.first_where(it => answer.film(it.id) is none) is some(spare) {
     return :put_on_sill(spare)
   }
 
-  :hang(try window.sill.first_where(it => answer.film(it.id) is not none))
+  missing = try window.sill.first_where(it => answer.film(it.id) is not none)
+  proof a_hook_is_free(missing, answer, window)
+  :hang(missing)
 }
 
 // Turns come first, since they can be read off the picture, and the order is the better puzzle.
 fn first_adjustment(target: Sign, window: Stack) -> Hint? {
+  spec is_ready = hangs_right_films(window, target.answer) and not target.is_lit_by(window)
+  claim if is_ready {
+    result is some(offered) and is_helpful(offered, target, window)
+  }
+
+  claim result is none | some(:turn(_, _) | :move(_, _))
+  claim if window.fits(target.answer) and result is some(offered) {
+    offered.applied_to(window).fits(target.answer)
+  }
+
   for held in window.films {
     steps = steps_between(held, try target.answer.film(held.id))
     if steps != 0 { return :turn(held, steps) }
@@ -104,6 +125,8 @@ fn first_reversed(answer: Stack, window: Stack) -> Hint? {
 
 // The window once the hint has been followed.
 pub fn Hint.applied_to(self, take window: Stack) -> Stack {
+  claim never panics
+  claim terminates
   claim result.has_same_films_as(old window)
   claim if self is :turn(_, _) | :move(_, _) {
     result.films.size == old window.films.size and result.sill == old window.sill

@@ -67,3 +67,33 @@ fn grains_of(films: [Film]) -> List<Grain> {
 
   films.map(it => it.grain())
 }
+
+// Whether these have the same outlines and grains, in the same order.
+pub spec fn look_alike(ours: [Layer], theirs: [Layer]) -> Bool {
+  ours.size == theirs.size
+    and (every i, it in ours {
+      identical(it.outline, theirs[i].outline) and it.film.grain() == theirs[i].film.grain()
+    })
+}
+
+pub proof fn alike_panes_give_equal_light(one: Pane, other: Pane, spot: Point) {
+  require look_alike(one.layers, other.layers)
+  claim one.brightness_at(spot) == other.brightness_at(spot)
+
+  alike_layers_give_equal_grains(one.layers, other.layers, spot)
+  prove grains_of(one.films_at(spot)) == grains_met(one.layers, spot)
+  prove grains_of(other.films_at(spot)) == grains_met(other.layers, spot)
+}
+
+spec fn grains_met(layers: [Layer], spot: Point) -> [Grain] {
+  layers.filter(layer => encloses(layer.outline, spot)).map(layer => layer.film.grain())
+}
+
+proof fn alike_layers_give_equal_grains(ours: [Layer], theirs: [Layer], spot: Point) {
+  require look_alike(ours, theirs)
+  claim grains_met(ours, spot) == grains_met(theirs, spot)
+
+  if ours.size > 0 {
+    alike_layers_give_equal_grains(ours[..ours.size - 1], theirs[..ours.size - 1], spot)
+  }
+}

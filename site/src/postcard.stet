@@ -53,7 +53,10 @@ pub fn Postcard.puzzle(self) -> Puzzle? {
   spec sent = @design.stack
   spec sent_sign = Sign(sent, @design.spots)
   claim if result is some(made) { not made.sign.is_lit_by(made.start) }
-  claim if result is some(made) { made.sign.patches.map(it => it.spot) == @design.spots }
+  claim if result is some(made) {
+    made.sign.patches == sent_sign.patches and made.sign.patches.map(it => it.spot) == @design.spots
+  }
+
   claim if sent.sill.is_empty() {
     match result {
       some(made) => made.sign.answer == sent
@@ -74,6 +77,7 @@ pub fn Postcard.puzzle(self) -> Puzzle? {
   }
 
   dealt = deal(@design.stack)
+  proof sign.numbers_change_no_light(dealt.answer, sent, @design.spots)
   target = Sign(dealt.answer, @design.spots)
   if target.is_lit_by(dealt.start) { none } else { @worded(target, dealt.start, sill_tip) }
 }

@@ -69,14 +69,9 @@ pub fn Morning.puzzle(self) -> Puzzle {
     if it.on_sill { start.put_on_sill(it.film.id) }
   }
 
-  Puzzle {
-    title: @title,
-    note: @note,
-    tip: @tip,
-    reply: @reply,
-    sign: Sign(stack_of_pieces(@pieces, spares: @spares), @spots),
-    start,
-  }
+  target = Sign(stack_of_pieces(@pieces, spares: @spares), @spots)
+  if not start.fits(target.answer) { panic("too many or too few pieces begin on the sill") }
+  Puzzle { title: @title, note: @note, tip: @tip, reply: @reply, sign: target, start }
 }
 
 pub fn stack_of_pieces(pieces: [Piece], spares: [Piece] = []) -> Stack {

@@ -2,9 +2,9 @@
 import json { Json }
 import ./band { Band }
 import ./light { Brightness }
-import ./pane { Pane }
+import ./pane { Pane, alike_panes_give_equal_light, look_alike }
 import ./plane { Point, points_beside, ring }
-import ./stack { Stack }
+import ./stack { Stack, unnumbered }
 
 pub const patch_radius = 2.6
 pub const farthest_spot = 96
@@ -191,6 +191,26 @@ pub proof fn the_sill_changes_no_light(target: Sign, one: Stack, other: Stack) {
   require one.films == other.films
   claim identical(Pane(one), Pane(other))
   claim target.is_lit_by(one) == target.is_lit_by(other)
+}
+
+// So a sign whose films are numbered afresh asks for just the same.
+pub proof fn numbers_change_no_light(one: Stack, other: Stack, spots: [Spot]) {
+  require one.films.map(unnumbered) == other.films.map(unnumbered)
+  claim Sign(one, spots).patches == Sign(other, spots).patches
+  claim every spot in spots { measure(Pane(one), spot) == measure(Pane(other), spot) }
+
+  prove every spot in spots { measure(Pane(one), spot) == measure(Pane(other), spot) } by {
+    numbers_change_no_reading(Pane(one), Pane(other), spot)
+  }
+}
+
+proof fn numbers_change_no_reading(one: Pane, other: Pane, spot: Spot) {
+  require look_alike(one.layers, other.layers)
+  claim measure(one, spot) == measure(other, spot)
+
+  prove every point: Point { one.brightness_at(point) == other.brightness_at(point) } by {
+    alike_panes_give_equal_light(one, other, point)
+  }
 }
 
 // Films have numbers, so patches have letters.

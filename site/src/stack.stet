@@ -30,6 +30,10 @@ pub fn Stack.new() -> Stack { Stack { films: [] } }
 
 // This is none if two films have the same number.
 pub fn Stack.of_films(take films: List<Film>, take sill: List<Film> = []) -> Stack? {
+  claim if result is some(made) {
+    made.films == old films and is_permutation(made.sill, old sill)
+  }
+
   sill.sort_by(it => it.id)
   if has_distinct_ids(films) and is_by_number(sill) and share_no_id(films, sill) {
     Stack { films, sill }
@@ -67,6 +71,7 @@ pub fn Stack.has_same_films_as(self, other: Stack) -> Bool {
   spec ours = @films + @sill
   spec theirs = other.films + other.sill
   claim result == (are_among(ours, theirs) and are_among(theirs, ours))
+  claim result == (every id in 1..=7 { @anywhere(id)?.cut == other.anywhere(id)?.cut })
 
   every id in 1..=max_films { @anywhere(id)?.cut == other.anywhere(id)?.cut }
 }
@@ -86,6 +91,42 @@ pub spec fn Stack.is_renumbering_of(self, other: Stack) -> Bool {
 }
 
 pub spec fn unnumbered(held: Film) -> (Cut, Int) { (held.cut, held.turn) }
+
+// How many of the seven numbers pass this test. It's written out so that the prover can count.
+pub spec fn count_ids(passes: fn(Int) -> Bool) -> Int {
+  Int(passes(1))
+    + Int(passes(2))
+    + Int(passes(3))
+    + Int(passes(4))
+    + Int(passes(5))
+    + Int(passes(6))
+    + Int(passes(7))
+}
+
+pub spec fn has_id(films: [Film], id: Int) -> Bool { films.any(it => it.id == id) }
+
+// Films have different numbers, so they can be counted by those.
+pub proof fn Stack.count_by_number(self) {
+  claim @films.size == count_ids(id => has_id(@films, id))
+  claim @sill.size == count_ids(id => has_id(@sill, id))
+  claim @films.size + @sill.size <= max_films
+
+  count_distinct(@films)
+  count_distinct(@sill)
+  prove every id in 1..=7 { not (has_id(@films, id) and has_id(@sill, id)) }
+}
+
+proof fn count_distinct(films: [Film]) {
+  require has_distinct_ids(films)
+  claim films.size == count_ids(id => has_id(films, id))
+
+  if films.last() is some(last) {
+    spec others = films[..films.size - 1]
+    count_distinct(others)
+    prove not has_id(others, last.id)
+    prove every id in 1..=7 { has_id(films, id) == (has_id(others, id) or id == last.id) }
+  }
+}
 
 spec fn are_among(films: [Film], others: [Film]) -> Bool {
   every one in films {
@@ -145,7 +186,9 @@ pub fn Stack.put_on_sill(edit self, id: FilmId) {
 
   // Every film keeps its cut, its pin and its turn.
   claim every other in 1..=max_films { @anywhere(other) == (old self).anywhere(other) }
+  claim never panics
 
+  proof @count_by_number()
   taken = @films.remove(@place_of(id) else return)
   @sill.insert(@sill.partition_point(it => it.id < id), taken)
 }
@@ -159,7 +202,9 @@ pub fn Stack.hang(edit self, id: FilmId) {
 
   // Every film keeps its cut, its pin and its turn.
   claim every other in 1..=max_films { @anywhere(other) == (old self).anywhere(other) }
+  claim never panics
 
+  proof @count_by_number()
   taken = @sill.remove(@sill.find_where(it => it.id == id) else return)
   @films.push(taken)
 }
