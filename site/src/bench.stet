@@ -12,6 +12,18 @@ pub type Bench { pub readonly design: Design, pub readonly given: Puzzle? }
   // undo are benches too, so this covers them.
   claim if @given is some(given) { @design.stack.fits(given.sign.answer) }
 
+// No film of a puzzle is ever lost, doubled or altered, none is added, and no hook has two.
+pub proof fn each_film_is_in_one_place(bench: Bench, given: Puzzle) {
+  require bench.given == given
+
+  spec ours = bench.design.stack.films + bench.design.stack.sill
+  spec theirs = given.sign.answer.films + given.sign.answer.sill
+  claim ours.all_distinct(it => it.id)
+  claim every wanted in theirs { ours.any(it => it.id == wanted.id and it.cut == wanted.cut) }
+  claim every held in ours { theirs.any(it => it.id == held.id) }
+  claim bench.design.stack.films.size <= given.sign.answer.films.size
+}
+
 // `left` is the window as the player last left it.
 pub fn Bench.for_puzzle(asked: Puzzle, take left: Stack) -> Bench {
   require left.fits(asked.sign.answer)
@@ -87,6 +99,7 @@ pub fn Bench.moved(self, from: Size, to: Size) -> Bench {
   claim result.given == @given and result.design.spots == @design.spots
   claim result.design.stack.films[to] == @design.stack.films[from]
   claim is_permutation(result.design.stack.films, @design.stack.films)
+  claim result.design.stack.sill == @design.stack.sill
 
   var films = @design.stack
   films.move(from, to)

@@ -125,7 +125,7 @@ pub fn Gesture.film(self) -> FilmId? {
 // The stack as it would be if the pointer were let go now.
 pub fn Gesture.applied_to(self, take films: Stack) -> Stack {
   // A drag changes only the film that's held, and unless it's carrying that, only its turn.
-  claim result.films.size == old films.films.size
+  claim result.films.size == old films.films.size and result.sill == old films.sill
   claim every i, was in old films.films { @film() == was.id or result.films[i] == was }
   claim @grip is :carrying(_) or result.has_same_films_as(old films)
 

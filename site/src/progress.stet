@@ -33,6 +33,8 @@ pub fn Progress.record(edit self, morning: MorningNumber, take stack: Stack) {
 pub fn Progress.window(self, morning: MorningNumber) -> Stack {
   // This holds whatever was saved.
   claim result.fits(mornings.numbered(morning).sign.answer)
+  claim never panics
+  claim terminates
 
   puzzle = mornings.numbered(morning)
   if @windows.get(morning) is some(saved) and saved.fits(puzzle.sign.answer) {

@@ -34,6 +34,12 @@ pub fn Stack.of_films(take films: List<Film>, take sill: List<Film> = []) -> Sta
     made.films == old films and is_permutation(made.sill, old sill)
   }
 
+  claim if (old films).all_distinct(it => it.id)
+      and (old sill).all_distinct(it => it.id)
+      and (every one in old films { not has_id(old sill, one.id) }) {
+    result is not none
+  }
+
   sill.sort_by(it => it.id)
   if has_distinct_ids(films) and is_by_number(sill) and share_no_id(films, sill) {
     Stack { films, sill }
