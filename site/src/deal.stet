@@ -53,11 +53,9 @@ fn numbered_afresh(sent: Stack, order: [Film]) -> Stack {
   hung = renumbered(sent.films, order)
   spares = renumbered(sent.sill, order)
   proof every_place_is_taken(order, sent, hung, spares)
-  proof no_place_is_shared(order, sent, hung, spares)
   spec unsorted = spares
   answer = Stack.of_films(hung, sill: spares) else panic("two films have the same place")
   proof permutation_map(answer.sill, unsorted, unnumbered)
-  proof has_each_cut(order, answer)
   answer
 }
 

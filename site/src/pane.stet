@@ -81,6 +81,8 @@ pub proof fn alike_panes_give_equal_light(one: Pane, other: Pane, spot: Point) {
   claim one.brightness_at(spot) == other.brightness_at(spot)
 
   alike_layers_give_equal_grains(one.layers, other.layers, spot)
+
+  // Each pane's light comes from just those grains.
   prove grains_of(one.films_at(spot)) == grains_met(one.layers, spot)
   prove grains_of(other.films_at(spot)) == grains_met(other.layers, spot)
 }

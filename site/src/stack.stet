@@ -117,9 +117,9 @@ pub proof fn Stack.count_by_number(self) {
   claim @sill.size == count_ids(id => has_id(@sill, id))
   claim @films.size + @sill.size <= max_films
 
+  // Neither list has a number twice.
   count_distinct(@films)
   count_distinct(@sill)
-  prove every id in 1..=7 { not (has_id(@films, id) and has_id(@sill, id)) }
 }
 
 proof fn count_distinct(films: [Film]) {
@@ -194,7 +194,6 @@ pub fn Stack.put_on_sill(edit self, id: FilmId) {
   claim every other in 1..=max_films { @anywhere(other) == (old self).anywhere(other) }
   claim never panics
 
-  proof @count_by_number()
   taken = @films.remove(@place_of(id) else return)
   @sill.insert(@sill.partition_point(it => it.id < id), taken)
 }

@@ -24,16 +24,3 @@ proof fn every_place_is_taken(order: [Film], sent: Stack, hung: [Film], spares: 
     if sent.sill.find(order[id - 1]) is some(i) { prove spares[i].id == id }
   }
 }
-
-proof fn no_place_is_shared(order: [Film], sent: Stack, hung: [Film], spares: [Film]) {
-  require are_placed(hung, sent.films, order) and are_placed(spares, sent.sill, order)
-  claim hung.all_distinct(it => it.id) and spares.all_distinct(it => it.id)
-  claim every one in hung { not has_id(spares, one.id) }
-}
-
-proof fn has_each_cut(order: [Film], stack: Stack) {
-  require every it in stack.films { order.get(it.id - 1)?.cut == it.cut }
-  require every it in stack.sill { order.get(it.id - 1)?.cut == it.cut }
-  require every id in 1..=order.size { has_id(stack.films, id) or has_id(stack.sill, id) }
-  claim is_numbered_by(order, stack)
-}
