@@ -71,3 +71,21 @@ test "the whole glass is in sight while films are hung, reordered and put on the
   tab.click("Put Disc 5 on the sill")
   phone.expect_in_sight(["Put Heart 4 on the sill"])
 }
+
+test "a finger can drag the last of seven films to the top, with the whole glass in sight" {
+  set_time_limit(2m)
+  phone = open_on_phone(11, 390, 800)
+  tab = phone.tab
+  tab.scroll_by(css("html"), 0, tab.bounding_box("Move Petal 1").y - 400.0)
+  phone.expect_in_sight(["Move Petal 1", "Move Petal 7"])
+  rise = tab.bounding_box("Move Petal 7").y - tab.bounding_box("Move Petal 1").y
+  tab.finger_down("Move Petal 7", 10, 10)
+  wait(600ms)
+  for step in 1..=6 {
+    tab.finger_move(css(".films ul"), 20, rise * F64(6 - step) / 6.0 + 10.0)
+  }
+
+  tab.finger_up()
+  expect tab.texts(css(".film b"))[0] == "Petal 7"
+  phone.expect_in_sight(["Move Petal 7"])
+}
