@@ -20,6 +20,11 @@ pub fn with_on_sill(take stack: Stack, ids: [FilmId]) -> Stack {
   stack
 }
 
+pub fn with_locked(take stack: Stack, ids: [FilmId]) -> Stack {
+  for id in ids { stack.lock(id) }
+  stack
+}
+
 // Two crossed discs with a star between them, and a heart to spare.
 pub fn star_and_spare_heart() -> Stack {
   star = Cut { shape: :star, radius: 50, grain: 3 }

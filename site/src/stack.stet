@@ -2,12 +2,19 @@ import json { Json }
 import ./film { Cut, Film, FilmId, max_films }
 
 // The films that hang in a window, in the order that the light meets them, and those that lie on
-// its sill, by number.
-pub type Stack { pub readonly films: List<Film>, pub readonly sill: List<Film> = [] }
+// its sill, by number. `locked` has the numbers of those that won't turn.
+pub type Stack {
+  pub readonly films: List<Film>,
+  pub readonly sill: List<Film> = [],
+  pub readonly locked: Set<FilmId> = Set(),
+}
   claim has_distinct_ids(@films)
   claim is_by_number(@sill) and share_no_id(@films, @sill)
+  // Only a hanging film is ever locked.
+  // allow(slow-guard): a set of films' numbers has seven at most.
+  claim every id in @locked { @films.any(it => it.id == id) }
 
-// An empty sill isn't written, so a sign without spares has the link that it always had.
+// An empty sill or set of locks isn't written, so a sign has the link that it always had.
 pub Stack is Json { omits_defaults = true }
 
 fn has_distinct_ids(films: [Film]) -> Bool {
@@ -31,7 +38,7 @@ pub fn Stack.new() -> Stack { Stack { films: [] } }
 // This is none if two films have the same number.
 pub fn Stack.of_films(take films: List<Film>, take sill: List<Film> = []) -> Stack? {
   claim if result is some(made) {
-    made.films == old films and is_permutation(made.sill, old sill)
+    made.films == old films and is_permutation(made.sill, old sill) and made.locked.is_empty()
   }
 
   claim if (old films).all_distinct(it => it.id)
@@ -72,7 +79,7 @@ pub fn Stack.place_of(self, id: FilmId) -> Size? {
   @films.find_where(it => it.id == id)
 }
 
-// Whether the two differ only in how their films are turned and ordered, and which of them hang.
+// Whether the two differ only in how their films are turned, ordered and locked, and which hang.
 pub fn Stack.has_same_films_as(self, other: Stack) -> Bool {
   spec ours = @films + @sill
   spec theirs = other.films + other.sill
@@ -140,26 +147,49 @@ spec fn are_among(films: [Film], others: [Film]) -> Bool {
   }
 }
 
-// Turns one film clockwise by whole steps, and leaves the rest of the stack as it was.
+// Turns one film clockwise by whole steps, unless it's locked, and leaves the rest as it was.
 pub fn Stack.turn(edit self, id: FilmId, steps: Int) {
   claim @films.size == old @films.size
   claim every i, was in old @films {
-    @films[i] == if was.id == id { was.turned(steps) } else { was }
+    @films[i] == if was.id == id and not @locked.has(id) { was.turned(steps) } else { was }
   }
 
-  claim @sill == old @sill and @has_same_films_as(old self)
+  claim @sill == old @sill and @locked == old @locked and @has_same_films_as(old self)
 
+  if @locked.has(id) { return }
   place = @place_of(id) else return
   @films[place] = @films[place].turned(steps)
 }
 
 pub fn Stack.turned(self, id: FilmId, steps: Int) -> Stack {
-  claim result.films == @films.map(was => if was.id == id { was.turned(steps) } else { was })
-  claim result.sill == @sill and result.has_same_films_as(self)
+  claim result.films
+    == @films.map(was => if was.id == id and not @locked.has(id) { was.turned(steps) } else { was })
+  claim result.sill == @sill and result.locked == @locked and result.has_same_films_as(self)
 
   var changed = self
   changed.turn(id, steps)
   changed
+}
+
+pub fn Stack.lock(edit self, id: FilmId) {
+  claim @locked.has(id) == has_id(@films, id)
+  claim every other: FilmId {
+    other == id or @locked.has(other) == (old @locked).has(other)
+  }
+
+  claim @films == old @films and @sill == old @sill
+
+  if @film(id) is not none { @locked.add(id) }
+}
+
+pub fn Stack.unlock(edit self, id: FilmId) {
+  claim every other: FilmId {
+    @locked.has(other) == (other != id and (old @locked).has(other))
+  }
+
+  claim @films == old @films and @sill == old @sill
+
+  @locked.swap_remove(id)
 }
 
 // Slides one film out, and back in at another place. No film is lost, doubled or turned, and the
@@ -171,7 +201,7 @@ pub fn Stack.move(edit self, from: Size, to: Size) {
   claim without(@films, to) == without(old @films, from)
   claim is_permutation(@films, old @films)
   claim every id in 1..=max_films { @film(id) == (old self).film(id) }
-  claim @sill == old @sill
+  claim @sill == old @sill and @locked == old @locked
 
   moved = @films.remove(from)
   @films.insert(to, moved)
@@ -183,7 +213,7 @@ spec fn without(films: [Film], place: Size) -> [Film] {
   films[..place] + films[place + 1..]
 }
 
-// The other films keep their order.
+// This unlocks the film. The others keep their order and their locks.
 pub fn Stack.put_on_sill(edit self, id: FilmId) {
   claim match (old self).place_of(id) {
     some(place) => @films == without(old @films, place) and @on_sill(id) == (old @films)[place]
@@ -192,8 +222,13 @@ pub fn Stack.put_on_sill(edit self, id: FilmId) {
 
   // Every film keeps its cut, its pin and its turn.
   claim every other in 1..=max_films { @anywhere(other) == (old self).anywhere(other) }
+  claim every other: FilmId {
+    @locked.has(other) == (other != id and (old @locked).has(other))
+  }
+
   claim never panics
 
+  @unlock(id)
   taken = @films.remove(@place_of(id) else return)
   @sill.insert(@sill.partition_point(it => it.id < id), taken)
 }
@@ -207,6 +242,7 @@ pub fn Stack.hang(edit self, id: FilmId) {
 
   // Every film keeps its cut, its pin and its turn.
   claim every other in 1..=max_films { @anywhere(other) == (old self).anywhere(other) }
+  claim @locked == old @locked
   claim never panics
 
   proof @count_by_number()
@@ -229,6 +265,7 @@ pub fn Stack.add(edit self, added: Film) {
 }
 
 pub fn Stack.remove(edit self, id: FilmId) {
+  @unlock(id)
   if @place_of(id) is some(place) { _ = @films.remove(place) }
   if @sill.find_where(it => it.id == id) is some(place) { _ = @sill.remove(place) }
 }
