@@ -1,6 +1,6 @@
 // The next move toward the neighbor's own answer.
 import ./angle { degrees, half_turn, quarter_turn, shortest_way }
-import ./film { Cut, Film }
+import ./film { Cut, Film, FilmId }
 import ./sign { Sign }
 import ./stack { Stack, count_ids, has_id }
 
@@ -123,7 +123,7 @@ fn first_reversed(answer: Stack, window: Stack) -> Hint? {
   none
 }
 
-// The window once the hint has been followed.
+// The window once the hint has been followed. One that turns a film unlocks it first.
 pub fn Hint.applied_to(self, take window: Stack) -> Stack {
   claim never panics
   claim terminates
@@ -138,6 +138,13 @@ pub fn Hint.applied_to(self, take window: Stack) -> Stack {
     }
   }
 
+  // A hint locks nothing, and unlocks only the film that it turns or puts on the sill.
+  claim every id: FilmId {
+    result.locked.has(id)
+      == ((old window.locked).has(id)
+        and not (self is :turn(_, _) | :put_on_sill(_) and @subject().id == id))
+  }
+
   claim if self is :move(_, _) { is_permutation(result.films, old window.films) }
   claim if self is :move(held, place)
       and (old window).place_of(held.id) is some(from)
@@ -149,7 +156,10 @@ pub fn Hint.applied_to(self, take window: Stack) -> Stack {
   match self {
     :put_on_sill(held) => window.put_on_sill(held.id)
     :hang(held) => window.hang(held.id)
-    :turn(held, steps) => window.turn(held.id, steps)
+    :turn(held, steps) => {
+      window.unlock(held.id)
+      window.turn(held.id, steps)
+    }
     :move(held, place) => if window.place_of(held.id) is some(from) and place < window.films.size {
       window.move(from, place)
     }
@@ -166,12 +176,20 @@ pub fn Hint.subject(self) -> Film {
 
 const ordinals = ["first", "second", "third", "fourth", "fifth", "sixth", "seventh"]
 
-pub fn Hint.text(self) -> Text {
+pub fn Hint.text(self, locked: Set<FilmId> = Set()) -> Text {
   match self {
     :put_on_sill(held) => "Put {held.name()} on the sill."
     :hang(held) => "Hang {held.name()}."
-    :turn(held, steps) if steps > 0 => "Turn {held.name()} clockwise by {degrees(steps)}°."
-    :turn(held, steps) => "Turn {held.name()} counterclockwise by {degrees(-steps)}°."
+    :turn(held, steps) if locked.has(held.id) => "Unlock {held.name()}, and turn it {way(steps)}."
+    :turn(held, steps) => "Turn {held.name()} {way(steps)}."
     :move(held, place) => "Make {held.name()} the {ordinals[place]} film in the stack."
+  }
+}
+
+fn way(steps: Int) -> Text {
+  if steps > 0 {
+    "clockwise by {degrees(steps)}°"
+  } else {
+    "counterclockwise by {degrees(-steps)}°"
   }
 }

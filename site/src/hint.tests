@@ -2,7 +2,7 @@ import random
 import ./design { nearest_spot }
 import ./film { Cut }
 import ./mornings { MorningNumber }
-import ./samples { disc, puzzle_with_spare, stack_of }
+import ./samples { disc, puzzle_with_spare, stack_of, with_locked }
 import ./sent_links { opened, touching_an_edge }
 import ./shapes { Shape }
 import ./sign { Spot }
@@ -27,7 +27,10 @@ fn follow(offered: Hint, edit window: Stack) {
   match offered {
     :put_on_sill(held) => window.put_on_sill(held.id)
     :hang(held) => window.hang(held.id)
-    :turn(held, steps) => window.turn(held.id, steps)
+    :turn(held, steps) => {
+      window.unlock(held.id)
+      window.turn(held.id, steps)
+    }
     :move(held, place) => window.move(window.place_of(held.id) else never, place)
   }
 }
@@ -144,4 +147,26 @@ test "there's no hint for a window that's lit with a spare" {
   for id in [1, 4, 2] { window.hang(id) }
   expect next_hint(asked.sign, window)?.text() == "Put Heart 4 on the sill."
   expect next_hint(asked.sign, window.turned(4, 1)) is none
+}
+
+test "a hint that turns a locked film says to unlock it, and does both" {
+  puzzle = mornings.numbered(1)
+  window = with_locked(puzzle.start, [1, 2])
+  offered = next_hint(puzzle.sign, window) else never
+  expect offered.text(locked: window.locked) == "Unlock Heart 2, and turn it clockwise by 60°."
+  expect offered.text(locked: Set.of([1])) == "Turn Heart 2 clockwise by 60°."
+  expect offered.applied_to(window) == with_locked(puzzle.sign.answer, [1])
+}
+
+test "a player who locks every film before each hint gets the same hints, and lights the sign" {
+  puzzle = mornings.numbered(each(1..=mornings.count))
+  var window = copy puzzle.start
+  for said in follow_to_the_end(puzzle.sign, puzzle.start) {
+    for id in 1..=7 { window.lock(id) }
+    offered = next_hint(puzzle.sign, window) else panic("the hints ran out")
+    expect offered.text() == said
+    window = offered.applied_to(window)
+  }
+
+  expect puzzle.sign.is_lit_by(window)
 }

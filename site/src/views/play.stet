@@ -116,7 +116,7 @@ view Request(puzzle: Puzzle, byline: Str, is_answered: Bool) {
 
 view HintCard(window: board, offered: Hint) {
   <p class="hint">
-    <span>{offered.text()}</span>
+    <span>{offered.text(locked: window.stack.locked)}</span>
     <button autofocus on.click={window.follow(offered)}>"Show me"</button>
   </p>
 }
