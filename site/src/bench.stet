@@ -1,5 +1,5 @@
 // What someone is working on, and every way that they can change it.
-import ./design { Design }
+import ./design { Design, Draft }
 import ./film { FilmId }
 import ./gesture { Gesture }
 import ./hint { Hint }
@@ -8,9 +8,11 @@ import ./stack { Stack }
 
 // `given` is the puzzle that's being played. The workshop has none, and may cut any films.
 pub type Bench { pub readonly design: Design, pub readonly given: Puzzle? }
-  // Play only turns and reorders films, and moves them between the hooks and the sill. The steps to
-  // undo are benches too, so this covers them.
+  // Play only turns, locks and reorders films, and moves them between the hooks and the sill. The
+  // steps to undo are benches too, so this covers them.
   claim if @given is some(given) { @design.stack.fits(given.sign.answer) }
+  // The workshop has no locks.
+  claim if @given is none { @design.stack.locked.is_empty() }
 
 // No film of a puzzle is ever lost, doubled or altered, none is added, and no hook has two.
 pub proof fn each_film_is_in_one_place(bench: Bench, given: Puzzle) {
@@ -33,10 +35,12 @@ pub fn Bench.for_puzzle(asked: Puzzle, take left: Stack) -> Bench {
   Bench { design: Design { stack: left, spots }, given: asked }
 }
 
-pub fn Bench.for_workshop(take draft: Design) -> Bench { Bench { design: draft, given: none } }
+pub fn Bench.for_workshop(take draft: Draft) -> Bench { Bench { design: draft, given: none } }
 
 // Where pins are loose, dragging a film carries it about, and only its handle turns it.
 pub fn Bench.has_loose_pins(self) -> Bool { @given is none }
+
+pub fn Bench.has_locks(self) -> Bool { @given is not none }
 
 pub fn Bench.has_sill(self) -> Bool {
   given = @given else return true
@@ -87,6 +91,23 @@ pub fn Bench.put_on_sill(self, id: FilmId) -> Bench {
   @restacked(films)
 }
 
+// Locks a hanging film of a puzzle, or unlocks it if it's locked.
+pub fn Bench.lock_toggled(self, id: FilmId) -> Bench {
+  claim result.given == @given and result.design.spots == @design.spots
+
+  spec was = @design.stack
+  spec is_lockable = @given is not none and was.film(id) is not none
+  claim result.design.stack.films == was.films and result.design.stack.sill == was.sill
+  claim every other: FilmId {
+    (result.design.stack.locked.has(other) != was.locked.has(other))
+      == (other == id and is_lockable)
+  }
+
+  var films = @design.stack
+  if films.locked.has(id) { films.unlock(id) } else if @has_locks() { films.lock(id) }
+  @restacked(films)
+}
+
 pub fn Bench.turned(self, id: FilmId, steps: Int) -> Bench {
   claim result.given == @given and result.design.spots == @design.spots
   claim result.design.stack == @design.stack.turned(id, steps)
@@ -127,7 +148,7 @@ pub fn Bench.started_over(self) -> Bench {
   @restacked(@given?.start else panic("only a puzzle has a start"))
 }
 
-pub fn Bench.redesigned(self, take next: Design) -> Bench {
+pub fn Bench.redesigned(self, take next: Draft) -> Bench {
   require @has_loose_pins()
 
   Bench.for_workshop(next)
@@ -136,6 +157,7 @@ pub fn Bench.redesigned(self, take next: Design) -> Bench {
 // The same puzzle or workshop, as another tab has left it.
 pub fn Bench.caught_up(self, take theirs: Design) -> Bench {
   require if @given is some(given) { theirs.stack.fits(given.sign.answer) }
+  require @has_locks() or theirs.stack.locked.is_empty()
   claim result.given == @given and result.design == theirs
 
   Bench { design: theirs, given: @given }
@@ -143,6 +165,7 @@ pub fn Bench.caught_up(self, take theirs: Design) -> Bench {
 
 fn Bench.restacked(self, take films: Stack) -> Bench {
   proved require if @given is some(given) { films.fits(given.sign.answer) }
+  proved require @has_locks() or films.locked.is_empty()
 
   Bench { design: Design { ..@design, stack: films }, given: @given }
 }

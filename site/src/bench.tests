@@ -22,3 +22,17 @@ test "the workshop has a sill, and never runs out of hooks" {
   expect full.design.stack.films.size == 4 and full.free_hooks() is none
   expect full.put_on_sill(4).design.stack == star_and_spare_heart()
 }
+
+test "a puzzle's hanging film is locked and unlocked, and starting over unlocks every film" {
+  asked = mornings.numbered(13)
+  bench = Bench.for_puzzle(asked, asked.start)
+  locked = bench.lock_toggled(1).lock_toggled(2)
+  expect locked.design.stack.locked == Set.of([1, 2]) and locked.turned(2, 1) == locked
+  expect locked.lock_toggled(1) == bench.lock_toggled(2) and locked.started_over() == bench
+  expect bench.lock_toggled(each(4, 7)) == bench
+}
+
+test "the workshop has no locks" {
+  bench = Bench.for_workshop(Design { stack: star_and_spare_heart() })
+  expect bench.lock_toggled(1) == bench
+}

@@ -13,6 +13,9 @@ pub type Spots = List<Spot> where it.size <= max_spots
 // The films in a window, and the spots that are marked on it.
 pub data Design is Json { stack: Stack, spots: Spots = [] }
 
+// A design as the workshop keeps it and a link carries it. Only a puzzle's films can be locked.
+pub type Draft = Design where it.stack.locked.is_empty()
+
 pub fn nearest_spot(point: Point) -> Spot {
   Spot(
     point.x.round().to_int_clamped(-farthest_spot, farthest_spot),

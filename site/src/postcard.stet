@@ -4,7 +4,7 @@ import json { Json }
 import random
 import ./angle { full_turn }
 import ./deal { deal }
-import ./design { Design }
+import ./design { Draft }
 import ./film { Film }
 import ./pane { Pane }
 import ./puzzle { Puzzle }
@@ -15,7 +15,7 @@ pub const max_note_length = 120
 
 pub type Note = Text where it.char_count() <= max_note_length
 
-pub data Postcard is Json { design: Design, note: Note }
+pub data Postcard is Json { design: Draft, note: Note }
 
 // A link for a friend, or why there's none.
 pub type Offer = link(code: Text) | on_edges(spots: List<Spot>) | no_puzzle
@@ -89,7 +89,7 @@ const sill_tip =
   "Not every film on the sill is in their window. Hang the right ones, then turn and reorder them."
 
 fn Postcard.worded(self, take target: Sign, take start: Stack, tip: Str) -> Puzzle {
-  proved require start.fits(target.answer)
+  proved require start.fits(target.answer) and start.locked.is_empty()
 
   Puzzle(
     target,

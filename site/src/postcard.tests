@@ -1,3 +1,4 @@
+import ./design { Design }
 import ./film { Cut, FilmId }
 import ./samples { disc, stack_of, star_and_spare_heart, with_on_sill }
 import ./sign { Spot }
@@ -35,6 +36,7 @@ test "a forged link is refused" {
     (`"grain":3`, `"grain":12`),
     (`"radius":50,"x":0`, `"radius":50,"x":81`),
     (`"spots":[{"x":0`, `"spots":[{"x":97`),
+    (`"films":`, `"locked":[1],"films":`),
   )
   text = json.encode(card(Spot(0, 0)))
   expect Postcard.from_code(codec.base64_url(text)) is not none

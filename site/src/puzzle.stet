@@ -16,6 +16,8 @@ pub type Puzzle {
   // The player is given the sign's own films, cut and pinned as they are there, and no more of them
   // hang than there are hooks.
   claim @start.fits(@sign.answer)
+  // It opens with nothing locked.
+  claim @start.locked.is_empty()
 
 pub fn Puzzle.new(
   take target: Sign,
@@ -25,7 +27,7 @@ pub fn Puzzle.new(
   tip: Str = "",
   reply: Str = "",
 ) -> Puzzle {
-  proved require start.fits(target.answer)
+  proved require start.fits(target.answer) and start.locked.is_empty()
 
   Puzzle { title, note, tip, reply, sign: target, start }
 }

@@ -3,7 +3,7 @@ import browser
 import icons { Icon }
 import storage
 import widgets/dialog
-import ../design { Design }
+import ../design { Draft }
 import ../postcard { Note, Postcard, max_note_length }
 import ../saved
 import ../sign { Spot, patch_letter }
@@ -12,7 +12,7 @@ import ./shell { Shell }
 
 live note = storage.slot<Note>("note", "")
 
-pub view SendButton(work: Design) {
+pub view SendButton(work: Draft) {
   var is_open = false
 
   <button class="primary end" on.click={@is_open = true}><Icon name={icons.send}/>"Send it"</button>

@@ -2,7 +2,7 @@
 import storage
 import ../bench { Bench }
 import ../board { board }
-import ../design { Design }
+import ../design { Design, Draft }
 import ../puzzle { piece, stack_of_pieces }
 import ../sign { Patch }
 import ../stack { Stack }
@@ -23,8 +23,11 @@ const sample = [
 ]
 
 pub view Workshop() {
-  live draft =
-    storage.slot("draft", Design { stack: stack_of_pieces(sample) }, on.outside_change: catch_up())
+  live draft = storage.slot<Draft>(
+    "draft",
+    Design { stack: stack_of_pieces(sample) },
+    on.outside_change: catch_up(),
+  )
   live window = board(Bench.for_workshop(@draft.value), on.arrange: @draft.set(value))
   live patches = @window.work.spots.map(spot => Patch.matching(@window.pane, spot))
   live on_edges = @window.work.spots.filter(spot => spot.is_on_edge(@window.pane))
