@@ -21,6 +21,7 @@ pub helper board(first: Bench, on.arrange: Design) {
 
   pub live work = @current.design
   pub live stack = @work.stack
+  pub live has_locks = @current.has_locks()
   pub live has_sill = @current.has_sill()
   pub live free_hooks = @current.free_hooks()
 
@@ -62,6 +63,11 @@ pub helper board(first: Bench, on.arrange: Design) {
 
   pub fn put_on_sill(id: FilmId) {
     step_to(@current.put_on_sill(id))
+    select(id)
+  }
+
+  pub fn toggle_lock(id: FilmId) {
+    step_to(@current.lock_toggled(id))
     select(id)
   }
 

@@ -28,6 +28,11 @@ pub fn hanging(tab: BrowserTab) -> List<Text> { tab.texts(css(".films .film")) }
 
 pub fn on_sill(tab: BrowserTab) -> List<Text> { tab.texts(css(".sill .film")) }
 
+// The names of the locked films, in stack order.
+pub fn locked(tab: BrowserTab) -> List<Text> {
+  tab.texts(css(`.films li:has([aria-label^="Unlock "]) .film b`))
+}
+
 pub fn follow_hints(tab: BrowserTab) {
   while tab.is_enabled("Hint") {
     tab.click("Hint")

@@ -8,6 +8,7 @@ pub type Action =
   | turn(Int)
   | move(Int)
   | exchange
+  | toggle_lock
   | look(Point)
   | back
   | forward
@@ -19,6 +20,7 @@ pub const listed: List<Command<Action>> = [
   Command { id: :move(-1), label: "Move it up the stack", keys: "w" },
   Command { id: :move(1), label: "Move it down the stack", keys: "s" },
   Command { id: :exchange, label: "Hang it, or put it on the sill", keys: "h" },
+  Command { id: :toggle_lock, label: "In a puzzle, lock or unlock it", keys: "l" },
   Command { id: :look(Point(-4, 0)), label: "Side view: look left", keys: "shift+left" },
   Command { id: :look(Point(4, 0)), label: "Side view: look right", keys: "shift+right" },
   Command { id: :look(Point(0, -4)), label: "Side view: look up", keys: "shift+up" },

@@ -79,6 +79,14 @@
 .films li:has(.to-sill) { gap: 0; padding-right: 2px }
 .films li:has(.to-sill) .icon { width: 32px; min-width: 0 }
 
+/* With a padlock there isn't always room, and then the buttons give way to the name. */
+.films li:has(.padlock) { padding-left: 0 }
+.films li:has(.padlock) .film { flex: 1 0 112px; gap: 8px }
+.films li:has(.padlock) .icon { flex: 0 1 auto; min-width: 24px; padding-inline: 0 }
+
+.padlock { color: var(--muted-foreground) }
+.padlock.locked { color: var(--gold) }
+
 .to-sill {
   flex: none;
   width: 48px;

@@ -83,10 +83,13 @@ view FilmButton(window: board, shown: Film) {
 }
 
 view FilmRow(window: board, shown: Film) {
+  live is_locked = window.stack.locked.has(shown.id)
+
   <FilmButton window={window} shown={shown}/>
   <button
     class="icon ghost"
     aria-label="Turn {shown.name()} counterclockwise"
+    disabled={@is_locked}
     on.click={window.turn(shown.id, -1)}
   >
     <Icon name={icons.rotate_ccw}/>
@@ -94,10 +97,21 @@ view FilmRow(window: board, shown: Film) {
   <button
     class="icon ghost"
     aria-label="Turn {shown.name()} clockwise"
+    disabled={@is_locked}
     on.click={window.turn(shown.id, 1)}
   >
     <Icon name={icons.rotate_cw}/>
   </button>
+  if window.has_locks {
+    <button
+      class="icon ghost padlock"
+      class.locked={@is_locked}
+      aria-label="{if @is_locked { "Unlock" } else { "Lock" }} {shown.name()}"
+      on.click={window.toggle_lock(shown.id)}
+    >
+      <Icon name={if @is_locked { icons.lock } else { icons.lock_open }}/>
+    </button>
+  }
   if window.has_sill {
     <button
       class="ghost to-sill"

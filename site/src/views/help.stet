@@ -31,6 +31,10 @@ pub view Help(on.close) {
       "Some signs come with spare films, and too few hooks to hang them all. A film on the sill "
       "changes no light. A number key chooses any film, and H hangs it or puts it on the sill."
     </p>
+    <p>
+      "In a puzzle, a film's padlock keeps it as you turned it, and drags pass through it. L locks "
+      "or unlocks the chosen film."
+    </p>
     <details>
       <summary>"Keyboard"</summary>
       <p>"Press a film's number to choose it."</p>

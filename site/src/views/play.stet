@@ -29,8 +29,10 @@ pub view Play(puzzle: Puzzle, kept: Stack, byline: Str, children: view(), on.arr
 
   fn note_move(arranged: Stack) {
     @offered = none
+
+    // A lock changes no light, so it makes no sound.
+    if arranged.films != kept.films and puzzle.sign.is_lit_by(arranged) { sound.fanfare() }
     on.arrange(arranged)
-    if puzzle.sign.is_lit_by(arranged) { sound.fanfare() }
   }
 
   task catch_up {
@@ -43,8 +45,8 @@ pub view Play(puzzle: Puzzle, kept: Stack, byline: Str, children: view(), on.arr
 
   task tick_at_each_step {
     loop {
-      heard = @window.shown
-      await until @window.shown != heard
+      heard = @window.shown.films
+      await until @window.shown.films != heard
 
       // Another tab's move leaves no history here, and has been sounded there.
       is_ours = @window.is_pressed or @window.can_undo or @window.can_redo

@@ -1,0 +1,133 @@
+// Locking a film, by its padlock or by L.
+import test_tabs { css, open_tab }
+import ./browsing { hanging, locked, point, press }
+import ./sent_links { house_to_cat, spare_heart }
+
+with test_tabs
+
+test "L locks the chosen film against the buttons and arrows, as one step to undo" {
+  tab = open_tab("/?morning=1")
+  turns = ["Turn Heart 2 clockwise", "Turn Heart 2 counterclockwise"]
+  for key in ["2", "l", "right", "left", "right"] { tab.press(key) }
+  expect turns.all(it => tab.is_disabled(it)) and tab.is_enabled("Turn Disc 1 clockwise")
+  expect locked(tab) == ["Heart 2"] and hanging(tab)[1] == "Heart 2 grain 30°"
+  tab.click("Undo")
+  expect locked(tab).is_empty() and tab.is_disabled("Undo") and turns.all(it => tab.is_enabled(it))
+  tab.click("Redo")
+  expect locked(tab) == ["Heart 2"]
+  for key in ["l", "right"] { tab.press(key) }
+  expect locked(tab).is_empty() and hanging(tab)[1] == "Heart 2 grain 45°"
+}
+
+test "the keys go on working when L disables the button that has the focus" {
+  tab = open_tab("/?morning=1")
+  tab.press_in("Turn Heart 2 clockwise", "enter")
+  for key in ["l", "right", "l", "right"] { tab.press(key) }
+  expect locked(tab).is_empty() and hanging(tab)[1] == "Heart 2 grain 60°"
+  tab.press_in("Lock Disc 1", "enter")
+  expect tab.is_focused("Unlock Disc 1") and tab.attribute("Disc 1", "aria-pressed") == "true"
+}
+
+test "locked films can be reordered to light the sign, and stay locked" {
+  tab = open_tab("/?morning=3")
+  for film in ["Disc 1", "Disc 2", "Star 3"] { tab.click("Lock {film}") }
+  if each(true, false) { tab.drag("Move Star 3", "Move Disc 2") } else { tab.press("w") }
+  expect tab.is_visible("The sign is lit!") and locked(tab) == ["Disc 1", "Star 3", "Disc 2"]
+  tab.click(css("#patch-B"))
+  expect tab.texts(css(".stages li"))[1..]
+    == ["Disc 1 50% halved", "Star 3 25% 45° off", "Disc 2 12.5% 45° off"]
+  tab.click("Unlock Star 3")
+  expect tab.is_visible("The sign is lit!")
+}
+
+test "a lock is saved and shows in another tab, and Start over unlocks it" {
+  set_time_limit(2m)
+  address = each("/?morning=14", "/?sign={house_to_cat.trim()}")
+  tab = open_tab(address)
+  other = open_tab(address)
+  film = tab.texts(css(".films .film b"))[1]
+  expect locked(tab).is_empty() and tab.is_disabled("Start over")
+  tab.click("Lock {film}")
+  tab.reload()
+  expect [tab, other, open_tab(address)].all(it => locked(it) == [film])
+  tab.click("Start over")
+  expect locked(tab).is_empty() and locked(other).is_empty() and tab.is_disabled("Start over")
+  tab.click("Undo")
+  expect locked(tab) == [film] and locked(other) == [film]
+}
+
+test "the sill unlocks a film in the same step, and L does nothing to one that's there" {
+  tab = open_tab("/?morning=13")
+  for key in ["4", "l"] { tab.press(key) }
+  expect tab.is_disabled("Undo") and tab.count(css(".sill .padlock")) == 0
+  for button in ["Lock Disc 2", "Put Disc 2 on the sill", "Hang Disc 2"] { tab.click(button) }
+  expect locked(tab).is_empty() and hanging(tab)[1] == "Disc 2 grain 90°"
+  for _ in 0..2 { tab.click("Undo") }
+  expect locked(tab) == ["Disc 2"]
+  for key in ["4", "l"] { tab.press(key) }
+  tab.click("Undo")
+  expect locked(tab).is_empty() and tab.is_disabled("Undo")
+}
+
+test "a hint unlocks the film that it turns, and one Undo takes back both" {
+  tab = open_tab("/?morning=1")
+  for button in ["Lock Disc 1", "Lock Heart 2", "Hint"] { tab.click(button) }
+  expect tab.texts(css(".hint span")) == ["Unlock Heart 2, and turn it clockwise by 60°."]
+  tab.click("Show me")
+  expect tab.is_visible("The sign is lit!") and locked(tab) == ["Disc 1"]
+  tab.click("Undo")
+  expect locked(tab) == ["Disc 1", "Heart 2"] and hanging(tab)[1] == "Heart 2 grain 30°"
+}
+
+test "a film that's locked in the middle of its drag, here or in another tab, keeps its turn" {
+  tabs = [open_tab("/?morning=1"), open_tab("/?morning=1")]
+  tab = tabs[0]
+  press(tab, 0, -30)
+  point(tab, 30, -31)
+  expect hanging(tab)[1] == "Heart 2 grain 75°"
+  tabs[each(0, 1)].press("l")
+  point(tab, 52, -30)
+  tab.pointer_up()
+  expect tabs.all(it => locked(it) == ["Heart 2"] and hanging(it)[1] == "Heart 2 grain 30°")
+}
+
+// The page wrote these before there were locks.
+const old_morning = `{"films":[`
+  + `{"id":1,"cut":{"shape":"leaf","radius":60,"x":0,"y":-15,"grain":6},"turn":21},`
+  + `{"id":3,"cut":{"shape":"disc","radius":97,"x":0,"y":0,"grain":3},"turn":0},`
+  + `{"id":4,"cut":{"shape":"square","radius":20,"x":0,"y":58,"grain":6},"turn":0},`
+  + `{"id":5,"cut":{"shape":"wing","radius":122,"x":0,"y":46,"grain":3},"turn":2}],"sill":[`
+  + `{"id":2,"cut":{"shape":"wing","radius":122,"x":0,"y":46,"grain":5},"turn":21}]}`
+
+const old_link = `{"films":[`
+  + `{"id":1,"cut":{"shape":"disc","radius":90,"x":0,"y":0,"grain":0},"turn":18},`
+  + `{"id":2,"cut":{"shape":"star","radius":50,"x":0,"y":0,"grain":3},"turn":17}],"sill":[`
+  + `{"id":3,"cut":{"shape":"heart","radius":50,"x":0,"y":0,"grain":2},"turn":6},`
+  + `{"id":4,"cut":{"shape":"disc","radius":50,"x":0,"y":0,"grain":6},"turn":17}]}`
+
+test "a morning and a link that were saved before there were locks open as they were left" {
+  code = spare_heart.trim()
+  tab = open_tab("/?view=street")
+  tab.store(:local, "progress", `{"windows":[[14,` + old_morning + `]],"lit":[]}`)
+  tab.store(:local, "mailbox", `{"links":[{"code":"` + code + `","stack":` + old_link + `}]}`)
+  tab.visit("/?morning=14")
+  expect hanging(tab)
+    == ["Leaf 1 grain 45°", "Disc 3 grain 45°", "Square 4 grain 90°", "Wing 5 grain 75°"]
+  expect locked(tab).is_empty() and tab.count(css(".padlock")) == 4
+  tab.visit("/?sign={code}")
+  expect hanging(tab) == ["Disc 1 grain 90°", "Star 2 grain 120°"] and locked(tab).is_empty()
+}
+
+test "the workshop has no padlocks, and L does nothing there" {
+  tab = open_tab("/?view=workshop")
+  for key in ["4", "l"] { tab.press(key) }
+  expect tab.count(css(".padlock")) == 0 and tab.is_disabled("Undo")
+  tab.press("right")
+  expect hanging(tab)[3] == "Disc 4 grain 105°"
+}
+
+test "the help says what L does" {
+  tab = open_tab("/")
+  tab.click("How it works")
+  expect tab.has_text(css(".help"), "L locks or unlocks the chosen film.")
+}
