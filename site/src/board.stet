@@ -133,7 +133,7 @@ pub helper board(first: Bench, on.arrange: Design) {
   // A second finger is ignored while the first is down.
   pub fn press(pointer: Int, point: Point, pixel: Pixel) {
     if @held is some(other) and other.pointer != pointer { return }
-    grip = grip_at(@pane, point, @selected, has_loose_pins: @current.has_loose_pins())
+    grip = grip_at(@pane, point, @selected, has_loose_pins: @current.has_loose_pins(), locked: @stack.locked)
     @held = Gesture { pointer, grip, first_pixel: pixel, from: point, to: point }
   }
 
@@ -148,9 +148,15 @@ pub helper board(first: Bench, on.arrange: Design) {
   pub fn release(pointer: Int, zoom: F64?) {
     ended = gesture_of(pointer) else return
     cancel_gesture()
+    if not ended.is_drag { return touch(ended.from, zoom) }
     if ended.film() is some(id) { select(id) }
-    if not ended.is_drag { return look_at(aim(ended.from, @pane, @work.spots, zoom)) }
     step_to(@current.dragged(ended))
+  }
+
+  // Unlike a drag, a touch doesn't pass through a locked film, which can still be chosen.
+  fn touch(point: Point, zoom: F64?) {
+    if grip_at(@pane, point, @selected) is :turning(id) { select(id) }
+    look_at(aim(point, @pane, @work.spots, zoom))
   }
 
   pub fn cancel_gesture() { @held = none }

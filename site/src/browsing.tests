@@ -24,6 +24,12 @@ pub fn touch(tab: BrowserTab, x: F64, y: F64) {
   tab.pointer_up()
 }
 
+pub fn drag(tab: BrowserTab, from: (F64, F64), to: (F64, F64)) {
+  press(tab, from.0, from.1)
+  point(tab, to.0, to.1)
+  tab.pointer_up()
+}
+
 pub fn hanging(tab: BrowserTab) -> List<Text> { tab.texts(css(".films .film")) }
 
 pub fn on_sill(tab: BrowserTab) -> List<Text> { tab.texts(css(".sill .film")) }

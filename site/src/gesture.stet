@@ -47,12 +47,20 @@ pub fn handle_of(cut: Cut, turn: F64) -> Point {
 }
 
 // A press takes the nearest handle, or else the smallest film that's under it. One on bare glass
-// sweeps the side view across the window.
-pub fn grip_at(pane: Pane, point: Point, selected: FilmId?, has_loose_pins: Bool = false) -> Grip {
+// sweeps the side view across the window. Films that are `locked` are passed through.
+pub fn grip_at(
+  pane: Pane,
+  point: Point,
+  selected: FilmId?,
+  has_loose_pins: Bool = false,
+  locked: Set<FilmId> = Set(),
+) -> Grip {
   claim has_loose_pins or result is not :carrying(_)
+  claim if result is :turning(id) | :carrying(id) { not locked.has(id) }
 
-  if handle_at(pane, point, selected) is some(held) { return :turning(held.id) }
-  held = pane.films_at(point).min_by(it => (it.cut.radius, it.id != selected)) else return :probing
+  free = Pane { layers: pane.layers.filter(layer => not locked.has(layer.film.id)) }
+  if handle_at(free, point, selected) is some(held) { return :turning(held.id) }
+  held = free.films_at(point).min_by(it => (it.cut.radius, it.id != selected)) else return :probing
   if has_loose_pins { :carrying(held.id) } else { :turning(held.id) }
 }
 
@@ -128,6 +136,7 @@ pub fn Gesture.applied_to(self, take films: Stack) -> Stack {
   claim result.films.size == old films.films.size and result.sill == old films.sill
   claim every i, was in old films.films { @film() == was.id or result.films[i] == was }
   claim @grip is :carrying(_) or result.has_same_films_as(old films)
+  claim result.locked == old films.locked
 
   // A touch never turns or moves a film.
   claim @is_drag or result == old films

@@ -1,4 +1,6 @@
+import random
 import ./angle { Turn }
+import ./mornings
 import ./samples { disc, stack_of }
 
 test "a handle stays inside the frame, however its film is cut and turned" (cut: Cut, turn: Turn) {
@@ -38,4 +40,23 @@ test "a letter takes a tap before a patch that's only near, and before a ring th
   neighbor = each(Spot(10, -2), Spot(9, -5))
   expect aim(tap, Pane(Stack()), [neighbor], 1.3) == neighbor.point()
   expect aim(tap, Pane(Stack()), [neighbor, Spot(0, 0)], 1.3) == Point(0, 0)
+}
+
+test "a press takes what it would if the locked films were thrown away" (seed: u8) {
+  var rng = random.new(seed)
+  var whole = copy mornings.numbered(rng.between(1, mornings.count)).sign.answer
+  var rest = copy whole
+  for id in 1..=7 {
+    if rng.chance(0.5) { continue }
+    whole.lock(id)
+    rest.remove(id)
+  }
+
+  handles = whole.films.map(it => handle_of(it.cut, F64(it.turn)))
+  spots = List.filled_by(9, _ => Point(F64(rng.between(-99, 99)), F64(rng.between(-99, 99))))
+  for point in handles + spots {
+    selected = rng.between(1, 7)
+    expect grip_at(Pane(whole), point, selected, locked: whole.locked)
+      == grip_at(Pane(rest), point, selected)
+  }
 }

@@ -1,9 +1,47 @@
 // Locking a film, by its padlock or by L.
 import test_tabs { css, open_tab }
-import ./browsing { hanging, locked, point, press }
+import ./browsing { drag, hanging, locked, point, press, touch }
 import ./sent_links { house_to_cat, spare_heart }
 
 with test_tabs
+
+test "a drag on the balloon turns the disc behind it, unless the disc is locked" {
+  (is_locked, disc, wing) = each((true, 30, 60), (false, 60, 45))
+  tab = open_tab("/?morning=14")
+  tab.click("Hang Wing 5")
+  for _ in 0..2 { tab.click("Turn Wing 5 counterclockwise") }
+  if is_locked { tab.click("Lock Disc 3") }
+  drag(tab, (30, -50), (50, -30))
+  expect hanging(tab)[1] == "Disc 3 grain {disc}°" and hanging(tab)[3] == "Wing 5 grain {wing}°"
+}
+
+test "a drag passes through locked films and their handles, and at last sweeps the side view" {
+  tab = open_tab("/?morning=3")
+  tab.click("Lock Star 3")
+  drag(tab, (0, -66), (47, -47))
+  expect hanging(tab) == ["Disc 1 grain 0°", "Disc 2 grain 135°", "Star 3 grain 45°"]
+  tab.click("Lock Disc 2")
+  drag(tab, (0, -20), (14, -14))
+  turned = hanging(tab)
+  expect turned == ["Disc 1 grain 45°", "Disc 2 grain 135°", "Star 3 grain 45°"]
+  tab.click("Lock Disc 1")
+  expect tab.count(css(".stages")) == 0
+  drag(tab, (0, -20), (14, -14))
+  expect hanging(tab) == turned
+  expect tab.texts(css(".stages span"))[1..] == ["Disc 1", "Disc 2", "Star 3"]
+  expect tab.texts(css(".stages b"))[1..] == ["50%", "0%", "0%"]
+  tab.click("Undo")
+  expect locked(tab) == ["Disc 2", "Star 3"] and hanging(tab) == turned
+}
+
+test "a touch on a locked film or its handle chooses it, and shows its light" {
+  tab = open_tab("/?morning=3")
+  for button in ["Lock Star 3", "Disc 1"] { tab.click(button) }
+  touch(tab, 0, each(-20, -62))
+  expect tab.texts(css(".stages span")).last() == "Star 3"
+  tab.press("l")
+  expect locked(tab).is_empty()
+}
 
 test "L locks the chosen film against the buttons and arrows, as one step to undo" {
   tab = open_tab("/?morning=1")
