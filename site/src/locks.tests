@@ -1,6 +1,6 @@
 // Locking a film, by its padlock or by L.
-import test_tabs { css, open_tab }
-import ./browsing { drag, hanging, locked, point, press, touch }
+import test_tabs { BrowserTab, css, open_tab, wait }
+import ./browsing { color_of, drag, hanging, in_frame, locked, point, press, touch, window }
 import ./sent_links { house_to_cat, spare_heart }
 
 with test_tabs
@@ -41,6 +41,27 @@ test "a touch on a locked film or its handle chooses it, and shows its light" {
   expect tab.texts(css(".stages span")).last() == "Star 3"
   tab.press("l")
   expect locked(tab).is_empty()
+}
+
+// A padlock's body is painted in ink.
+fn is_inked(tab: BrowserTab, x: F64, y: F64) -> Bool {
+  wait(400ms)
+  (left, top) = in_frame(tab, x, y)
+  color = tab.color_at(css(window), left, top)
+  color.a == 255 and max(color.r, max(color.g, color.b)) < 60
+}
+
+test "a locked film's handle has a padlock beside it, and the glass is as it was" {
+  tab = open_tab("/?morning=1")
+  light = color_of(tab, 0, 0)
+
+  // The disc's handle is at (64, 64).
+  expect not is_inked(tab, 57, 64.4)
+  tab.click("Lock Disc 1")
+  tab.click("Heart 2")
+  expect is_inked(tab, 57, 64.4) and color_of(tab, 0, 0) == light
+  tab.click("Undo")
+  expect not is_inked(tab, 57, 64.4)
 }
 
 test "L locks the chosen film against the buttons and arrows, as one step to undo" {

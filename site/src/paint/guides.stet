@@ -20,6 +20,7 @@ pub data Mark { patch: Patch, is_right: Bool }
 pub data Guides {
   swings: List<Swing> = [],
   selected: FilmId? = none,
+  locked: Set<FilmId> = Set(),
   marks: List<Mark> = [],
   probe: Point? = none,
 }
@@ -32,7 +33,11 @@ pub fn Guides.paint(self, sheet: Sheet) {
   swings = @swings.sorted_by(swing => swing.film.id == @selected)
   for swing in swings { paint_edge(pen, swing, swing.film.id == @selected) }
   if swings.last() is some(top) and top.film.id == @selected { paint_dial(pen, top) }
-  for swing in swings { paint_handle(pen, swing, zoom) }
+  for swing in swings {
+    if @locked.has(swing.film.id) { paint_padlock(pen, swing, zoom) }
+    paint_handle(pen, swing, zoom)
+  }
+
   if @probe is some(spot) { paint_crosshairs(pen, spot) }
   for i, mark in @marks { paint_mark(pen, mark, patch_letter(i), zoom) }
 }
@@ -82,6 +87,21 @@ fn paint_handle(pen: Pen, swing: Swing, zoom: F64) {
   circle(pen, middle, (handle_radius - 1.1) * zoom)
   fill(pen, ink)
   label(pen, "{swing.film.id}", middle, 5.2 * zoom, color)
+}
+
+// It's on the side of the handle that's nearer the middle, so that it stays inside the frame.
+fn paint_padlock(pen: Pen, swing: Swing, zoom: F64) {
+  handle = handle_of(swing.film.cut, swing.turn)
+  side = if handle.x > 1.0 { -1.0 } else { 1.0 }
+  pen.save()
+  pen.translate(handle.x + side * 7.4 * zoom, handle.y)
+  pen.scale(zoom, zoom)
+  paint_stud(pen, Point(0, 0), 3.5, tag_color(swing.film.id))
+  circle(pen, Point(0, -0.9), 1.15)
+  stroke(pen, ink, 0.6)
+  pen.fill_style = ink
+  pen.fill_rect(-1.8, -0.6, 3.6, 2.7)
+  pen.restore()
 }
 
 // The ring leaves the patch itself bare, so that its light can be seen.
