@@ -1,4 +1,4 @@
-import test_tabs { css, open_tab }
+import test_tabs { css, open_tab, wait }
 import ./browsing { black, color_of, follow_hints, hanging, on_sill, rose, touch }
 
 with test_tabs
@@ -254,4 +254,25 @@ test "a save that breaks a morning's rules is passed over, and costs no other mo
     tab.click("Mornings")
     expect tab.is_visible("1 of 18 signs lit. Knock on any door.")
   }
+}
+
+test "the card that says the sign is lit is in sight, and leaves Undo and Start over clear" {
+  set_time_limit(3m)
+  tab = open_tab("/?morning={each(17, 18)}")
+  tab.set_reduced_motion(true)
+  tab.resize(1280, 800)
+  follow_hints(tab)
+  for scroll in [-2000.0, 40.0, 2000.0] {
+    tab.scroll_by(css("html"), 0, scroll)
+    wait(100ms)
+    card = tab.bounding_box(css(".cheer"))
+    expect card.y + card.height <= 800.0
+    for box in ["Undo", "Start over"].map(it => tab.bounding_box(it)) {
+      expect box.y >= 0.0 and box.y + box.height <= card.y
+    }
+  }
+
+  tab.scroll_by(css("html"), 0, -2000)
+  tab.click("Undo")
+  expect not tab.is_visible("The sign is lit!")
 }

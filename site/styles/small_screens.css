@@ -58,7 +58,8 @@
   .page { --frame: min(100vw - 24px, 46svh); --under-glass: calc(var(--frame) + 16px) }
   .puzzle { --covered: var(--under-glass); display: flex; flex-direction: column; gap: 10px }
   .puzzle:has(.stages) { --covered: calc(var(--under-glass) + 140px) }
-  .puzzle > .column { display: contents }
+  .puzzle > .column, .foot { display: contents }
+  .lit .news { position: sticky; bottom: 8px }
   .puzzle :is(.request, .tip) { order: -1 }
   .puzzle .patches { order: 1 }
   .puzzle .frame { width: var(--frame); margin-inline: auto }

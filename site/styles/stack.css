@@ -18,9 +18,18 @@
 
 .hint button { flex: none }
 .news { outline: none }
+.foot { display: flex; flex-direction: column; gap: inherit }
 
-/* In a short window, the good news would otherwise be out of sight below the stack. */
-.lit .news { position: sticky; bottom: 8px }
+/* In a short window, the good news would otherwise be out of sight below the stack. The tools rise
+   with it, so that it doesn't hide them. */
+.lit .foot {
+  position: sticky;
+  bottom: 8px;
+  gap: 6px;
+  border-radius: var(--radius);
+  background: var(--background);
+  box-shadow: 0 0 8px 6px var(--background);
+}
 
 .cheer {
   background: linear-gradient(135deg, #ffe7ad, #fbb765);

@@ -74,29 +74,31 @@ pub view Play(puzzle: Puzzle, kept: Stack, byline: Str, children: view(), on.arr
     <div class="column">
       <p class="tip">{puzzle.tip}</p>
       <FilmList window={@window}/>
-      <div class="tools">
-        <UndoButtons window={@window}/>
-        <button
-          class="ghost"
-          disabled={@window.stack == puzzle.start}
-          on.click={@window.start_over()}
-        >
-          "Start over"
-        </button>
-        <button class="end" disabled={@is_lit} on.click={ask_for_hint()}>
-          <Icon name={icons.lightbulb}/>"Hint"
-        </button>
-      </div>
-      <div class="news" role="status" tabindex="-1">
-        if @is_lit {
-          <section class="cheer">
-            <h2>"The sign is lit!"</h2>
-            <p>"“{puzzle.reply}”"</p>
-            children()
-          </section>
-        } else if @offered is some(offered) {
-          <HintCard window={@window} offered={offered}/>
-        }
+      <div class="foot">
+        <div class="tools">
+          <UndoButtons window={@window}/>
+          <button
+            class="ghost"
+            disabled={@window.stack == puzzle.start}
+            on.click={@window.start_over()}
+          >
+            "Start over"
+          </button>
+          <button class="end" disabled={@is_lit} on.click={ask_for_hint()}>
+            <Icon name={icons.lightbulb}/>"Hint"
+          </button>
+        </div>
+        <div class="news" role="status" tabindex="-1">
+          if @is_lit {
+            <section class="cheer">
+              <h2>"The sign is lit!"</h2>
+              <p>"“{puzzle.reply}”"</p>
+              children()
+            </section>
+          } else if @offered is some(offered) {
+            <HintCard window={@window} offered={offered}/>
+          }
+        </div>
       </div>
     </div>
   </Room>
