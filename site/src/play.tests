@@ -2,7 +2,7 @@
 // the sign's own films.
 import random { Rng }
 import test_tabs { BrowserTab, css, open_tab }
-import ./browsing { follow_hints, point, press }
+import ./browsing { follow_hints, hanging, locked, point, press }
 import ./sent_links { house_to_cat }
 
 with test_tabs
@@ -60,6 +60,42 @@ test "mixed play is undone and redone step by step, and leaves films that can li
 
   follow_hints(tab)
   expect tab.is_visible("The sign is lit!")
+}
+
+// The locked films' names and grains.
+fn held_fast(tab: BrowserTab) -> Map<Text, Text> {
+  Map.of(
+    locked(tab),
+    name => (name, hanging(tab).first_where(it => it.starts_with(name)) else never),
+  )
+}
+
+test "in mixed play by two tabs, a film keeps its grain while it's locked, and hints still work" {
+  set_time_limit(5m)
+  address = each("/?morning=5", "/?morning=17")
+  tabs = [open_tab(address), open_tab(address)]
+  for tab in tabs { tab.set_reduced_motion(true) }
+  var rng = random.new(5), compared = 0
+  for _ in 0..30 {
+    tab = tabs[Int(rng.chance(0.2))]
+    before = held_fast(tab)
+    match rng.below(6) {
+      0 | 1 => for key in ["{rng.between(1, 6)}", "l"] { tab.press(key) }
+      2 => tab.press(["ctrl+z", "ctrl+shift+z"][rng.below(2)])
+      else => make_a_move(tab, edit rng)
+    }
+
+    after = held_fast(tabs[0])
+    expect held_fast(tabs[1]) == after
+    for name, was in before {
+      expect (after.get(name) else continue) == was
+      compared += 1
+    }
+  }
+
+  expect compared > 15
+  follow_hints(tabs[0])
+  expect tabs[1].is_visible("The sign is lit!")
 }
 
 test "a save from the first version is restored, unless a film in it has another pin" {
