@@ -3,6 +3,7 @@ import ./design { Design, Draft }
 import ./film { FilmId }
 import ./gesture { Gesture }
 import ./hint { Hint }
+import ./pane { Pane }
 import ./puzzle { Puzzle }
 import ./stack { Stack }
 
@@ -24,6 +25,16 @@ pub proof fn each_film_is_in_one_place(bench: Bench, given: Puzzle) {
   claim every wanted in theirs { ours.any(it => it.id == wanted.id and it.cut == wanted.cut) }
   claim every held in ours { theirs.any(it => it.id == held.id) }
   claim bench.design.stack.films.size <= given.sign.answer.films.size
+}
+
+// All light, side views and verdicts are read from the pane.
+pub proof fn a_lock_changes_no_light(bench: Bench, id: FilmId) {
+  spec before = bench.design.stack
+  spec after = bench.lock_toggled(id).design.stack
+  claim identical(Pane(after), Pane(before))
+  claim if bench.given is some(given) {
+    given.sign.is_lit_by(after) == given.sign.is_lit_by(before)
+  }
 }
 
 // `left` is the window as the player last left it.
@@ -65,6 +76,7 @@ pub fn Bench.hung(self, id: FilmId) -> Bench {
   }
 
   claim every other: FilmId { result.design.stack.anywhere(other) == was.anywhere(other) }
+  claim result.design.stack.locked == was.locked
 
   var films = @design.stack
   if @free_hooks() != 0 { films.hang(id) }
@@ -85,6 +97,10 @@ pub fn Bench.put_on_sill(self, id: FilmId) -> Bench {
   }
 
   claim every other: FilmId { result.design.stack.anywhere(other) == was.anywhere(other) }
+  claim every other: FilmId {
+    result.design.stack.locked.has(other)
+      == (was.locked.has(other) and (other != id or has_no_spares))
+  }
 
   var films = @design.stack
   if @has_sill() { films.put_on_sill(id) }
@@ -121,6 +137,7 @@ pub fn Bench.moved(self, from: Size, to: Size) -> Bench {
   claim result.design.stack.films[to] == @design.stack.films[from]
   claim is_permutation(result.design.stack.films, @design.stack.films)
   claim result.design.stack.sill == @design.stack.sill
+  claim result.design.stack.locked == @design.stack.locked
 
   var films = @design.stack
   films.move(from, to)
@@ -144,6 +161,7 @@ pub fn Bench.hinted(self, offered: Hint) -> Bench {
 
 pub fn Bench.started_over(self) -> Bench {
   claim result.given == @given and result.design.stack == @given?.start
+  claim result.design.stack.locked.is_empty()
 
   @restacked(@given?.start else panic("only a puzzle has a start"))
 }
@@ -163,9 +181,13 @@ pub fn Bench.caught_up(self, take theirs: Design) -> Bench {
   Bench { design: theirs, given: @given }
 }
 
+// Every move in a puzzle comes through here.
 fn Bench.restacked(self, take films: Stack) -> Bench {
   proved require if @given is some(given) { films.fits(given.sign.answer) }
   proved require @has_locks() or films.locked.is_empty()
+
+  // A film keeps its turn for as long as it's locked.
+  proved require every id in films.locked { films.film(id) == @design.stack.film(id) }
 
   Bench { design: Design { ..@design, stack: films }, given: @given }
 }

@@ -133,7 +133,13 @@ pub helper board(first: Bench, on.arrange: Design) {
   // A second finger is ignored while the first is down.
   pub fn press(pointer: Int, point: Point, pixel: Pixel) {
     if @held is some(other) and other.pointer != pointer { return }
-    grip = grip_at(@pane, point, @selected, has_loose_pins: @current.has_loose_pins(), locked: @stack.locked)
+    grip = grip_at(
+      @pane,
+      point,
+      @selected,
+      has_loose_pins: @current.has_loose_pins(),
+      locked: @stack.locked,
+    )
     @held = Gesture { pointer, grip, first_pixel: pixel, from: point, to: point }
   }
 

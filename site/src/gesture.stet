@@ -64,6 +64,23 @@ pub fn grip_at(
   if has_loose_pins { :carrying(held.id) } else { :turning(held.id) }
 }
 
+// A press takes what it would if the locked films weren't there.
+pub proof fn a_press_passes_through_locks(
+  whole: Stack,
+  rest: Stack,
+  point: Point,
+  selected: FilmId?,
+) {
+  require rest.films == whole.films.filter(it => not whole.locked.has(it.id))
+  claim grip_at(Pane(whole), point, selected, locked: whole.locked)
+    == grip_at(Pane(rest), point, selected)
+
+  prove identical(
+    Pane(whole).layers.filter(layer => not whole.locked.has(layer.film.id)),
+    Pane(rest).layers,
+  )
+}
+
 // Where handles lie on one another, the selected film's is on top, and then the later film's.
 fn handle_at(pane: Pane, point: Point, selected: FilmId?) -> Film? {
   films = pane.layers.reversed().map(layer => layer.film)

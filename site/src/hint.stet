@@ -24,6 +24,9 @@ pub fn next_hint(target: Sign, window: Stack) -> Hint? {
   }
 
   if target.is_lit_by(window) { return none }
+
+  // There are few films, so hanging one more can't run out of memory.
+  proof window.count_by_number()
   first_exchange(target.answer, window) else first_adjustment(target, window)
 }
 

@@ -29,7 +29,13 @@ pub view WindowFrame(
   live overlay = if is_bare {
     Guides { probe: window.probe }
   } else {
-    Guides { swings: @motion.swings, selected: window.selected, locked: window.stack.locked, marks: @marks, probe: window.probe }
+    Guides {
+      swings: @motion.swings,
+      selected: window.selected,
+      locked: window.stack.locked,
+      marks: @marks,
+      probe: window.probe,
+    }
   }
 
   <div class="frame">
