@@ -1,7 +1,16 @@
 // Helpers for the page tests. Places are in the pane's units, which run from -100 to 100.
-import test_tabs { BrowserTab, css, wait }
+import test_tabs { BrowserTab, css, open_blank_tab, wait }
 
 pub const window = ".guides"
+
+pub fn open_on_touch_screen(address: Str, width: Int, height: Int) -> BrowserTab {
+  tab = open_blank_tab()
+  tab.add_touch_screen()
+  tab.set_reduced_motion(true)
+  tab.resize(width, height)
+  tab.visit(address)
+  tab
+}
 
 // The same place in pixels, from the corner of the frame.
 pub fn in_frame(tab: BrowserTab, x: F64, y: F64) -> (F64, F64) {
