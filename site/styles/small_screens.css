@@ -29,8 +29,9 @@
 /* On a phone it's all one column, with the window near the top. */
 @media (max-width: 700px) {
   .page { padding-inline: 12px }
-  .top { height: 48px; gap: 0 }
+  .top { height: auto; min-height: 48px; gap: 0 }
   .top :is(.button, button) { min-width: 0; width: 38px; padding: 0 }
+  .top .wide-only { display: none }
   .wordmark { font-size: 1.15rem }
   .room { grid-template-columns: 100%; gap: 10px }
   .room > .column { display: contents }
@@ -98,8 +99,16 @@
 
   .in-sight { position: fixed; top: 4px; left: 16px; margin: 0; background: none }
   .page:has(.puzzle) .top :is(.button, button) { min-width: 0; width: 38px; padding: 0 }
+  .page:has(.puzzle) .top .wide-only { display: none }
   .page:has(.puzzle) .wordmark { font-size: 1.15rem }
   .puzzle .request { grid-template-columns: 45% 1fr }
   .puzzle .note { font-size: 0.88rem }
   .puzzle .stages { font-size: 0.64rem }
+}
+
+/* Beside the glass, the narrowest screens have no room for the title and the icons in one row. */
+@media (max-width: 520px) and (orientation: landscape) {
+  .page:has(.puzzle) .top { flex-wrap: wrap; padding-top: 6px }
+  .page:has(.puzzle) .top :is(.button, button) { width: 25% }
+  .page:has(.puzzle) .wordmark { width: 100% }
 }
