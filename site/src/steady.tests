@@ -75,3 +75,65 @@ test "a mouse turns a film of a lit sign at the bottom of the page, and that's s
   tab.reload()
   expect hanging(tab)[0] == "Disc 6 grain 15°"
 }
+
+// A wide screen, a short one, a tablet, a narrow window, and phones that are held both ways.
+const sizes = [(1280, 800), (1280, 600), (768, 1024), (600, 1100), (360, 640), (844, 390)]
+
+test "a held glass stays still while the card, a hint or the side view comes or goes" {
+  set_time_limit(5m)
+  (width, height) = sizes[each(0..sizes.size)]
+  tab = open_tab("/?morning={each(1, 12)}")
+  tab.set_reduced_motion(true)
+  tab.resize(width, height)
+  follow_hints(tab)
+  for scroll in [-2000.0, 120.0, 2000.0] {
+    tab.scroll_by(css("html"), 0, scroll)
+    held = hold(tab, width < 1000, 88, 0)
+    held.move_to(85, 23)
+    expect not tab.is_visible("The sign is lit!")
+    tab.press("shift+left")
+    held.expect_still()
+    held.move_to(88, 0)
+    expect tab.is_visible("The sign is lit!") and tab.is_visible(css(".stages"))
+    held.let_go()
+    tab.press("escape")
+  }
+
+  // A hint takes the focus, and the browser would scroll to it.
+  for scroll in [-2000.0, 2000.0] {
+    tab.press("left")
+    tab.scroll_by(css("html"), 0, scroll)
+    held = hold(tab, width < 1000, 88, 0)
+    tab.press_in("Hint", "enter")
+    expect tab.is_visible("Show me")
+    held.expect_still()
+    held.let_go()
+  }
+}
+
+test "the glass stays still while a sweep opens the side view, in a puzzle or the workshop" {
+  set_time_limit(5m)
+  (width, height) = sizes[each(0..sizes.size)]
+  tab = open_tab(each("/?morning=12", "/?view=workshop"))
+  tab.set_reduced_motion(true)
+  tab.resize(width, height)
+  for scroll in [0.0, 120.0, 2000.0] {
+    if scroll != 0.0 { tab.scroll_by(css("html"), 0, scroll) }
+    held = hold(tab, width < 1000, -99, 30)
+    held.move_to(0, 0)
+    expect tab.count(css(".stages li")) > 4
+    held.let_go()
+    tab.press("escape")
+  }
+}
+
+test "the wheel scrolls nothing while the glass is held, and works again once it's let go" {
+  tab = open_tab("/?morning=17")
+  tab.resize(1280, 600)
+  held = hold(tab, false, 88, 0)
+  tab.scroll_by(css(window), 0, 40)
+  held.expect_still()
+  held.let_go()
+  tab.scroll_by(css(window), 0, 40)
+  expect tab.bounding_box(css(window)).y == held.frame.y - 40.0
+}
