@@ -76,19 +76,27 @@ test "a mouse turns a film of a lit sign at the bottom of the page, and that's s
   expect hanging(tab)[0] == "Disc 6 grain 15°"
 }
 
-// A wide screen, a short one, a tablet, a narrow window, and phones that are held both ways.
-const sizes = [(1280, 800), (1280, 600), (768, 1024), (600, 1100), (360, 640), (844, 390)]
+// Two screens that have a mouse, and then tablets and phones that are held both ways.
+const sizes = [
+  (1280, 800), (1280, 600), (768, 1024), (1024, 768), (600, 1100), (360, 640), (844, 390),
+]
+
+fn open_at_size(address: Str, width: Int, height: Int) -> BrowserTab {
+  if width < 1280 { return open_on_touch_screen(address, width, height) }
+  tab = open_tab(address)
+  tab.set_reduced_motion(true)
+  tab.resize(width, height)
+  tab
+}
 
 test "a held glass stays still while the card, a hint or the side view comes or goes" {
   set_time_limit(5m)
   (width, height) = sizes[each(0..sizes.size)]
-  tab = open_tab("/?morning={each(1, 12)}")
-  tab.set_reduced_motion(true)
-  tab.resize(width, height)
+  tab = open_at_size("/?morning={each(1, 12)}", width, height)
   follow_hints(tab)
   for scroll in [-2000.0, 120.0, 2000.0] {
     tab.scroll_by(css("html"), 0, scroll)
-    held = hold(tab, width < 1000, 88, 0)
+    held = hold(tab, width < 1280, 88, 0)
     held.move_to(85, 23)
     expect not tab.is_visible("The sign is lit!")
     tab.press("shift+left")
@@ -103,7 +111,7 @@ test "a held glass stays still while the card, a hint or the side view comes or 
   for scroll in [-2000.0, 2000.0] {
     tab.press("left")
     tab.scroll_by(css("html"), 0, scroll)
-    held = hold(tab, width < 1000, 88, 0)
+    held = hold(tab, width < 1280, 88, 0)
     tab.press_in("Hint", "enter")
     expect tab.is_visible("Show me")
     held.expect_still()
@@ -114,12 +122,10 @@ test "a held glass stays still while the card, a hint or the side view comes or 
 test "the glass stays still while a sweep opens the side view, in a puzzle or the workshop" {
   set_time_limit(5m)
   (width, height) = sizes[each(0..sizes.size)]
-  tab = open_tab(each("/?morning=12", "/?view=workshop"))
-  tab.set_reduced_motion(true)
-  tab.resize(width, height)
+  tab = open_at_size(each("/?morning=12", "/?view=workshop"), width, height)
   for scroll in [0.0, 120.0, 2000.0] {
     if scroll != 0.0 { tab.scroll_by(css("html"), 0, scroll) }
-    held = hold(tab, width < 1000, -99, 30)
+    held = hold(tab, width < 1280, -99, 30)
     held.move_to(0, 0)
     expect tab.count(css(".stages li")) > 4
     held.let_go()

@@ -65,6 +65,9 @@
   outline: none;
 }
 
+/* Its button is taller for a finger. */
+@media (pointer: coarse) { .side-view { min-height: 168px } }
+
 .side-view header {
   display: flex;
   align-items: center;

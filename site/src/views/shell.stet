@@ -1,4 +1,6 @@
+import browser
 import icons { Icon }
+import page
 import widgets/shortcuts
 import widgets/toasts
 import widgets/tooltips
@@ -22,6 +24,21 @@ pub view Shell(title: Str, children: view(), ...div) {
 // A screen with a window to work on.
 pub view Room(title: Str, window: board, children: view(), ...main) {
   var listener = shortcuts.Listener()
+  var held_height: F64? = none
+
+  // A drag is measured on the glass, so that mustn't move while it's held. The room keeps its
+  // height, since a card that came or went would shift the page, and any scrolling is put back.
+  task keep_still {
+    run while window.is_pressed
+
+    @held_height = page.rect(".room")?.height
+    on_exit(() => @held_height = none)
+    (left, top) = (browser.window.scroll_x, browser.window.scroll_y)
+    loop {
+      await Window.wait_for(["scroll"])
+      browser.window.scroll_to(left, top)
+    }
+  }
 
   fn run(command: Action) {
     match command {
@@ -47,7 +64,14 @@ pub view Room(title: Str, window: board, children: view(), ...main) {
     title={title}
     on.keydown={if @listener.press(event, keys.all) is some(command) { run(command) }}
   >
-    <main class="room" ...>children()</main>
+    <main
+      class="room"
+      class.held={@held_height is not none}
+      style.height={if @held_height is some(height) { "{height}px" } else { "auto" }}
+      ...
+    >
+      children()
+    </main>
   </Shell>
 }
 
