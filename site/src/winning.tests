@@ -1,0 +1,62 @@
+// On a phone, the move that lights a sign shows the glass and the card that says so.
+import test_tabs { BoundingBox, BrowserTab, css, open_tab, wait }
+import ./browsing { drag, hanging, in_frame, open_on_touch_screen, touch, window }
+
+with test_tabs
+
+// The whole glass, the card's heading and its button are on the screen, with nothing over them.
+fn expect_win_in_sight(tab: BrowserTab, width: Int, height: Int) {
+  wait(100ms)
+  glass = tab.bounding_box(css(".frame .glass"))
+  expect not glass.overlaps(tab.bounding_box(css(".cheer")))
+  words = tab.bounding_boxes(css(".cheer :is(h2, .button)"))
+  for box in words + [glass] {
+    expect box.x >= 0.0 and box.x + box.width <= F64(width)
+    expect box.y >= 0.0 and box.y + box.height <= F64(height)
+  }
+
+  for cover in tab.bounding_boxes(css(".in-sight, .side-view:has(.stages)")) {
+    expect not words.any(it => it.overlaps(cover))
+  }
+}
+
+fn tap_middle(tab: BrowserTab) {
+  (left, top) = in_frame(tab, 0, 0)
+  tab.finger_down(css(window), left, top)
+  tab.finger_up()
+}
+
+fn drag_heart_upright(tab: BrowserTab) {
+  (from, to) = (in_frame(tab, 0, -40), in_frame(tab, 35, -20))
+  tab.finger_down(css(window), from.0, from.1)
+  tab.finger_move(css(window), to.0, to.1)
+  tab.finger_up()
+}
+
+const crossed_heart: List<Text> = ["Daylight 100%", "Disc 1 50% halved", "Heart 2 0% crossed"]
+
+test "a drag that lights a sign on a phone shows the card, and a touch reopens the side view" {
+  set_time_limit(3m)
+  (width, height) = each((390, 664), (360, 640), (844, 390))
+  tab = open_on_touch_screen("/?morning=1", width, height)
+  tap_middle(tab)
+  drag_heart_upright(tab)
+  expect hanging(tab)[1] == "Heart 2 grain 90°"
+  expect_win_in_sight(tab, width, height)
+  if each(true, false) {
+    tab.tap("Next morning")
+    expect tab.texts(css("h1")) == ["Fair winds"]
+  } else {
+    tap_middle(tab)
+    expect tab.texts(css(".stages li")) == crossed_heart
+  }
+}
+
+test "a larger screen keeps its side view open as the sign lights" {
+  (width, height) = each((1280, 800), (768, 1024), (1024, 600))
+  tab = open_tab("/?morning=1")
+  tab.resize(width, height)
+  touch(tab, 0, 0)
+  drag(tab, (0, -40), (35, -20))
+  expect tab.is_visible("The sign is lit!") and tab.texts(css(".stages li")) == crossed_heart
+}
