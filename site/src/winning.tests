@@ -1,6 +1,10 @@
 // On a phone, the move that lights a sign shows the glass and the card that says so.
-import test_tabs { BoundingBox, BrowserTab, css, open_tab, wait }
-import ./browsing { drag, hanging, in_frame, open_on_touch_screen, touch, window }
+import test_tabs { BrowserTab, css, open_tab, wait }
+import ./browsing { drag, follow_hints, hanging, in_frame, open_on_touch_screen, touch, window }
+import ./design { Design }
+import ./postcard { Postcard, max_note_length }
+import ./samples { disc, stack_of }
+import ./sign { Spot }
 
 with test_tabs
 
@@ -59,4 +63,37 @@ test "a larger screen keeps its side view open as the sign lights" {
   touch(tab, 0, 0)
   drag(tab, (0, -40), (35, -20))
   expect tab.is_visible("The sign is lit!") and tab.texts(css(".stages li")) == crossed_heart
+}
+
+// The longest note puts the glass lowest on the page.
+fn wordy_link() -> Text {
+  design = Design { stack: stack_of([disc(0), disc(6)]), spots: [Spot(0, 0)] }
+  :link(code) = Postcard { design, note: "W".repeat(max_note_length) }.offer() else never
+  "/?sign={code}"
+}
+
+test "any move that lights any puzzle on a phone shows the card, wherever the page was scrolled" {
+  set_time_limit(5m)
+  (width, height) = each((360, 640), (430, 932), (640, 360), (932, 430))
+  tab = open_on_touch_screen(each("/?morning=18", wordy_link()), width, height)
+  tap_middle(tab)
+  follow_hints(tab)
+  expect_win_in_sight(tab, width, height)
+  turn_back = "Turn {tab.texts(css(`.films [aria-pressed="true"] b`))[0]} clockwise"
+  for scroll in [-3000.0, 300.0, 3000.0] {
+    for has_side_view in [true, false] {
+      tab.press("left")
+      tab.press(if has_side_view { "shift+left" } else { "escape" })
+      tab.scroll_by(css("html"), 0, scroll)
+      expect not tab.is_visible("The sign is lit!")
+      tab.press(if has_side_view { "right" } else { "ctrl+z" })
+      expect_win_in_sight(tab, width, height)
+    }
+  }
+
+  for button in [turn_back, "Undo"] {
+    for key in ["left", "shift+left"] { tab.press(key) }
+    tab.tap(button)
+    expect_win_in_sight(tab, width, height)
+  }
 }
