@@ -53,6 +53,9 @@ test "a drag that lights a sign on a phone shows the card, and a touch reopens t
   } else {
     tap_middle(tab)
     expect tab.texts(css(".stages li")) == crossed_heart
+    expect_win_in_sight(tab, width, height)
+    figures = tab.bounding_box(css(".stages"))
+    expect figures.y + figures.height <= F64(height)
   }
 }
 

@@ -51,7 +51,6 @@
   .beam { height: 46px }
   .stages { min-height: 38px; font-size: 0.64rem }
 
-  .lit .news { order: 2 }
   .cheer { display: grid; grid-template-columns: 1fr auto; padding: 8px 12px }
   .cheer .button { grid-area: 1 / 2 / 3; margin: auto 0 auto 8px }
 }
@@ -64,7 +63,7 @@
   .puzzle.held { justify-content: start }
   .puzzle:has(.stages) { --covered: calc(var(--under-glass) + 140px) }
   .puzzle > .column, .foot { display: contents }
-  .lit .news { position: sticky; bottom: 8px }
+  .lit .news { position: sticky; bottom: 8px; order: 2 }
   .puzzle :is(.request, .tip) { order: -1 }
   .puzzle .patches { order: 1 }
   .puzzle .frame { width: var(--frame); margin-inline: auto }

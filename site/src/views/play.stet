@@ -1,4 +1,6 @@
+import browser
 import icons { Icon }
+import page
 import ../bench { Bench }
 import ../board { board }
 import ../design { Design }
@@ -15,6 +17,12 @@ import ./patch_list { PatchList }
 import ./shell { Room }
 import ./side_view { SideView }
 import ./window_frame { WindowFrame }
+
+// A phone, held either way, as styles/small_screens.css has it.
+const phone = "(max-width: 700px), (max-width: 1040px) and (max-height: 520px)"
+
+// On a phone, an open side view and the tallest card fit in this many pixels together.
+const side_view_and_card = 300.0
 
 // `kept` is the window as any tab last saved it. `children` says where to go once the sign is lit.
 pub view Play(puzzle: Puzzle, kept: Stack, byline: Str, children: view(), on.arrange: Stack) {
@@ -51,6 +59,22 @@ pub view Play(puzzle: Puzzle, kept: Stack, byline: Str, children: view(), on.arr
       // Another tab's move leaves no history here, and has been sounded there.
       is_ours = @window.is_pressed or @window.can_undo or @window.can_redo
       if is_ours { sound.tick(count_right(puzzle.sign.patches, @window.pane)) }
+    }
+  }
+
+  // On a phone, the side view or the glass itself could hide the card that says the sign is lit.
+  task make_room_for_card {
+    loop {
+      seen = @window.stack.films
+      await until @window.stack.films != seen
+      if not @is_lit or not Window.matches_media(phone) { continue }
+      @window.look_at(none)
+      await next_draw()
+
+      // A later touch reopens the side view, so that's left room too.
+      side_view = page.rect(".side-view") else continue
+      lacking = side_view.y + side_view_and_card - F64(Window.size().1)
+      if lacking > 0.0 { browser.window.scroll_by(0, lacking) }
     }
   }
 
