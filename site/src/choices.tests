@@ -1,10 +1,13 @@
 // Mornings 13 to 18 light only with Mina's own choice of films.
 import json
 import test_tabs { css, open_blank_tab }
-import ./angle { degrees }
+import ./angle { Grain, degrees, full_turn }
 import ./browsing { follow_hints, hanging }
-import ./film { FilmId }
+import ./film { Film, FilmId }
+import ./light
 import ./mornings { MorningNumber }
+import ./plane { encloses }
+import ./sign { Sign }
 import ./stack { Stack }
 
 // Puts every film on the sill, and hangs these in order, each turned by so many steps.
@@ -53,4 +56,112 @@ test "a window that once lit a morning opens as it was left, and hints light it"
   tab.back()
   follow_hints(tab)
   expect tab.is_visible("The sign is lit!")
+}
+
+// A film at one turn, and its grain at the middle of each patch that it then covers.
+data Pose { film: Film, grains: List<Grain?> }
+
+fn poses_of(held: Film, target: Sign) -> List<Pose> {
+  List.filled_by(full_turn, steps => {
+    turned = held.turned(steps)
+    outline = turned.outline()
+    grains = target.patches.map(it => {
+      if encloses(outline, it.spot.point()) { some(turned.grain()) } else { none }
+    })
+
+    Pose { film: turned, grains }
+  })
+}
+
+// Whether some order of `rest`, after `first`, passes this test.
+fn any_order<T: Copy>(first: [T], rest: [T], passes: fn([T]) -> Bool) -> Bool {
+  if rest.is_empty() { return passes(first) }
+  for i, next in rest {
+    if any_order(first + [next], rest[..i] + rest[i + 1..], passes) { return true }
+  }
+
+  false
+}
+
+fn with_grain(grains: [Grain], added: Grain?) -> List<Grain> {
+  if added is some(grain) { (grains + [grain]).sorted() } else { grains }
+}
+
+// Tries one choice of films at every turn and in every order. There are too many windows to judge
+// them all, so it turns one film after another, and gives up on those turns once a patch's middle
+// can't be in its band. `hopes` remembers the answers of `has_hope`.
+type Search {
+  target: Sign,
+  poses: List<List<Pose>>,
+  hopes: Map<(Size, Size, List<Grain>), Bool> = Map(),
+}
+
+// The first `turned` films put these grains over a patch's middle. This says whether any turns of
+// the others, and any order, would give it the light that it wants.
+fn Search.has_hope(edit self, patch: Size, turned: Size, grains: List<Grain>) -> Bool {
+  if @hopes.get((patch, turned, grains)) is some(known) { return known }
+  band = @target.patches[patch].band
+  answer = if turned == @poses.size {
+    any_order([], grains, order => band.has(light.through(order)))
+  } else {
+    options = @poses[turned].map(it => it.grains[patch])
+    options.any(it => @has_hope(patch, turned + 1, with_grain(grains, it)))
+  }
+
+  @hopes[(patch, turned, grains)] = answer
+  answer
+}
+
+fn Search.finds_lit(edit self, chosen: [Pose], grains: [List<Grain>]) -> Bool {
+  if chosen.size == @poses.size {
+    return any_order([], chosen, order => is_lit(@target, order))
+  }
+
+  for pose in copy @poses[chosen.size] {
+    var next = List<List<Grain>>()
+    for patch, before in grains {
+      after = with_grain(before, pose.grains[patch])
+      if not @has_hope(patch, chosen.size + 1, after) { break }
+      next.push(after)
+    }
+
+    if next.size == grains.size and @finds_lit(chosen + [pose], next) { return true }
+  }
+
+  false
+}
+
+// The middles are quick to measure, and rule out most orders.
+fn is_lit(target: Sign, order: [Pose]) -> Bool {
+  for i, patch in target.patches {
+    if not patch.band.has(light.through(order.filter_map(it => it.grains[i]))) { return false }
+  }
+
+  target.is_lit_by(Stack.of_films(order.map(it => it.film)) else never)
+}
+
+// Each choice of films that fits the hooks and can light the sign, by their numbers.
+fn choices_that_light(target: Sign) -> List<List<FilmId>> {
+  var choices: List<List<Film>> = [[]]
+  for held in (target.answer.films + target.answer.sill).sorted_by(it => -it.cut.radius) {
+    choices += choices.filter(it => it.size < target.answer.films.size).map(it => it + [held])
+  }
+
+  lit = choices.filter(films => {
+    var search = Search { target, poses: films.map(it => poses_of(it, target)) }
+    search.finds_lit([], target.patches.map(_ => List<Grain>()))
+  })
+
+  lit.map(films => films.map(it => it.id).sorted()).sorted()
+}
+
+test "only Mina's films light a morning with spares, at any turns and in any order" {
+  set_time_limit(10m)
+  number = each(13..=mornings.count)
+  target = mornings.numbered(number).sign
+  var allowed: List<List<FilmId>> = [target.answer.films.map(it => it.id).sorted()]
+
+  // Moon 1 can make her very picture in place of Moon 3.
+  if number == 17 { allowed.insert(0, [1, 2, 4, 6, 7]) }
+  expect choices_that_light(target) == allowed
 }
