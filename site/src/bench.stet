@@ -1,5 +1,5 @@
 // What someone is working on, and every way that they can change it.
-import ./design { Design, Draft }
+import ./design { Design, Draft, max_spots }
 import ./film { FilmId }
 import ./gesture { Gesture }
 import ./hint { Hint }
@@ -14,6 +14,8 @@ pub type Bench { pub readonly design: Design, pub readonly given: Puzzle? }
   claim if @given is some(given) { @design.stack.fits(given.sign.answer) }
   // The workshop has no locks.
   claim if @given is none { @design.stack.locked.is_empty() }
+  // Nor has it more patches than a link can carry.
+  claim if @given is none { @design.spots.size <= max_spots }
 
 // No film of a puzzle is ever lost, doubled or altered, none is added, and no hook has two.
 pub proof fn each_film_is_in_one_place(bench: Bench, given: Puzzle) {
@@ -176,6 +178,7 @@ pub fn Bench.redesigned(self, take next: Draft) -> Bench {
 pub fn Bench.caught_up(self, take theirs: Design) -> Bench {
   require if @given is some(given) { theirs.stack.fits(given.sign.answer) }
   require @has_locks() or theirs.stack.locked.is_empty()
+  require @given is not none or theirs.spots.size <= max_spots
   claim result.given == @given and result.design == theirs
 
   Bench { design: theirs, given: @given }

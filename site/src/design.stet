@@ -8,13 +8,12 @@ pub const max_spots = 8
 // Patches that are nearer than this would hide each other's letters.
 pub const spot_spacing = 10.0
 
-pub type Spots = List<Spot> where it.size <= max_spots
-
 // The films in a window, and the spots that are marked on it.
-pub data Design is Json { stack: Stack, spots: Spots = [] }
+pub data Design is Json { stack: Stack, spots: List<Spot> = [] }
 
-// A design as the workshop keeps it and a link carries it. Only a puzzle's films can be locked.
-pub type Draft = Design where it.stack.locked.is_empty()
+// A design as the workshop keeps it and a link carries it. Only a puzzle's films can be locked, and
+// only a morning can have more patches.
+pub type Draft = Design where it.stack.locked.is_empty() and it.spots.size <= max_spots
 
 pub fn nearest_spot(point: Point) -> Spot {
   Spot(

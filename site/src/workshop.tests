@@ -272,3 +272,12 @@ test "on every slider, Undo and Redo have a step for just those slides that end 
     expect tab.is_disabled("Redo")
   }
 }
+
+test "a saved draft may have eight patches, but no more" {
+  (patches, shown) = each((8, "8 of 8"), (9, "0 of 8"))
+  tab = open_tab("/?view=workshop")
+  spots = List.filled_by(patches, i => `{"y":0,"x":` + "{i * 10}}").join(",")
+  tab.store(:local, "draft", `{"stack":{"films":[]},"spots":[` + spots + "]}")
+  tab.reload()
+  expect tab.texts(css(".patches h2 small")) == [shown]
+}
