@@ -252,7 +252,10 @@ const balloon = Morning {
     piece(4, :square, radius: 20, y: 58, grain: 6),
   ],
   spares: [piece(2, :wing, radius: 122, y: 46, grain: 5, askew: -3, on_sill: true)],
-  spots: [Spot(32, -80), Spot(-22, -66), Spot(42, -46), Spot(8, 12), Spot(4, 52)],
+  spots: [
+    Spot(32, -80), Spot(-22, -66), Spot(0, -62), Spot(42, -46), Spot(8, 12), Spot(4, 52),
+    Spot(-19, 63),
+  ],
 }
 
 const windmill = Morning {
@@ -312,8 +315,8 @@ const snail = Morning {
     piece(5, :hull, radius: 82, y: 40, grain: 3, askew: -1),
   ],
   spots: [
-    Spot(-14, -32), Spot(80, -8), Spot(-44, -4), Spot(0, 20), Spot(40, 20), Spot(44, 34),
-    Spot(-10, 36), Spot(-38, 54),
+    Spot(-14, -32), Spot(66, -18), Spot(80, -8), Spot(-44, -4), Spot(0, 20), Spot(40, 20),
+    Spot(44, 34), Spot(-10, 36), Spot(-38, 54),
   ],
 }
 
@@ -333,6 +336,6 @@ const clover = Morning {
   spares: [piece(4, :heart, radius: 43, x: -21, y: 9, turn: 15, grain: 5, askew: -3)],
   spots: [
     Spot(-40, -80), Spot(14, -70), Spot(-42, -30), Spot(-46, -12), Spot(-2, -12), Spot(40, -12),
-    Spot(-36, 4), Spot(4, 72),
+    Spot(-36, 4), Spot(20, 44), Spot(4, 72),
   ],
 }

@@ -1,5 +1,6 @@
 import ./band { percent_text }
 import ./film { Cut, Film }
+import ./gesture { label_zoom, letter_of, letter_radius, ring_radius, ring_width, stud_outline }
 import ./pane { Pane }
 import ./plane { ring }
 import ./sign { patch_radius }
@@ -45,6 +46,22 @@ test "each patch lies clear of every edge in the finished sign" {
     middle = patch.spot.point()
     for point in ring(middle, patch_radius + 0.3, 60) {
       expect pane.films_at(point) == pane.films_at(middle)
+    }
+  }
+}
+
+test "a morning has at most ten patches, and no ring or letter touches another patch's" {
+  spots = all[each(0..all.size)].spots
+  expect spots.size <= 10
+  zoom = label_zoom(each(200.0, 480.0, 760.0))
+  marks = spots.map(it => [
+    (it.point(), ring_radius + ring_width / 2.0),
+    (letter_of(it, zoom), letter_radius * zoom + stud_outline / 2.0),
+  ])
+
+  for i, mark in marks {
+    for (middle, radius) in mark {
+      expect marks[..i].all(other => other.all(it => it.0.distance_to(middle) > it.1 + radius))
     }
   }
 }

@@ -31,7 +31,7 @@ fn Phone.expect_in_sight(self, targets: [Text]) {
 test "the whole glass is in sight with the last film, a hint, and the last patch's side view" {
   set_time_limit(3m)
   (width, height) = each((390, 800), (360, 640), (800, 390))
-  (morning, last_film) = each((11, "Petal 7"), (18, "Disc 5"))
+  (morning, last_film, last_patch) = each((11, "Petal 7", "#patch-H"), (18, "Disc 5", "#patch-I"))
   phone = open_on_phone(morning, width, height)
   tab = phone.tab
   turn = "Turn {last_film} clockwise"
@@ -39,8 +39,8 @@ test "the whole glass is in sight with the last film, a hint, and the last patch
   phone.expect_in_sight([turn])
   tab.click("Hint")
   phone.expect_in_sight(["Hint", css(".hint")])
-  tab.click(css("#patch-H"))
-  phone.expect_in_sight([css("#patch-H"), css(".side-view")])
+  tab.click(css(last_patch))
+  phone.expect_in_sight([css(last_patch), css(".side-view")])
 
   // The side view stays open, and mustn't hide them either.
   tab.press_in(turn, "enter")
