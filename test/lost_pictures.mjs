@@ -107,7 +107,17 @@ try {
   await boat.press("ArrowRight");
   assert.equal((await boat.pictures()).length, 8);
 
-  await expectPicturesToComeBack([boat]);
+  // Between them, the other screens have every other kind of picture.
+  const heart = await open("/?morning=1");
+  for (let i = 0; i < 4; i++) await heart.press("ArrowRight");
+  await heart.click("#patch-A");
+  const street = await open("/?view=street");
+  const workshop = await open("/?view=workshop");
+  await workshop.click(`[aria-label="How it works"]`);
+  const link = fs.readFileSync("site/src/sent_links/spare_heart.txt", "utf8").trim();
+  const received = await open(`/?sign=${link}`);
+
+  await expectPicturesToComeBack([boat, heart, street, workshop, received]);
 
   assert.equal((await boat.films())[3], "Hull 4 grain 150°");
   await boat.click(`[aria-label="Undo"]`);
