@@ -65,6 +65,15 @@ async function eventually(what, holds) {
   }
 }
 
+// This runs in the page. It gives a canvas's colors as they'd show over black.
+function colorsOf(canvas) {
+  const { width, height } = canvas;
+  const options = { alpha: false, willReadFrequently: true };
+  const pen = new OffscreenCanvas(width, height).getContext("2d", options);
+  pen.drawImage(canvas, 0, 0);
+  return pen.getImageData(0, 0, width, height).data;
+}
+
 async function open(address) {
   const url = `http://127.0.0.1:${server.address().port}${address}`;
   const { targetId } = await send("Target.createTarget", { url: "about:blank", newWindow: true });
@@ -83,29 +92,32 @@ async function open(address) {
     click: selector => all(selector, "it => it.click()"),
     films: () => all(".film", "it => it.textContent"),
     press: key => send("Input.dispatchKeyEvent", { type: "keyDown", key }, sessionId),
-    async pictures() {
+    async rememberPictures() {
       for (let i = 0; i < 5; i++) await run("new Promise(requestAnimationFrame)");
-      return all("canvas", "it => it.toDataURL()");
+      return (await all("canvas", `it => (it.was = (${colorsOf})(it)).length`)).length;
+    },
+
+    // Chromium smooths some edges a little differently the first time that it paints a canvas.
+    async hasSamePictures() {
+      const isSame = `it => (${colorsOf})(it).every((now, i) => Math.abs(now - it.was[i]) <= 48)`;
+      return (await all("canvas", isSame)).every(Boolean);
     },
   };
 }
 
 async function expectPicturesToComeBack(tabs) {
-  const before = await Promise.all(tabs.map(tab => tab.pictures()));
+  for (const tab of tabs) assert(await tab.rememberPictures() > 0, `${tab.address} is empty.`);
   await send("Browser.crashGpuProcess");
-  for (const [i, tab] of tabs.entries()) {
-    const were = before[i];
-    assert(were.length > 0, `${tab.address} has no pictures.`);
-    await eventually(`${tab.address} had its canvases restored`, async () => await tab.restored());
-    await eventually(`${tab.address} had its ${were.length} pictures back`, async () =>
-      (await tab.pictures()).join() === were.join());
+  for (const tab of tabs) {
+    await eventually(`${tab.address} had its canvases restored`, tab.restored);
+    await eventually(`${tab.address} had its pictures back`, tab.hasSamePictures);
   }
 }
 
 try {
   const boat = await open("/?morning=2");
   await boat.press("ArrowRight");
-  assert.equal((await boat.pictures()).length, 8);
+  assert.equal(await boat.rememberPictures(), 8);
 
   // Between them, the other screens have every other kind of picture.
   const heart = await open("/?morning=1");

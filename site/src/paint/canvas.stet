@@ -5,20 +5,23 @@ pub type Pen = CanvasRenderingContext2D
 // A blank canvas, measured in CSS pixels.
 pub data Sheet { pen: Pen, width: F64, height: F64 }
 
-// A canvas that keeps itself sharp. It asks to be painted only when its size changes, or `shows`
-// does, so that has to hold all that the picture depends on.
+// A canvas that keeps itself sharp. It asks to be painted only when its size changes, when the
+// browser has lost it and restored it blank, or when `shows` changes. So that has to hold all that
+// the picture depends on.
 pub view Canvas<T: Equal + Copy + Owned>(shows: T, on.paint: Sheet, ...canvas) {
   var surface: HTMLCanvasElement? = none
   var size = (0.0, 0.0)
+  var times_restored = 0
 
   fn watch(element: HTMLCanvasElement) {
     @surface = element
     observer = ResizeObserver(_ => @size = (F64(element.client_width), F64(element.client_height)))
     observer.observe(element)
+    element.on_contextrestored(_ => @times_restored += 1)
   }
 
   task repaint {
-    restart on shows, @size
+    restart on shows, @size, @times_restored
 
     element = @surface else return
     if wipe(element, @size.0, @size.1) is some(sheet) { on.paint(sheet) }
