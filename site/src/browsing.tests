@@ -33,6 +33,29 @@ pub fn touch(tab: BrowserTab, x: F64, y: F64) {
   tab.pointer_up()
 }
 
+// The same place from the corner of the page. A step that's aimed at the frame itself would first
+// scroll all of that into view, which a finger doesn't.
+fn on_page(tab: BrowserTab, x: F64, y: F64) -> (F64, F64) {
+  (frame, whole) = (tab.bounding_box(css(window)), tab.bounding_box(css("html")))
+  scale = frame.width / 220.0
+  (frame.x - whole.x + (x + 110.0) * scale, frame.y - whole.y + (y + 110.0) * scale)
+}
+
+pub fn put_finger(tab: BrowserTab, x: F64, y: F64, finger: Int = 1) {
+  (left, top) = on_page(tab, x, y)
+  tab.finger_down(css("html"), left, top, finger)
+}
+
+pub fn slide_finger(tab: BrowserTab, x: F64, y: F64) {
+  (left, top) = on_page(tab, x, y)
+  tab.finger_move(css("html"), left, top)
+}
+
+pub fn tap(tab: BrowserTab, x: F64, y: F64) {
+  put_finger(tab, x, y)
+  tab.finger_up()
+}
+
 pub fn drag(tab: BrowserTab, from: (F64, F64), to: (F64, F64)) {
   press(tab, from.0, from.1)
   point(tab, to.0, to.1)

@@ -1,6 +1,8 @@
 // On a phone, the move that lights a sign shows the glass and the card that says so.
 import test_tabs { BrowserTab, css, open_tab, wait }
-import ./browsing { drag, follow_hints, hanging, in_frame, open_on_touch_screen, touch, window }
+import ./browsing {
+  drag, follow_hints, hanging, open_on_touch_screen, put_finger, slide_finger, tap, touch,
+}
 import ./design { Design }
 import ./postcard { Postcard, max_note_length }
 import ./samples { disc, stack_of }
@@ -24,16 +26,9 @@ fn expect_win_in_sight(tab: BrowserTab, width: Int, height: Int) {
   }
 }
 
-fn tap_middle(tab: BrowserTab) {
-  (left, top) = in_frame(tab, 0, 0)
-  tab.finger_down(css(window), left, top)
-  tab.finger_up()
-}
-
 fn drag_heart_upright(tab: BrowserTab) {
-  (from, to) = (in_frame(tab, 0, -40), in_frame(tab, 35, -20))
-  tab.finger_down(css(window), from.0, from.1)
-  tab.finger_move(css(window), to.0, to.1)
+  put_finger(tab, 0, -40)
+  slide_finger(tab, 35, -20)
   tab.finger_up()
 }
 
@@ -43,7 +38,7 @@ test "a drag that lights a sign on a phone shows the card, and a touch reopens t
   set_time_limit(3m)
   (width, height) = each((390, 664), (360, 640), (844, 390))
   tab = open_on_touch_screen("/?morning=1", width, height)
-  tap_middle(tab)
+  tap(tab, 0, 0)
   drag_heart_upright(tab)
   expect hanging(tab)[1] == "Heart 2 grain 90°"
   expect_win_in_sight(tab, width, height)
@@ -51,7 +46,7 @@ test "a drag that lights a sign on a phone shows the card, and a touch reopens t
     tab.tap("Next morning")
     expect tab.texts(css("h1")) == ["Fair winds"]
   } else {
-    tap_middle(tab)
+    tap(tab, 0, 0)
     expect tab.texts(css(".stages li")) == crossed_heart
     expect_win_in_sight(tab, width, height)
     figures = tab.bounding_box(css(".stages"))
@@ -79,7 +74,7 @@ test "any move that lights any puzzle on a phone shows the card, wherever the pa
   set_time_limit(5m)
   (width, height) = each((360, 640), (430, 932), (640, 360), (932, 430))
   tab = open_on_touch_screen(each("/?morning=18", wordy_link()), width, height)
-  tap_middle(tab)
+  tap(tab, 0, 0)
   follow_hints(tab)
   expect_win_in_sight(tab, width, height)
   turn_back = "Turn {tab.texts(css(`.films [aria-pressed="true"] b`))[0]} clockwise"
