@@ -1,6 +1,11 @@
 // In a puzzle, a side view that's been asked for is in sight with the whole glass.
+//
+// In a test, the page runs without `text-transform`, which is put back only while the test measures
+// it. So where the byline wraps only in capitals, as at 640 by 360, the page's own measures are a
+// line short of the test's.
 import test_tabs { BoundingBox, BrowserTab, css, wait }
-import ./browsing { hanging, open_on_touch_screen, put_finger, slide_finger, tap }
+import ./browsing { follow_hints, hanging, open_on_touch_screen, put_finger, slide_finger, tap }
+import ./winning { wordy_link }
 
 with test_tabs
 
@@ -13,6 +18,14 @@ fn open(address: Str, width: Int, height: Int) -> Screen {
 fn Screen.glass(self) -> BoundingBox { @tab.bounding_box(css(".frame .glass")) }
 
 fn Screen.scroll(self) -> F64 { -@tab.bounding_box(css("html")).y }
+
+fn Screen.scroll_to(self, place: F64) { @tab.scroll_by(css("html"), 0, place - @scroll()) }
+
+// Taps a place on the screen, whatever is there.
+fn Screen.tap_at(self, x: F64, y: F64) {
+  @tab.finger_down(css("html"), x, y + @scroll())
+  @tab.finger_up()
+}
 
 fn Screen.figures(self) -> List<Text> { @tab.texts(css(".stages :is(span, b)")) }
 
@@ -96,12 +109,8 @@ test "a touch on a lit sign at the top of a phone's page leaves the card in sigh
   tap(tab, 0, 0)
   expect screen.figures() == ["Daylight", "100%", "Disc 1", "50%", "Heart 2", "0%"]
   expect tab.is_visible("The sign is lit!") and screen.has_all_in_sight()
-
-  // This taps a place on the screen, whatever is there.
   button = tab.bounding_box("Next morning")
-  middle = button.y + button.height / 2.0 + screen.scroll()
-  tab.finger_down(css("html"), button.x + button.width / 2.0, middle)
-  tab.finger_up()
+  screen.tap_at(button.x + button.width / 2.0, button.y + button.height / 2.0)
   expect tab.texts(css("h1")) == ["Fair winds"]
 }
 
@@ -117,4 +126,159 @@ test "a touch doesn't scroll where all is in sight, where there's no room, or in
   tap(screen.tab, 0, 0)
   wait(100ms)
   expect not screen.figures().is_empty() and screen.scroll() == 0.0
+}
+
+type Way = touch | sweep | key | row
+
+// The spot is high on the glass, so that it's on the screen at the top of the page too.
+fn Screen.ask(self, way: Way) {
+  match way {
+    :touch => tap(@tab, 0, -70)
+    :sweep => {
+      put_finger(@tab, -99, -70)
+      slide_finger(@tab, 0, -70)
+      @tab.finger_up()
+    }
+    :key => @tab.press("shift+left")
+    :row => @tab.press_in(css("#patch-A"), "enter")
+  }
+}
+
+// Phones that are held both ways, one that's smaller, and then tablets and a laptop.
+const sizes = [
+  (360, 640), (430, 932), (640, 360), (932, 430), (320, 568), (800, 700), (1024, 768), (1280, 600),
+]
+
+test "however a side view is asked for, it's in sight, and nothing moves if it was already" {
+  set_time_limit(5m)
+  number = each(0..sizes.size)
+  (width, height) = sizes[number]
+
+  // The link has the lowest glass, and the morning the longest page.
+  screen = open(if number % 2 == 0 { wordy_link() } else { "/?morning=18" }, width, height)
+  for is_lit in [false, true] {
+    if is_lit { follow_hints(screen.tab) }
+    for way in Way.all {
+      // It's closed at the first place. At the next it's open, and a touch or a row is on its spot.
+      screen.tab.press("escape")
+      for place in [0.0, 20.0, 3000.0] {
+        screen.scroll_to(place)
+        (was_in_sight, glass) = (screen.has_all_in_sight(), screen.glass())
+        screen.ask(way)
+        expect screen.has_all_in_sight()
+
+        // Giving a row the focus scrolls to it.
+        if was_in_sight and way != :row { expect screen.glass() == glass }
+      }
+    }
+  }
+}
+
+// With little to spare, the page has to scroll past the whole of a long stack.
+test "a larger screen shows both if it's tall enough, and otherwise doesn't scroll" {
+  set_time_limit(3m)
+  width = each(800, 1024, 1280)
+  tab = open("/?morning={each(1, 18)}", width, 600).tab
+  side_view = tab.bounding_box(css(".side-view"))
+  needed = (side_view.y + side_view.height - tab.bounding_box(css(".frame .glass")).y).ceil()
+  for spare in [-20, -1, 1, 10, 30, 50] {
+    screen = Screen { tab, width, height: needed.to_int_clamped() + spare }
+    tab.resize(width, screen.height)
+    for place in [0.0, 3000.0] {
+      screen.scroll_to(place)
+      glass = screen.glass()
+      screen.ask(:key)
+      expect screen.has_all_in_sight() == (spare > 0)
+      if spare < 0 { expect screen.glass() == glass }
+    }
+  }
+}
+
+test "a touch on a film moves nothing after one on bare glass, at any height of phone" {
+  set_time_limit(2m)
+  tab = open("/?morning=1", 390, 640).tab
+  for height in 640..648 {
+    screen = Screen { tab, width: 390, height }
+    tab.resize(390, height)
+    screen.scroll_to(0)
+    tap(tab, -95, -95)
+    expect screen.figures() == ["Daylight", "100%"] and screen.has_all_in_sight()
+    glass = screen.glass()
+    tap(tab, 0, 0)
+    expect screen.has_all_in_sight() and screen.glass() == glass
+  }
+}
+
+test "a row that's half off a larger screen moves nothing, if the side view is in sight" {
+  screen = open("/?morning=18", 1280, 660)
+  rows = screen.tab.bounding_boxes(css(".patch"))
+  row = rows.first_where(it => it.y + it.height > 660.0) else panic("every row is on the screen")
+  screen.tap_at(row.x + 20.0, 659)
+  expect screen.has_all_in_sight() and screen.scroll() == 0.0
+}
+
+test "a tap doesn't also press a button that scrolls under the finger" {
+  set_time_limit(2m)
+  (width, height, button) = each((1024, 768, "Close the side view"), (360, 640, "Cut a reply"))
+  screen = open(wordy_link(), width, height)
+  tab = screen.tab
+  follow_hints(tab)
+  screen.scroll_to(0)
+  glass = screen.glass()
+  screen.ask(:key)
+  expect screen.has_all_in_sight()
+  box = tab.bounding_box(button)
+  tab.press("escape")
+  screen.scroll_to(0)
+  (x, y) = (box.x + 10.0, box.y + 3.0)
+  expect glass.overlaps(BoundingBox { x, y, width: 1, height: 1 })
+  screen.tap_at(x, y)
+  wait(500ms)
+  expect tab.is_visible("The sign is lit!") and screen.has_all_in_sight()
+}
+
+type Interruption = key | escape | second_finger | incoming_call
+
+test "the page scrolls only once every finger has left the glass, whatever came between" {
+  set_time_limit(2m)
+  screen = open("/?morning=1", 390, 664)
+  tab = screen.tab
+  interruption = Interruption.all[each(0..Interruption.all.size)]
+  put_finger(tab, -95, -95)
+  slide_finger(tab, 0, 10)
+  match interruption {
+    :key => tab.press("shift+up")
+    :escape => tab.press("escape")
+    :second_finger => {
+      put_finger(tab, 50, 50, finger: 2)
+      tab.finger_up()
+    }
+    :incoming_call => {}
+  }
+
+  wait(500ms)
+  expect screen.scroll() == 0.0
+  match interruption {
+    :key | :escape => tab.finger_up()
+    :second_finger => tab.finger_up(2)
+    :incoming_call => tab.cancel_touch()
+  }
+
+  expect screen.figures() == slanted_heart and screen.has_all_in_sight()
+}
+
+test "nothing that doesn't ask for the side view scrolls back to it" {
+  screen = open("/?morning=1", 390, 664)
+  tab = screen.tab
+  tap(tab, 0, 0)
+  screen.scroll_to(0)
+  put_finger(tab, 0, -40)
+  slide_finger(tab, 10, -39)
+  tab.finger_up()
+  tap(tab, -105, 0)
+  tab.press("right")
+  expect hanging(tab)[1] == "Heart 2 grain 60°"
+  expect not screen.has_all_in_sight() and screen.scroll() == 0.0
+  tab.press("escape")
+  expect screen.figures().is_empty() and screen.scroll() == 0.0
 }

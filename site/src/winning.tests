@@ -64,7 +64,7 @@ test "a larger screen keeps its side view open as the sign lights" {
 }
 
 // The longest note puts the glass lowest on the page.
-fn wordy_link() -> Text {
+pub fn wordy_link() -> Text {
   design = Design { stack: stack_of([disc(0), disc(6)]), spots: [Spot(0, 0)] }
   :link(code) = Postcard { design, note: "W".repeat(max_note_length) }.offer() else never
   "/?sign={code}"
