@@ -12,8 +12,10 @@ import ./stack { Stack }
 pub helper board(first: Bench, on.arrange: Design) {
   var current = first
   pub var probe: Point? = none  // This is the spot that the side view shows.
+  pub var looks = 0  // This counts each time that a spot is asked for, even if it's the same one.
   var chosen: FilmId? = none
   var held: Gesture? = none
+  var pointers_down = Set<Int>()
   var history = undo.History<Bench>.new()
 
   // Where a slide began, for as long as it's somewhere else. It enters the history when it ends.
@@ -35,13 +37,19 @@ pub helper board(first: Bench, on.arrange: Design) {
   pub live shown = if @held is some(held) { @current.dragged(held).design.stack } else { @stack }
   pub live pane = Pane(@shown)
   pub live is_pressed = @held is not none
+
+  // Unlike `is_pressed`, this counts a second finger, and one whose gesture has been canceled.
+  pub live is_touched = not @pointers_down.is_empty()
+
   pub live can_undo = @slid_from is not none or @history.can_undo()
   pub live can_redo = @slid_from is none and @history.can_redo()
 
   pub fn select(id: FilmId) { @chosen = id }
 
   pub fn look_at(spot: Point?) {
-    if spot?.is_on_pane() else true { @probe = spot }
+    if spot is some(point) and not point.is_on_pane() { return }
+    @probe = spot
+    if spot is not none { @looks += 1 }
   }
 
   pub fn turn(id: FilmId, steps: Int) {
@@ -132,6 +140,7 @@ pub helper board(first: Bench, on.arrange: Design) {
 
   // A second finger is ignored while the first is down.
   pub fn press(pointer: Int, point: Point, pixel: Pixel) {
+    @pointers_down.add(pointer)
     if @held is some(other) and other.pointer != pointer { return }
     grip = grip_at(
       @pane,
@@ -152,6 +161,7 @@ pub helper board(first: Bench, on.arrange: Design) {
 
   // `zoom` is that of the patches' letters, or none if they aren't drawn.
   pub fn release(pointer: Int, zoom: F64?) {
+    _ = @pointers_down.swap_remove(pointer)
     ended = gesture_of(pointer) else return
     cancel_gesture()
     if not ended.is_drag { return touch(ended.from, zoom) }
@@ -163,6 +173,12 @@ pub helper board(first: Bench, on.arrange: Design) {
   fn touch(point: Point, zoom: F64?) {
     if grip_at(@pane, point, @selected) is :turning(id) { select(id) }
     look_at(aim(point, @pane, @work.spots, zoom))
+  }
+
+  // The browser has taken a pointer away, and won't say when it's let go.
+  pub fn lose(pointer: Int) {
+    _ = @pointers_down.swap_remove(pointer)
+    cancel_gesture()
   }
 
   pub fn cancel_gesture() { @held = none }

@@ -1,6 +1,4 @@
-import browser
 import icons { Icon }
-import page
 import ../bench { Bench }
 import ../board { board }
 import ../design { Design }
@@ -14,15 +12,10 @@ import ../sound
 import ../stack { Stack }
 import ./film_list { FilmList, UndoButtons }
 import ./patch_list { PatchList }
+import ./scrolling { is_phone, show_card, show_side_view }
 import ./shell { Room }
 import ./side_view { SideView }
 import ./window_frame { WindowFrame }
-
-// A phone, held either way, as styles/small_screens.css has it.
-const phone = "(max-width: 700px), (max-width: 1040px) and (max-height: 520px)"
-
-// On a phone, an open side view and the tallest card fit in this many pixels together.
-const side_view_and_card = 300.0
 
 // `kept` is the window as any tab last saved it. `children` says where to go once the sign is lit.
 pub view Play(puzzle: Puzzle, kept: Stack, byline: Str, children: view(), on.arrange: Stack) {
@@ -67,14 +60,20 @@ pub view Play(puzzle: Puzzle, kept: Stack, byline: Str, children: view(), on.arr
     loop {
       seen = @window.stack.films
       await until @window.stack.films != seen
-      if not @is_lit or not Window.matches_media(phone) { continue }
+      if not @is_lit or not is_phone() { continue }
       @window.look_at(none)
       await next_draw()
+      show_card()
+    }
+  }
 
-      // A later touch reopens the side view, so that's left room too.
-      side_view = page.rect(".side-view") else continue
-      lacking = side_view.y + side_view_and_card - F64(Window.size().1)
-      if lacking > 0.0 { browser.window.scroll_by(0, lacking) }
+  // The glass mustn't move under a finger, so this waits until it's let go.
+  task follow_side_view {
+    loop {
+      seen = @window.looks
+      await until @window.looks != seen and not @window.is_touched
+      await next_draw()
+      if @window.probe is not none { show_side_view() }
     }
   }
 

@@ -1,4 +1,5 @@
 // The player's own window, which takes the presses and drags.
+import browser
 import ../angle { full_turn, half_turn }
 import ../board { board }
 import ../film { Film, max_films }
@@ -18,6 +19,7 @@ pub view WindowFrame(
   on_edges: List<Spot> = [],
   is_bare: Bool = false,
 ) {
+  var scroll_at_touch = 0.0
   live motion = swinging(window.shown.films)
   live layers =
     @motion.swings.map(it => Layer { film: it.film, outline: it.film.cut.outline(it.turn) })
@@ -51,7 +53,12 @@ pub view WindowFrame(
       }
       on.pointermove={window.drag(event.id, point_of(event), pixel_of(event))}
       on.pointerup={window.release(event.id, if is_bare { none } else { label_zoom(event.width) })}
-      on.pointercancel={window.cancel_gesture()}
+      on.pointercancel={window.lose(event.id)}
+      on.touchstart={@scroll_at_touch = browser.window.scroll_y}
+      on.touchend={
+        // A tap that has scrolled the page would go on to click whatever is now under the finger.
+        if browser.window.scroll_y != @scroll_at_touch { event.prevent_default() }
+      }
     />
   </div>
 }
