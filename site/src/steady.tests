@@ -139,6 +139,9 @@ test "the wheel scrolls nothing while the glass is held, and works again once it
   held = hold(tab, false, 88, 0)
   tab.scroll_by(css(window), 0, 40)
   held.expect_still()
+
+  // It ends as a drag, since a touch would scroll to its side view.
+  held.move_to(85, 23)
   held.let_go()
   tab.scroll_by(css(window), 0, 40)
   expect tab.bounding_box(css(window)).y == held.frame.y - 40.0
