@@ -1,5 +1,5 @@
 import test_tabs { css, open_tab, wait }
-import ./browsing { black, color_of, follow_hints, hanging, on_sill, rose, touch }
+import ./browsing { black, color_of, follow_hints, hanging, on_sill, rose, touch_with_mouse }
 
 with test_tabs
 
@@ -93,7 +93,7 @@ test "the neighbor shows the finished sign, and waves only when it's answered" {
 test "the fullest morning fits a phone and a tablet" {
   tab = open_tab("/?morning=12")
   tab.resize(each(360, 768), 800)
-  touch(tab, 0, 0)
+  touch_with_mouse(tab, 0, 0)
   expect tab.count(css(".stages li")) == 8 and not tab.overflows_horizontally(css("html"))
 }
 

@@ -1,5 +1,5 @@
 // Helpers for the page tests. Places are in the pane's units, which run from -100 to 100.
-import test_tabs { BrowserTab, css, open_blank_tab, wait }
+import test_tabs { BoundingBox, BrowserTab, TestColor, css, open_blank_tab, wait }
 
 pub const window = ".guides"
 
@@ -12,33 +12,40 @@ pub fn open_on_touch_screen(address: Str, width: Int, height: Int) -> BrowserTab
   tab
 }
 
-// The same place in pixels, from the corner of the frame.
-pub fn in_frame(tab: BrowserTab, x: F64, y: F64) -> (F64, F64) {
-  scale = tab.bounding_box(css(window)).width / 220.0
+// A place in pixels, from the corner of the frame.
+fn in_frame(frame: BoundingBox, x: F64, y: F64) -> (F64, F64) {
+  scale = frame.width / 220.0
   ((x + 110.0) * scale, (y + 110.0) * scale)
 }
 
-pub fn point(tab: BrowserTab, x: F64, y: F64) {
-  (left, top) = in_frame(tab, x, y)
+// This first scrolls the whole frame into view.
+pub fn move_mouse(tab: BrowserTab, x: F64, y: F64) {
+  (left, top) = in_frame(tab.bounding_box(css(window)), x, y)
   tab.point_at(css(window), left, top)
 }
 
-pub fn press(tab: BrowserTab, x: F64, y: F64) {
-  point(tab, x, y)
+pub fn press_mouse(tab: BrowserTab, x: F64, y: F64) {
+  move_mouse(tab, x, y)
   tab.pointer_down()
 }
 
-pub fn touch(tab: BrowserTab, x: F64, y: F64) {
-  press(tab, x, y)
+pub fn touch_with_mouse(tab: BrowserTab, x: F64, y: F64) {
+  press_mouse(tab, x, y)
   tab.pointer_up()
 }
 
-// The same place from the corner of the page. A step that's aimed at the frame itself would first
-// scroll all of that into view, which a finger doesn't.
+pub fn drag_with_mouse(tab: BrowserTab, from: (F64, F64), to: (F64, F64)) {
+  press_mouse(tab, from.0, from.1)
+  move_mouse(tab, to.0, to.1)
+  tab.pointer_up()
+}
+
+// A finger is aimed from the corner of the page. A step that's aimed at the frame itself would
+// first scroll all of that into view, which a finger doesn't.
 fn on_page(tab: BrowserTab, x: F64, y: F64) -> (F64, F64) {
   (frame, whole) = (tab.bounding_box(css(window)), tab.bounding_box(css("html")))
-  scale = frame.width / 220.0
-  (frame.x - whole.x + (x + 110.0) * scale, frame.y - whole.y + (y + 110.0) * scale)
+  (left, top) = in_frame(frame, x, y)
+  (frame.x - whole.x + left, frame.y - whole.y + top)
 }
 
 pub fn put_finger(tab: BrowserTab, x: F64, y: F64, finger: Int = 1) {
@@ -46,20 +53,21 @@ pub fn put_finger(tab: BrowserTab, x: F64, y: F64, finger: Int = 1) {
   tab.finger_down(css("html"), left, top, finger)
 }
 
-pub fn slide_finger(tab: BrowserTab, x: F64, y: F64) {
+// The finger ends `slip` pixels across and down from the place.
+pub fn slide_finger(tab: BrowserTab, x: F64, y: F64, finger: Int = 1, slip: (F64, F64) = (0, 0)) {
   (left, top) = on_page(tab, x, y)
-  tab.finger_move(css("html"), left, top)
+  tab.finger_move(css("html"), left + slip.0, top + slip.1, finger)
 }
 
-pub fn tap(tab: BrowserTab, x: F64, y: F64) {
+pub fn touch_with_finger(tab: BrowserTab, x: F64, y: F64) {
   put_finger(tab, x, y)
   tab.finger_up()
 }
 
-pub fn drag(tab: BrowserTab, from: (F64, F64), to: (F64, F64)) {
-  press(tab, from.0, from.1)
-  point(tab, to.0, to.1)
-  tab.pointer_up()
+pub fn drag_with_finger(tab: BrowserTab, from: (F64, F64), to: (F64, F64)) {
+  put_finger(tab, from.0, from.1)
+  slide_finger(tab, to.0, to.1)
+  tab.finger_up()
 }
 
 pub fn hanging(tab: BrowserTab) -> List<Text> { tab.texts(css(".films .film")) }
@@ -85,6 +93,13 @@ pub fn color_of(tab: BrowserTab, x: F64, y: F64, within: Str = ".frame") -> (Int
   scale = tab.bounding_box(glass).width / 200.0
   color = tab.color_at(glass, (x + 100.0) * scale, (y + 100.0) * scale)
   (color.r, color.g, color.b)
+}
+
+// The color of the rings, letters and handles that are drawn over the glass.
+pub fn guide_color(tab: BrowserTab, x: F64, y: F64) -> TestColor {
+  wait(400ms)
+  (left, top) = in_frame(tab.bounding_box(css(window)), x, y)
+  tab.color_at(css(window), left, top)
 }
 
 // The colors of 100%, 50%, 25%, 12.5% and no light.

@@ -1,6 +1,6 @@
 // Homemade patches that an edge crosses.
-import test_tabs { BrowserTab, css, open_tab, wait }
-import ./browsing { in_frame, point, press, touch, window }
+import test_tabs { BrowserTab, css, open_tab }
+import ./browsing { guide_color, move_mouse, press_mouse, touch_with_mouse }
 
 with test_tabs
 
@@ -11,7 +11,7 @@ fn mark_crossed_discs(places: [F64]) -> BrowserTab {
   for _ in 0..2 { tab.click("Add a disc") }
   tab.type("Grain", "6")
   for x in places {
-    touch(tab, x, 0)
+    touch_with_mouse(tab, x, 0)
     tab.click("Mark this spot")
   }
 
@@ -60,9 +60,7 @@ test "each patch on an edge is named, until another tab has unmarked the last" {
 }
 
 fn is_ring_green(tab: BrowserTab, x: F64) -> Bool {
-  wait(400ms)
-  (left, top) = in_frame(tab, x - 2.1, 2.1)
-  color = tab.color_at(css(window), left, top)
+  color = guide_color(tab, x - 2.1, 2.1)
   color.g - color.r > 50
 }
 
@@ -71,8 +69,8 @@ test "a patch's row, ring and side view follow an edge that's dragged onto it" {
   tab = mark_crossed_discs([0, 30])
   expect tab.texts(css(".marks .right")) == ["A 0–1%", "B 0–1%"] and is_ring_green(tab, 30)
   expect tab.is_visible("at patch B, which wants 0–1%")
-  press(tab, 0, 20)
-  point(tab, -20, 20)
+  press_mouse(tab, 0, 20)
+  move_mouse(tab, -20, 20)
   expect tab.texts(css(".marks li")) == ["A 0–1%", "B on an edge"]
   expect tab.texts(css(".marks .right")) == ["A 0–1%"]
   expect is_ring_green(tab, 0) and not is_ring_green(tab, 30)

@@ -4,7 +4,10 @@
 // it. So where the byline wraps only in capitals, as at 640 by 360, the page's own measures are a
 // line short of the test's.
 import test_tabs { BoundingBox, BrowserTab, css, wait }
-import ./browsing { follow_hints, hanging, open_on_touch_screen, put_finger, slide_finger, tap }
+import ./browsing {
+  drag_with_finger, follow_hints, hanging, open_on_touch_screen, put_finger, slide_finger,
+  touch_with_finger,
+}
 import ./winning { wordy_link }
 
 with test_tabs
@@ -52,18 +55,18 @@ test "a touch shows its side view with the glass, and the next touch moves nothi
   set_time_limit(2m)
   (width, height) = each((390, 664), (360, 640), (844, 390), (640, 360), (1024, 768))
   screen = open("/?morning=1", width, height)
-  tap(screen.tab, 0, 0)
+  touch_with_finger(screen.tab, 0, 0)
   expect screen.figures() == slanted_heart and screen.tab.is_disabled("Undo")
   expect screen.has_all_in_sight()
   glass = screen.glass()
-  tap(screen.tab, 0, 70)
+  touch_with_finger(screen.tab, 0, 70)
   expect screen.figures() == ["Daylight", "100%", "Disc 1", "50%"]
   expect screen.has_all_in_sight() and screen.glass() == glass
 }
 
 test "the side view of seven films is in sight on the smallest phone" {
   screen = open("/?morning=12", 360, 640)
-  tap(screen.tab, 0, 0)
+  touch_with_finger(screen.tab, 0, 0)
   expect screen.figures().chunks(2).map(it => it.join(" ")) == [
     "Daylight 100%", "Sun 1 50%", "Disc 2 12.5%", "Disc 3 3.1%", "Disc 4 0%", "Heart 5 0%",
     "Sun 6 0%", "Sun 7 0%",
@@ -90,9 +93,7 @@ test "a sweep shows its side view once the finger lifts, and a key at once" {
 
 test "a drag that turns a film opens no side view, and doesn't scroll" {
   screen = open("/?morning=1", 390, 664)
-  put_finger(screen.tab, 0, -40)
-  slide_finger(screen.tab, 10, -39)
-  screen.tab.finger_up()
+  drag_with_finger(screen.tab, (0, -40), (10, -39))
   wait(100ms)
   expect hanging(screen.tab)[1] == "Heart 2 grain 45°"
   expect screen.figures().is_empty() and screen.scroll() == 0.0
@@ -106,7 +107,7 @@ test "a touch on a lit sign at the top of a phone's page leaves the card in sigh
   for _ in 0..4 { tab.press("right") }
   tab.reload()
   tab.scroll_by(css("html"), 0, -2000)
-  tap(tab, 0, 0)
+  touch_with_finger(tab, 0, 0)
   expect screen.figures() == ["Daylight", "100%", "Disc 1", "50%", "Heart 2", "0%"]
   expect tab.is_visible("The sign is lit!") and screen.has_all_in_sight()
   button = tab.bounding_box("Next morning")
@@ -123,7 +124,7 @@ test "a touch doesn't scroll where all is in sight, where there's no room, or in
     ("/?view=workshop", 390, 664),
   )
   screen = open(address, width, height)
-  tap(screen.tab, 0, 0)
+  touch_with_finger(screen.tab, 0, 0)
   wait(100ms)
   expect not screen.figures().is_empty() and screen.scroll() == 0.0
 }
@@ -133,12 +134,8 @@ type Way = touch | sweep | key | row
 // The spot is high on the glass, so that it's on the screen at the top of the page too.
 fn Screen.ask(self, way: Way) {
   match way {
-    :touch => tap(@tab, 0, -70)
-    :sweep => {
-      put_finger(@tab, -99, -70)
-      slide_finger(@tab, 0, -70)
-      @tab.finger_up()
-    }
+    :touch => touch_with_finger(@tab, 0, -70)
+    :sweep => drag_with_finger(@tab, (-99, -70), (0, -70))
     :key => @tab.press("shift+left")
     :row => @tab.press_in(css("#patch-A"), "enter")
   }
@@ -201,10 +198,10 @@ test "a touch on a film moves nothing after one on bare glass, at any height of 
     screen = Screen { tab, width: 390, height }
     tab.resize(390, height)
     screen.scroll_to(0)
-    tap(tab, -95, -95)
+    touch_with_finger(tab, -95, -95)
     expect screen.figures() == ["Daylight", "100%"] and screen.has_all_in_sight()
     glass = screen.glass()
-    tap(tab, 0, 0)
+    touch_with_finger(tab, 0, 0)
     expect screen.has_all_in_sight() and screen.glass() == glass
   }
 }
@@ -270,12 +267,10 @@ test "the page scrolls only once every finger has left the glass, whatever came 
 test "nothing that doesn't ask for the side view scrolls back to it" {
   screen = open("/?morning=1", 390, 664)
   tab = screen.tab
-  tap(tab, 0, 0)
+  touch_with_finger(tab, 0, 0)
   screen.scroll_to(0)
-  put_finger(tab, 0, -40)
-  slide_finger(tab, 10, -39)
-  tab.finger_up()
-  tap(tab, -105, 0)
+  drag_with_finger(tab, (0, -40), (10, -39))
+  touch_with_finger(tab, -105, 0)
   tab.press("right")
   expect hanging(tab)[1] == "Heart 2 grain 60°"
   expect not screen.has_all_in_sight() and screen.scroll() == 0.0

@@ -1,6 +1,6 @@
 import random
 import test_tabs { BrowserTab, css, open_tab }
-import ./browsing { point, press, touch }
+import ./browsing { move_mouse, press_mouse, touch_with_mouse }
 
 with test_tabs
 
@@ -29,10 +29,10 @@ test "the keys open the side view, carry it to the edge of the glass, and close 
 test "a key that's pressed during a drag ends the drag" {
   (key, grain) = each(("escape", "grain 30°"), ("left", "grain 15°"))
   tab = open_tab("/?morning=1")
-  press(tab, 0, -30)
-  point(tab, 30, -31)
+  press_mouse(tab, 0, -30)
+  move_mouse(tab, 30, -31)
   tab.press(key)
-  point(tab, 52, -30)
+  move_mouse(tab, 52, -30)
   tab.pointer_up()
   expect tab.is_visible(grain)
 }
@@ -107,11 +107,11 @@ test "wherever the pointer pins a film and marks a patch, the keys can make the 
   (x, y) = (rng.between(-50, 50), rng.between(-50, 50))
 
   mouse = open_tab("/?view=workshop")
-  press(mouse, 0, 55)
-  point(mouse, 50, 0)
-  point(mouse, F64(pin_x), F64(55 + pin_y))
+  press_mouse(mouse, 0, 55)
+  move_mouse(mouse, 50, 0)
+  move_mouse(mouse, F64(pin_x), F64(55 + pin_y))
   mouse.pointer_up()
-  touch(mouse, F64(x), F64(y))
+  touch_with_mouse(mouse, F64(x), F64(y))
   mouse.click("Mark this spot")
 
   keyboard = open_tab("/?view=workshop", browser: "keyboard")

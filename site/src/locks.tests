@@ -1,6 +1,9 @@
 // Locking a film, by its padlock or by L.
-import test_tabs { BrowserTab, css, open_tab, wait }
-import ./browsing { color_of, drag, hanging, in_frame, locked, point, press, touch, window }
+import test_tabs { BrowserTab, css, open_tab }
+import ./browsing {
+  color_of, drag_with_mouse, guide_color, hanging, locked, move_mouse, press_mouse,
+  touch_with_mouse,
+}
 import ./sent_links { house_to_cat, spare_heart }
 
 with test_tabs
@@ -11,22 +14,22 @@ test "a drag on the balloon turns the disc behind it, unless the disc is locked"
   tab.click("Hang Wing 5")
   for _ in 0..2 { tab.click("Turn Wing 5 counterclockwise") }
   if is_locked { tab.click("Lock Disc 3") }
-  drag(tab, (30, -50), (50, -30))
+  drag_with_mouse(tab, (30, -50), (50, -30))
   expect hanging(tab)[1] == "Disc 3 grain {disc}°" and hanging(tab)[3] == "Wing 5 grain {wing}°"
 }
 
 test "a drag passes through locked films and their handles, and at last sweeps the side view" {
   tab = open_tab("/?morning=3")
   tab.click("Lock Star 3")
-  drag(tab, (0, -66), (47, -47))
+  drag_with_mouse(tab, (0, -66), (47, -47))
   expect hanging(tab) == ["Disc 1 grain 0°", "Disc 2 grain 135°", "Star 3 grain 45°"]
   tab.click("Lock Disc 2")
-  drag(tab, (0, -20), (14, -14))
+  drag_with_mouse(tab, (0, -20), (14, -14))
   turned = hanging(tab)
   expect turned == ["Disc 1 grain 45°", "Disc 2 grain 135°", "Star 3 grain 45°"]
   tab.click("Lock Disc 1")
   expect tab.count(css(".stages")) == 0
-  drag(tab, (0, -20), (14, -14))
+  drag_with_mouse(tab, (0, -20), (14, -14))
   expect hanging(tab) == turned
   expect tab.texts(css(".stages span"))[1..] == ["Disc 1", "Disc 2", "Star 3"]
   expect tab.texts(css(".stages b"))[1..] == ["50%", "0%", "0%"]
@@ -37,7 +40,7 @@ test "a drag passes through locked films and their handles, and at last sweeps t
 test "a touch on a locked film or its handle chooses it, and shows its light" {
   tab = open_tab("/?morning=3")
   for button in ["Lock Star 3", "Disc 1"] { tab.click(button) }
-  touch(tab, 0, each(-20, -62))
+  touch_with_mouse(tab, 0, each(-20, -62))
   expect tab.texts(css(".stages span")).last() == "Star 3"
   tab.press("l")
   expect locked(tab).is_empty()
@@ -45,9 +48,7 @@ test "a touch on a locked film or its handle chooses it, and shows its light" {
 
 // A padlock's body is painted in ink.
 fn is_inked(tab: BrowserTab, x: F64, y: F64) -> Bool {
-  wait(400ms)
-  (left, top) = in_frame(tab, x, y)
-  color = tab.color_at(css(window), left, top)
+  color = guide_color(tab, x, y)
   color.a == 255 and max(color.r, max(color.g, color.b)) < 60
 }
 
@@ -141,11 +142,11 @@ test "a hint unlocks the film that it turns, and one Undo takes back both" {
 test "a film that's locked in the middle of its drag, here or in another tab, keeps its turn" {
   tabs = [open_tab("/?morning=1"), open_tab("/?morning=1")]
   tab = tabs[0]
-  press(tab, 0, -30)
-  point(tab, 30, -31)
+  press_mouse(tab, 0, -30)
+  move_mouse(tab, 30, -31)
   expect hanging(tab)[1] == "Heart 2 grain 75°"
   tabs[each(0, 1)].press("l")
-  point(tab, 52, -30)
+  move_mouse(tab, 52, -30)
   tab.pointer_up()
   expect tabs.all(it => locked(it) == ["Heart 2"] and hanging(it)[1] == "Heart 2 grain 30°")
 }

@@ -2,7 +2,7 @@
 // the sign's own films.
 import random { Rng }
 import test_tabs { BrowserTab, css, open_tab }
-import ./browsing { follow_hints, hanging, locked, point, press }
+import ./browsing { follow_hints, hanging, locked, move_mouse, press_mouse }
 import ./sent_links { house_to_cat }
 
 with test_tabs
@@ -26,8 +26,8 @@ fn make_a_move(tab: BrowserTab, edit rng: Rng) {
       tab.press(["left", "right", "w", "s"][rng.below(4)])
     }
     else => {
-      press(tab, F64(rng.between(-50, 50)), F64(rng.between(-50, 50)))
-      point(tab, F64(rng.between(-100, 100)), F64(rng.between(-100, 100)))
+      press_mouse(tab, F64(rng.between(-50, 50)), F64(rng.between(-50, 50)))
+      move_mouse(tab, F64(rng.between(-100, 100)), F64(rng.between(-100, 100)))
       tab.pointer_up()
     }
   }
@@ -128,8 +128,8 @@ test "two tabs show one window, whoever moves and however, and neither undoes th
 
 test "putting a film on the sill in the middle of its drag ends the drag" {
   tab = open_tab("/?morning=13")
-  press(tab, 0, -20)
-  point(tab, 20, 0)
+  press_mouse(tab, 0, -20)
+  move_mouse(tab, 20, 0)
   expect tab.texts(css(".films .film"))[1] == "Disc 2 grain 0°"
   tab.press("h")
   tab.pointer_up()
@@ -145,8 +145,8 @@ test "going back in the middle of a drag carries no film, hint or undo step to t
   tab.click("Turn Sail 2 clockwise")
   left = window_shown(tab)
   tab.click("Hint")
-  press(tab, 0, -30)
-  point(tab, 40, -30)
+  press_mouse(tab, 0, -30)
+  move_mouse(tab, 40, -30)
   tab.back()
   tab.pointer_up()
   expect tab.is_disabled("Undo") and tab.is_visible("The sign is lit!")

@@ -1,6 +1,6 @@
 // Progress on the signs that friends have sent.
 import test_tabs { BrowserTab, css, open_tab }
-import ./browsing { follow_hints, touch }
+import ./browsing { follow_hints, touch_with_mouse }
 import ./design { Design }
 import ./postcard { Postcard }
 import ./samples { disc, stack_of }
@@ -59,7 +59,7 @@ test "a sender who tries a sign again finds it as it was left" {
   set_time_limit(2m)
   tab = open_tab("/?view=workshop")
   drafted = films(tab)
-  touch(tab, 0, 0)
+  touch_with_mouse(tab, 0, 0)
   for button in ["Mark this spot", "Send it", "Try it"] { tab.click(button) }
   left = make_a_move(tab)
   tab.back()
@@ -85,7 +85,7 @@ test "a move in a 51st link drops the one played longest ago, but only opening a
   full = tab.stored(:local, "mailbox") else panic("nothing was saved")
   for number in [2, 51] {
     tab.visit(link(number))
-    touch(tab, 0, 20)
+    touch_with_mouse(tab, 0, 20)
     expect tab.stored(:local, "mailbox") == full
   }
 

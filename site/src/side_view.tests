@@ -1,5 +1,5 @@
 import test_tabs { BrowserTab, css, open_tab, wait }
-import ./browsing { follow_hints, point, press, touch }
+import ./browsing { follow_hints, move_mouse, press_mouse, touch_with_mouse }
 
 with test_tabs
 
@@ -8,7 +8,7 @@ fn stages(tab: BrowserTab) -> List<Text> { tab.texts(css(".stages li")) }
 test "touching a spot shows its light film by film, and follows a change of order" {
   tab = open_tab("/?morning=3")
   expect stages(tab).is_empty()
-  touch(tab, 0, 20)
+  touch_with_mouse(tab, 0, 20)
   expect stages(tab)
     == ["Daylight 100%", "Disc 1 50% halved", "Disc 2 0% crossed", "Star 3 0% 45° off"]
   expect tab.is_disabled("Undo")
@@ -28,9 +28,9 @@ fn beam_reaches(tab: BrowserTab, height: F64) -> Bool {
 
 test "the beam that's drawn narrows as it dims, and stops at crossed films" {
   tab = open_tab("/?morning=3")
-  touch(tab, 88, 0)
+  touch_with_mouse(tab, 88, 0)
   expect beam_reaches(tab, 14) and not beam_reaches(tab, 20)
-  touch(tab, 0, 20)
+  touch_with_mouse(tab, 0, 20)
   expect not beam_reaches(tab, 0)
   tab.drag("Move Star 3", "Move Disc 2")
   expect beam_reaches(tab, 6) and not beam_reaches(tab, 11)
@@ -38,18 +38,18 @@ test "the beam that's drawn narrows as it dims, and stops at crossed films" {
 
 test "bare glass and handles are spots too, but the frame isn't" {
   tab = open_tab("/?morning=1")
-  touch(tab, -105, 0)
+  touch_with_mouse(tab, -105, 0)
   expect stages(tab).is_empty()
-  touch(tab, -95, -95)
+  touch_with_mouse(tab, -95, -95)
   expect stages(tab) == ["Daylight 100%"]
-  touch(tab, 61, 61)
+  touch_with_mouse(tab, 61, 61)
   expect stages(tab) == ["Daylight 100%", "Disc 1 50% halved"]
 }
 
 test "a drag from bare glass sweeps the side view, and turns nothing" {
   tab = open_tab("/?morning=1")
-  press(tab, -95, -95)
-  point(tab, 0, 10)
+  press_mouse(tab, -95, -95)
+  move_mouse(tab, 0, 10)
   tab.pointer_up()
   expect stages(tab).last() == "Heart 2 37.5% 30° off" and tab.is_disabled("Undo")
 }
@@ -58,20 +58,20 @@ test "a patch is opened by its row or by its letter" {
   tab = open_tab("/?morning=1")
   tab.click(css(".patch", showing: "49–51%"))
   expect tab.is_visible("at patch A, which wants 49–51%")
-  touch(tab, 57, -23)
+  touch_with_mouse(tab, 57, -23)
   expect tab.is_visible("at patch C, which wants 0–1%")
 }
 
 test "a film that's lined up with the one before takes no light" {
   tab = open_tab("/?morning=1")
-  touch(tab, 0, 10)
+  touch_with_mouse(tab, 0, 10)
   for _ in 0..2 { tab.click("Turn Disc 1 clockwise") }
   expect stages(tab).last() == "Heart 2 50% lined up"
 }
 
 test "a touch on black beside a bright patch shows the black" {
   tab = open_tab("/?morning=3")
-  touch(tab, 0, 80.5)
+  touch_with_mouse(tab, 0, 80.5)
   expect stages(tab) == ["Daylight 100%", "Disc 1 50% halved", "Disc 2 0% crossed"]
   expect tab.is_visible("at the crosshairs")
 }
@@ -81,13 +81,13 @@ test "a touch means a patch if it's near under the same films, or on its letter 
   tab = open_tab("/?morning=3")
   tab.resize(width, height)
   for (x, y) in [(5.0, 89.0), (4.5, 81.5)] {
-    touch(tab, x, y)
+    touch_with_mouse(tab, x, y)
     expect stages(tab) == ["Daylight 100%", "Disc 1 50% halved"]
     expect tab.is_visible("at patch D, which wants 49–51%")
     tab.click("Close the side view")
   }
 
   follow_hints(tab)
-  touch(tab, 4.5, 81.5)
+  touch_with_mouse(tab, 4.5, 81.5)
   expect stages(tab) == ["Daylight 100%", "Disc 1 50% halved", "Disc 2 0% crossed"]
 }

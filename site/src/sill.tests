@@ -1,6 +1,6 @@
 // The workshop's sill.
 import test_tabs { BrowserTab, css, open_tab }
-import ./browsing { color_of, hanging, on_sill, rose, touch }
+import ./browsing { color_of, hanging, on_sill, rose, touch_with_mouse }
 import ./sent_links { spare_heart }
 
 with test_tabs
@@ -17,7 +17,7 @@ fn cut_star_and_heart() -> BrowserTab {
 
   for key in ["3", "w"] { tab.press(key) }
   for y in [0.0, 70.0] {
-    touch(tab, 0, y)
+    touch_with_mouse(tab, 0, y)
     tab.click("Mark this spot")
   }
 
@@ -32,7 +32,7 @@ test "a film on the workshop's sill changes no band, side view or pixel, also af
   for _ in 0..2 {
     expect tab.texts(css(".marks li")) == ["A 11–14%", "B 49–51%"]
     expect on_sill(tab) == ["Heart 4 grain 30°"] and color_of(tab, 0, 0) == rose
-    touch(tab, 0, 0)
+    touch_with_mouse(tab, 0, 0)
     expect tab.texts(css(".stages li"))[1..]
       == ["Disc 1 50% halved", "Star 3 25% 45° off", "Disc 2 12.5% 45° off"]
     tab.reload()

@@ -1,6 +1,9 @@
 // The glass stays where it is on the screen for as long as it's held.
 import test_tabs { BoundingBox, BrowserTab, css, open_tab, wait }
-import ./browsing { follow_hints, hanging, in_frame, open_on_touch_screen, window }
+import ./browsing {
+  follow_hints, hanging, move_mouse, open_on_touch_screen, press_mouse, put_finger, slide_finger,
+  window,
+}
 
 with test_tabs
 
@@ -9,14 +12,8 @@ data Hold { tab: BrowserTab, is_finger: Bool, frame: BoundingBox }
 
 fn hold(tab: BrowserTab, is_finger: Bool, x: F64, y: F64) -> Hold {
   wait(100ms)
-  (left, top) = in_frame(tab, x, y)
-  if is_finger {
-    tab.finger_down(css(window), left, top)
-  } else {
-    tab.point_at(css(window), left, top)
-    tab.pointer_down()
-  }
-
+  tab.hover(css(window))  // The test may have scrolled some of the glass out of reach.
+  if is_finger { put_finger(tab, x, y) } else { press_mouse(tab, x, y) }
   Hold { tab, is_finger, frame: tab.bounding_box(css(window)) }
 }
 
@@ -26,13 +23,7 @@ fn Hold.expect_still(self) {
 }
 
 fn Hold.move_to(self, x: F64, y: F64) {
-  (left, top) = in_frame(@tab, x, y)
-  if @is_finger {
-    @tab.finger_move(css(window), left, top)
-  } else {
-    @tab.point_at(css(window), left, top)
-  }
-
+  if @is_finger { slide_finger(@tab, x, y) } else { move_mouse(@tab, x, y) }
   @expect_still()
 }
 

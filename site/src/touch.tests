@@ -1,7 +1,9 @@
 // What counts as a touch, and which spot it asks about, in a small, a middling and a large window.
 import random
 import test_tabs { BrowserTab, css, open_tab, wait }
-import ./browsing { follow_hints, in_frame, point, press, touch, window }
+import ./browsing {
+  follow_hints, move_mouse, press_mouse, put_finger, slide_finger, touch_with_mouse, window,
+}
 import ./mornings
 import ./pane { Pane }
 import ./plane { Point }
@@ -39,7 +41,7 @@ test "all round a patch, the side view has the touched spot's films, except on w
   })
 
   for (spot, opacity) in samples {
-    touch(tab, spot.x, spot.y)
+    touch_with_mouse(tab, spot.x, spot.y)
     means_patch = tab.is_visible("at patch D, which wants 49–51%")
     is_in_ring = not is_lit and spot.distance_to(middle) <= 3.0
     is_near_and_alike =
@@ -57,16 +59,16 @@ test "all round a patch, the side view has the touched spot's films, except on w
 test "a finger that slips a little opens the side view and turns nothing, and a longer drag turns" {
   tab = open_tab("/?morning=1")
   tab.resize(390, 800)
-  press(tab, 0, 4)
-  point(tab, 3, 4)
+  press_mouse(tab, 0, 4)
+  move_mouse(tab, 3, 4)
   tab.pointer_up()
   expect tab.texts(css(".film")) == ["Disc 1 grain 0°", "Heart 2 grain 30°"]
   expect tab.is_disabled("Undo")
   expect tab.texts(css(".stages li"))
     == ["Daylight 100%", "Disc 1 50% halved", "Heart 2 37.5% 30° off"]
 
-  press(tab, 0, 70)
-  point(tab, 18, 68)
+  press_mouse(tab, 0, 70)
+  move_mouse(tab, 18, 68)
   tab.pointer_up()
   expect tab.texts(css(".film")) == ["Disc 1 grain 165°", "Heart 2 grain 30°"]
 }
@@ -91,14 +93,13 @@ test "a press is a touch at its first spot exactly if it never strays more than 
   tab.set_reduced_motion(true)
   tab.resize(width, height)
   for x in [1.0, edge] {
-    touch(tab, x, 0)
+    touch_with_mouse(tab, x, 0)
     when_still = films_shown(tab)
     expect not when_still.is_empty()
-    (left, top) = in_frame(tab, x, 0)
     for slip in slips {
       tab.press("escape")
-      tab.finger_down(css(window), left, top)
-      for (across, down) in slip { tab.finger_move(css(window), left + across, top + down) }
+      put_finger(tab, x, 0)
+      for pixels in slip { slide_finger(tab, x, 0, slip: pixels) }
       tab.finger_up()
       if slip.all(((across, down)) => across.hypot(down) <= 8.0) {
         expect films_shown(tab) == when_still and tab.is_disabled("Undo")

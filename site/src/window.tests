@@ -1,5 +1,8 @@
 import test_tabs { css, open_tab, wait }
-import ./browsing { black, color_of, cream, gold, in_frame, orange, point, press, rose, window }
+import ./browsing {
+  black, color_of, cream, gold, guide_color, move_mouse, orange, press_mouse, put_finger, rose,
+  slide_finger,
+}
 import ./light { daylight }
 import ./mornings
 import ./paint/colors { shade }
@@ -22,10 +25,10 @@ test "the glass is painted in the actual stacking order" {
 test "dragging a film turns its outline and its grain, as one step to undo" {
   tab = open_tab("/?morning=1")
   expect color_of(tab, 48, -30) == gold
-  press(tab, 0, -30)
-  point(tab, 30, -31)
+  press_mouse(tab, 0, -30)
+  move_mouse(tab, 30, -31)
   expect tab.is_visible("grain 75°")
-  point(tab, 52, -30)
+  move_mouse(tab, 52, -30)
   expect not tab.is_visible("The sign is lit!")
   tab.pointer_up()
   expect tab.is_visible("The sign is lit!") and color_of(tab, 48, -30) == black
@@ -35,8 +38,8 @@ test "dragging a film turns its outline and its grain, as one step to undo" {
 
 test "a disc is turned by its handle" {
   tab = open_tab("/?morning=1")
-  press(tab, 66, 66)
-  point(tab, 80, 46)
+  press_mouse(tab, 66, 66)
+  move_mouse(tab, 80, 46)
   tab.pointer_up()
   expect tab.texts(css(".film")) == ["Disc 1 grain 165°", "Heart 2 grain 30°"]
   expect color_of(tab, 0, 0) == orange and tab.attribute("Disc 1", "aria-pressed") == "true"
@@ -44,12 +47,10 @@ test "a disc is turned by its handle" {
 
 test "a second finger is ignored, and a drag that's interrupted changes nothing" {
   tab = open_tab("/?morning=1")
-  (middle, above) = in_frame(tab, 0, -30)
-  (beside, _) = in_frame(tab, 80, 0)
-  tab.finger_down(css(window), middle, above)
-  tab.finger_move(css(window), beside, middle)
-  tab.finger_down(css(window), middle, beside, finger: 2)
-  tab.finger_move(css(window), above, middle, finger: 2)
+  put_finger(tab, 0, -30)
+  slide_finger(tab, 80, 0)
+  put_finger(tab, 0, 80, finger: 2)
+  slide_finger(tab, -30, 0, finger: 2)
   tab.finger_up(finger: 2)
   expect tab.texts(css(".film")) == ["Disc 1 grain 0°", "Heart 2 grain 120°"]
   tab.cancel_touch()
@@ -74,10 +75,6 @@ test "all over a muddle of seven films, the glass has the shade that the rules g
 
 test "a patch's ring turns from white to green when its light is right" {
   tab = open_tab("/?morning=3")
-  wait(400ms)
-  (x, y) = in_frame(tab, -3, 88)
-  right = tab.color_at(css(window), x, y)
-  (other_x, other_y) = in_frame(tab, 27, 42)
-  wrong = tab.color_at(css(window), other_x, other_y)
+  (right, wrong) = (guide_color(tab, -3, 88), guide_color(tab, 27, 42))
   expect right.g - right.r > 50 and wrong.r > 150 and (wrong.g - wrong.r).abs() < 5
 }

@@ -1,7 +1,8 @@
 // On a phone, the move that lights a sign shows the glass and the card that says so.
 import test_tabs { BrowserTab, css, open_tab, wait }
 import ./browsing {
-  drag, follow_hints, hanging, open_on_touch_screen, put_finger, slide_finger, tap, touch,
+  drag_with_finger, drag_with_mouse, follow_hints, hanging, open_on_touch_screen, touch_with_finger,
+  touch_with_mouse,
 }
 import ./design { Design }
 import ./postcard { Postcard, max_note_length }
@@ -26,27 +27,21 @@ fn expect_win_in_sight(tab: BrowserTab, width: Int, height: Int) {
   }
 }
 
-fn drag_heart_upright(tab: BrowserTab) {
-  put_finger(tab, 0, -40)
-  slide_finger(tab, 35, -20)
-  tab.finger_up()
-}
-
 const crossed_heart: List<Text> = ["Daylight 100%", "Disc 1 50% halved", "Heart 2 0% crossed"]
 
 test "a drag that lights a sign on a phone shows the card, and a touch reopens the side view" {
   set_time_limit(3m)
   (width, height) = each((390, 664), (360, 640), (844, 390))
   tab = open_on_touch_screen("/?morning=1", width, height)
-  tap(tab, 0, 0)
-  drag_heart_upright(tab)
+  touch_with_finger(tab, 0, 0)
+  drag_with_finger(tab, (0, -40), (35, -20))
   expect hanging(tab)[1] == "Heart 2 grain 90°"
   expect_win_in_sight(tab, width, height)
   if each(true, false) {
     tab.tap("Next morning")
     expect tab.texts(css("h1")) == ["Fair winds"]
   } else {
-    tap(tab, 0, 0)
+    touch_with_finger(tab, 0, 0)
     expect tab.texts(css(".stages li")) == crossed_heart
     expect_win_in_sight(tab, width, height)
     figures = tab.bounding_box(css(".stages"))
@@ -58,8 +53,8 @@ test "a larger screen keeps its side view open as the sign lights" {
   (width, height) = each((1280, 800), (768, 1024), (1024, 600))
   tab = open_tab("/?morning=1")
   tab.resize(width, height)
-  touch(tab, 0, 0)
-  drag(tab, (0, -40), (35, -20))
+  touch_with_mouse(tab, 0, 0)
+  drag_with_mouse(tab, (0, -40), (35, -20))
   expect tab.is_visible("The sign is lit!") and tab.texts(css(".stages li")) == crossed_heart
 }
 
@@ -74,7 +69,7 @@ test "any move that lights any puzzle on a phone shows the card, wherever the pa
   set_time_limit(5m)
   (width, height) = each((360, 640), (430, 932), (640, 360), (932, 430))
   tab = open_on_touch_screen(each("/?morning=18", wordy_link()), width, height)
-  tap(tab, 0, 0)
+  touch_with_finger(tab, 0, 0)
   follow_hints(tab)
   expect_win_in_sight(tab, width, height)
   turn_back = "Turn {tab.texts(css(`.films [aria-pressed="true"] b`))[0]} clockwise"

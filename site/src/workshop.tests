@@ -1,5 +1,7 @@
 import test_tabs { BrowserTab, css, open_tab }
-import ./browsing { color_of, cream, follow_hints, gold, orange, point, press, touch }
+import ./browsing {
+  color_of, cream, follow_hints, gold, move_mouse, orange, press_mouse, touch_with_mouse,
+}
 
 with test_tabs
 
@@ -18,8 +20,8 @@ test "a film is cut, sized, given a grain and carried, and is still there after 
   expect tab.is_visible("grain 30°")
   tab.type("Size", "20")
   tab.type("Grain", "3")
-  press(tab, 0, 5)
-  point(tab, 40, 5)
+  press_mouse(tab, 0, 5)
+  move_mouse(tab, 40, 5)
   tab.pointer_up()
   tab.reload()
   expect tab.texts(css(".film")) == ["Disc 1 grain 0°", "Square 2 grain 45°"]
@@ -33,8 +35,8 @@ test "each slider shows its value, whether the film is slid, turned, carried or 
   tab.type("Size", "64")
   tab.type("Grain", "7")
   tab.click("Turn Heart 1 clockwise")
-  press(tab, 0, 5)
-  point(tab, -30, -15)
+  press_mouse(tab, 0, 5)
+  move_mouse(tab, -30, -15)
   tab.pointer_up()
   expect tab.texts(css(".slider span")) == ["64", "120°", "-30", "20"]
   tab.press("h")
@@ -44,8 +46,8 @@ test "each slider shows its value, whether the film is slid, turned, carried or 
 test "a film can't be carried out of the window" {
   tab = open_bare_workshop()
   tab.click("Add a disc")
-  press(tab, 0, 0)
-  point(tab, 200, 0)
+  press_mouse(tab, 0, 0)
+  move_mouse(tab, 200, 0)
   tab.pointer_up()
   expect color_of(tab, -5, 0) == gold and color_of(tab, -15, 0) == cream
 }
@@ -75,7 +77,7 @@ test "a window holds seven films, and a number is free again once its film is th
 test "a spot is marked only once, and its band follows the films" {
   tab = open_tab("/?view=workshop")
   expect tab.is_disabled("Mark this spot")
-  touch(tab, 50, 0)
+  touch_with_mouse(tab, 50, 0)
   tab.click("Mark this spot")
   expect tab.texts(css(".marks li")) == ["A 0–1%"] and tab.is_disabled("Mark this spot")
   tab.click("Turn Disc 4 clockwise")
@@ -96,7 +98,7 @@ test "two tabs work on one draft, and neither can undo the other's work" {
 
 test "a friend gets the sign and its note from the link, and lighting it isn't a morning" {
   tab = open_tab("/?view=workshop")
-  touch(tab, 0, 0)
+  touch_with_mouse(tab, 0, 0)
   tab.click("Mark this spot")
   tab.click("Send it")
   tab.type("A note to go with it", "Grüß dich <3")
@@ -200,7 +202,7 @@ test "after any other step, a slide is a step of its own, and leaves nothing to 
   set_time_limit(3m)
   tab = open_tab("/?view=workshop")
   tab.set_reduced_motion(true)
-  touch(tab, 50, 0)
+  touch_with_mouse(tab, 50, 0)
   tab.click("Put Sun 1 on the sill")
   tab.click("Turn Leaf 2 clockwise")  // This is for the first step to undo.
   steps = [
