@@ -1,5 +1,6 @@
 import test_tabs { css, open_tab, wait }
 import ./browsing { black, color_of, follow_hints, hanging, on_sill, rose, touch_with_mouse }
+import ./screens { open_screen }
 
 with test_tabs
 
@@ -91,8 +92,7 @@ test "the neighbor shows the finished sign, and waves only when it's answered" {
 }
 
 test "the fullest morning fits a phone and a tablet" {
-  tab = open_tab("/?morning=12")
-  tab.resize(each(360, 768), 800)
+  tab = open_screen("/?morning=12", each(360, 768), 800, is_animated: true).tab
   touch_with_mouse(tab, 0, 0)
   expect tab.count(css(".stages li")) == 8 and not tab.overflows_horizontally(css("html"))
 }
@@ -258,9 +258,7 @@ test "a save that breaks a morning's rules is passed over, and costs no other mo
 
 test "the card that says the sign is lit is in sight, and leaves Undo and Start over clear" {
   set_time_limit(3m)
-  tab = open_tab("/?morning={each(17, 18)}")
-  tab.set_reduced_motion(true)
-  tab.resize(1280, 800)
+  tab = open_screen("/?morning={each(17, 18)}", 1280, 800).tab
   follow_hints(tab)
   for scroll in [-2000.0, 40.0, 2000.0] {
     tab.scroll_by(css("html"), 0, scroll)

@@ -1,16 +1,8 @@
-// Helpers for the page tests. Places are in the pane's units, which run from -100 to 100.
-import test_tabs { BoundingBox, BrowserTab, TestColor, css, open_blank_tab, wait }
+// Helpers that work the glass and read the page. Places are in the pane's units, which run
+// from -100 to 100.
+import test_tabs { BoundingBox, BrowserTab, TestColor, css, wait }
 
 pub const window = ".guides"
-
-pub fn open_on_touch_screen(address: Str, width: Int, height: Int) -> BrowserTab {
-  tab = open_blank_tab()
-  tab.add_touch_screen()
-  tab.set_reduced_motion(true)
-  tab.resize(width, height)
-  tab.visit(address)
-  tab
-}
 
 // A place in pixels, from the corner of the frame.
 fn in_frame(frame: BoundingBox, x: F64, y: F64) -> (F64, F64) {

@@ -5,77 +5,42 @@
 // line short of the test's.
 import test_tabs { BoundingBox, BrowserTab, css, wait }
 import ./browsing {
-  drag_with_finger, follow_hints, hanging, open_on_touch_screen, put_finger, slide_finger,
-  touch_with_finger,
+  drag_with_finger, follow_hints, hanging, put_finger, slide_finger, touch_with_finger,
 }
+import ./screens { open_screen }
 import ./winning { wordy_link }
 
 with test_tabs
 
-data Screen { tab: BrowserTab, width: Int, height: Int }
-
-fn open(address: Str, width: Int, height: Int) -> Screen {
-  Screen { tab: open_on_touch_screen(address, width, height), width, height }
-}
-
-fn Screen.glass(self) -> BoundingBox { @tab.bounding_box(css(".frame .glass")) }
-
-fn Screen.scroll(self) -> F64 { -@tab.bounding_box(css("html")).y }
-
-fn Screen.scroll_to(self, place: F64) { @tab.scroll_by(css("html"), 0, place - @scroll()) }
-
-// Taps a place on the screen, whatever is there.
-fn Screen.tap_at(self, x: F64, y: F64) {
-  @tab.finger_down(css("html"), x, y + @scroll())
-  @tab.finger_up()
-}
-
-fn Screen.figures(self) -> List<Text> { @tab.texts(css(".stages :is(span, b)")) }
-
-fn Screen.is_phone(self) -> Bool { @width <= 700 or (@width <= 1040 and @height <= 520) }
-
-// Whether the glass and an open side view are wholly on the screen, with neither over the other. On
-// a phone, that goes for the heading and the button of a lit sign's card too.
-fn Screen.has_all_in_sight(self) -> Bool {
-  wait(50ms)
-  card = if @is_phone() { ", .cheer :is(h2, .button)" } else { "" }
-  boxes = @tab.bounding_boxes(css(".frame .glass, .side-view{card}"))
-  for i, box in boxes {
-    if box.x < 0.0 or box.x + box.width > F64(@width) { return false }
-    if box.y < 0.0 or box.y + box.height > F64(@height) { return false }
-    if boxes[..i].any(it => it.overlaps(box)) { return false }
-  }
-
-  @tab.is_visible(css(".stages"))
-}
+fn figures(tab: BrowserTab) -> List<Text> { tab.texts(css(".stages :is(span, b)")) }
 
 const slanted_heart: List<Text> = ["Daylight", "100%", "Disc 1", "50%", "Heart 2", "37.5%"]
 
 test "a touch shows its side view with the glass, and the next touch moves nothing" {
   set_time_limit(2m)
   (width, height) = each((390, 664), (360, 640), (844, 390), (640, 360), (1024, 768))
-  screen = open("/?morning=1", width, height)
+  screen = open_screen("/?morning=1", width, height, is_touch: true)
   touch_with_finger(screen.tab, 0, 0)
-  expect screen.figures() == slanted_heart and screen.tab.is_disabled("Undo")
-  expect screen.has_all_in_sight()
+  expect figures(screen.tab) == slanted_heart and screen.tab.is_disabled("Undo")
+  expect screen.shows_side_view()
   glass = screen.glass()
   touch_with_finger(screen.tab, 0, 70)
-  expect screen.figures() == ["Daylight", "100%", "Disc 1", "50%"]
-  expect screen.has_all_in_sight() and screen.glass() == glass
+  expect figures(screen.tab) == ["Daylight", "100%", "Disc 1", "50%"]
+  expect screen.shows_side_view() and screen.glass() == glass
 }
 
 test "the side view of seven films is in sight on the smallest phone" {
-  screen = open("/?morning=12", 360, 640)
+  screen = open_screen("/?morning=12", 360, 640, is_touch: true)
   touch_with_finger(screen.tab, 0, 0)
-  expect screen.figures().chunks(2).map(it => it.join(" ")) == [
+  expect figures(screen.tab).chunks(2).map(it => it.join(" ")) == [
     "Daylight 100%", "Sun 1 50%", "Disc 2 12.5%", "Disc 3 3.1%", "Disc 4 0%", "Heart 5 0%",
     "Sun 6 0%", "Sun 7 0%",
   ]
-  expect screen.has_all_in_sight()
+  expect screen.shows_side_view()
 }
 
 test "a sweep shows its side view once the finger lifts, and a key at once" {
-  screen = open("/?morning=1", 390, 664)
+  screen = open_screen("/?morning=1", 390, 664, is_touch: true)
   if each(true, false) {
     glass = screen.glass()
     put_finger(screen.tab, -95, -95)
@@ -87,29 +52,29 @@ test "a sweep shows its side view once the finger lifts, and a key at once" {
     screen.tab.press("shift+up")
   }
 
-  expect screen.figures() == slanted_heart and screen.tab.is_disabled("Undo")
-  expect screen.has_all_in_sight()
+  expect figures(screen.tab) == slanted_heart and screen.tab.is_disabled("Undo")
+  expect screen.shows_side_view()
 }
 
 test "a drag that turns a film opens no side view, and doesn't scroll" {
-  screen = open("/?morning=1", 390, 664)
+  screen = open_screen("/?morning=1", 390, 664, is_touch: true)
   drag_with_finger(screen.tab, (0, -40), (10, -39))
   wait(100ms)
   expect hanging(screen.tab)[1] == "Heart 2 grain 45°"
-  expect screen.figures().is_empty() and screen.scroll() == 0.0
+  expect figures(screen.tab).is_empty() and screen.scroll() == 0.0
 }
 
 test "a touch on a lit sign at the top of a phone's page leaves the card in sight" {
   set_time_limit(2m)
   (width, height) = each((390, 664), (360, 640), (844, 390))
-  screen = open("/?morning=1", width, height)
+  screen = open_screen("/?morning=1", width, height, is_touch: true)
   tab = screen.tab
   for _ in 0..4 { tab.press("right") }
   tab.reload()
   tab.scroll_by(css("html"), 0, -2000)
   touch_with_finger(tab, 0, 0)
-  expect screen.figures() == ["Daylight", "100%", "Disc 1", "50%", "Heart 2", "0%"]
-  expect tab.is_visible("The sign is lit!") and screen.has_all_in_sight()
+  expect figures(tab) == ["Daylight", "100%", "Disc 1", "50%", "Heart 2", "0%"]
+  expect tab.is_visible("The sign is lit!") and screen.shows_side_view()
   button = tab.bounding_box("Next morning")
   screen.tap_at(button.x + button.width / 2.0, button.y + button.height / 2.0)
   expect tab.texts(css("h1")) == ["Fair winds"]
@@ -123,21 +88,21 @@ test "a touch doesn't scroll where all is in sight, where there's no room, or in
     ("/?morning=1", 1024, 700),
     ("/?view=workshop", 390, 664),
   )
-  screen = open(address, width, height)
+  screen = open_screen(address, width, height, is_touch: true)
   touch_with_finger(screen.tab, 0, 0)
   wait(100ms)
-  expect not screen.figures().is_empty() and screen.scroll() == 0.0
+  expect not figures(screen.tab).is_empty() and screen.scroll() == 0.0
 }
 
 type Way = touch | sweep | key | row
 
 // The spot is high on the glass, so that it's on the screen at the top of the page too.
-fn Screen.ask(self, way: Way) {
+fn ask(tab: BrowserTab, way: Way) {
   match way {
-    :touch => touch_with_finger(@tab, 0, -70)
-    :sweep => drag_with_finger(@tab, (-99, -70), (0, -70))
-    :key => @tab.press("shift+left")
-    :row => @tab.press_in(css("#patch-A"), "enter")
+    :touch => touch_with_finger(tab, 0, -70)
+    :sweep => drag_with_finger(tab, (-99, -70), (0, -70))
+    :key => tab.press("shift+left")
+    :row => tab.press_in(css("#patch-A"), "enter")
   }
 }
 
@@ -152,7 +117,8 @@ test "however a side view is asked for, it's in sight, and nothing moves if it w
   (width, height) = sizes[number]
 
   // The link has the lowest glass, and the morning the longest page.
-  screen = open(if number % 2 == 0 { wordy_link() } else { "/?morning=18" }, width, height)
+  address = if number % 2 == 0 { wordy_link() } else { "/?morning=18" }
+  screen = open_screen(address, width, height, is_touch: true)
   for is_lit in [false, true] {
     if is_lit { follow_hints(screen.tab) }
     for way in Way.all {
@@ -160,9 +126,9 @@ test "however a side view is asked for, it's in sight, and nothing moves if it w
       screen.tab.press("escape")
       for place in [0.0, 20.0, 3000.0] {
         screen.scroll_to(place)
-        (was_in_sight, glass) = (screen.has_all_in_sight(), screen.glass())
-        screen.ask(way)
-        expect screen.has_all_in_sight()
+        (was_in_sight, glass) = (screen.shows_side_view(), screen.glass())
+        ask(screen.tab, way)
+        expect screen.shows_side_view()
 
         // Giving a row the focus scrolls to it.
         if was_in_sight and way != :row { expect screen.glass() == glass }
@@ -175,17 +141,17 @@ test "however a side view is asked for, it's in sight, and nothing moves if it w
 test "a larger screen shows both if it's tall enough, and otherwise doesn't scroll" {
   set_time_limit(3m)
   width = each(800, 1024, 1280)
-  tab = open("/?morning={each(1, 18)}", width, 600).tab
+  var screen = open_screen("/?morning={each(1, 18)}", width, 600, is_touch: true)
+  tab = screen.tab
   side_view = tab.bounding_box(css(".side-view"))
-  needed = (side_view.y + side_view.height - tab.bounding_box(css(".frame .glass")).y).ceil()
+  needed = (side_view.y + side_view.height - screen.glass().y).ceil()
   for spare in [-20, -1, 1, 10, 30, 50] {
-    screen = Screen { tab, width, height: needed.to_int_clamped() + spare }
-    tab.resize(width, screen.height)
+    screen.resize(width, needed.to_int_clamped() + spare)
     for place in [0.0, 3000.0] {
       screen.scroll_to(place)
       glass = screen.glass()
-      screen.ask(:key)
-      expect screen.has_all_in_sight() == (spare > 0)
+      ask(tab, :key)
+      expect screen.shows_side_view() == (spare > 0)
       if spare < 0 { expect screen.glass() == glass }
     }
   }
@@ -193,37 +159,37 @@ test "a larger screen shows both if it's tall enough, and otherwise doesn't scro
 
 test "a touch on a film moves nothing after one on bare glass, at any height of phone" {
   set_time_limit(2m)
-  tab = open("/?morning=1", 390, 640).tab
+  var screen = open_screen("/?morning=1", 390, 640, is_touch: true)
+  tab = screen.tab
   for height in 640..648 {
-    screen = Screen { tab, width: 390, height }
-    tab.resize(390, height)
+    screen.resize(390, height)
     screen.scroll_to(0)
     touch_with_finger(tab, -95, -95)
-    expect screen.figures() == ["Daylight", "100%"] and screen.has_all_in_sight()
+    expect figures(tab) == ["Daylight", "100%"] and screen.shows_side_view()
     glass = screen.glass()
     touch_with_finger(tab, 0, 0)
-    expect screen.has_all_in_sight() and screen.glass() == glass
+    expect screen.shows_side_view() and screen.glass() == glass
   }
 }
 
 test "a row that's half off a larger screen moves nothing, if the side view is in sight" {
-  screen = open("/?morning=18", 1280, 660)
+  screen = open_screen("/?morning=18", 1280, 660, is_touch: true)
   rows = screen.tab.bounding_boxes(css(".patch"))
   row = rows.first_where(it => it.y + it.height > 660.0) else panic("every row is on the screen")
   screen.tap_at(row.x + 20.0, 659)
-  expect screen.has_all_in_sight() and screen.scroll() == 0.0
+  expect screen.shows_side_view() and screen.scroll() == 0.0
 }
 
 test "a tap doesn't also press a button that scrolls under the finger" {
   set_time_limit(2m)
   (width, height, button) = each((1024, 768, "Close the side view"), (360, 640, "Cut a reply"))
-  screen = open(wordy_link(), width, height)
+  screen = open_screen(wordy_link(), width, height, is_touch: true)
   tab = screen.tab
   follow_hints(tab)
   screen.scroll_to(0)
   glass = screen.glass()
-  screen.ask(:key)
-  expect screen.has_all_in_sight()
+  ask(tab, :key)
+  expect screen.shows_side_view()
   box = tab.bounding_box(button)
   tab.press("escape")
   screen.scroll_to(0)
@@ -231,14 +197,14 @@ test "a tap doesn't also press a button that scrolls under the finger" {
   expect glass.overlaps(BoundingBox { x, y, width: 1, height: 1 })
   screen.tap_at(x, y)
   wait(500ms)
-  expect tab.is_visible("The sign is lit!") and screen.has_all_in_sight()
+  expect tab.is_visible("The sign is lit!") and screen.shows_side_view()
 }
 
 type Interruption = key | escape | second_finger | incoming_call
 
 test "the page scrolls only once every finger has left the glass, whatever came between" {
   set_time_limit(2m)
-  screen = open("/?morning=1", 390, 664)
+  screen = open_screen("/?morning=1", 390, 664, is_touch: true)
   tab = screen.tab
   interruption = Interruption.all[each(0..Interruption.all.size)]
   put_finger(tab, -95, -95)
@@ -261,11 +227,11 @@ test "the page scrolls only once every finger has left the glass, whatever came 
     :incoming_call => tab.cancel_touch()
   }
 
-  expect screen.figures() == slanted_heart and screen.has_all_in_sight()
+  expect figures(tab) == slanted_heart and screen.shows_side_view()
 }
 
 test "nothing that doesn't ask for the side view scrolls back to it" {
-  screen = open("/?morning=1", 390, 664)
+  screen = open_screen("/?morning=1", 390, 664, is_touch: true)
   tab = screen.tab
   touch_with_finger(tab, 0, 0)
   screen.scroll_to(0)
@@ -273,7 +239,7 @@ test "nothing that doesn't ask for the side view scrolls back to it" {
   touch_with_finger(tab, -105, 0)
   tab.press("right")
   expect hanging(tab)[1] == "Heart 2 grain 60°"
-  expect not screen.has_all_in_sight() and screen.scroll() == 0.0
+  expect not screen.shows_side_view() and screen.scroll() == 0.0
   tab.press("escape")
-  expect screen.figures().is_empty() and screen.scroll() == 0.0
+  expect figures(tab).is_empty() and screen.scroll() == 0.0
 }

@@ -1,83 +1,59 @@
 // On a phone, the glass stays in sight while the controls scroll.
-import test_tabs { BoundingBox, BrowserTab, css, open_blank_tab, open_tab, wait }
+import test_tabs { BrowserTab, css, wait }
+import ./screens { open_screen }
 
 with test_tabs
-
-data Phone { tab: BrowserTab, width: F64, height: F64 }
-
-fn open_on_phone(morning: Int, width: Int, height: Int) -> Phone {
-  tab = open_tab("/?morning={morning}")
-  tab.set_reduced_motion(true)
-  tab.resize(width, height)
-  Phone { tab, width: F64(width), height: F64(height) }
-}
-
-fn Phone.has_on_screen(self, box: BoundingBox) -> Bool {
-  box.x >= 0.0 and box.y >= 0.0 and box.x + box.width <= @width and box.y + box.height <= @height
-}
-
-// The glass and all of these are wholly on the screen, and none covers another.
-fn Phone.expect_in_sight(self, targets: [Text]) {
-  wait(100ms)
-  boxes = ([css(".in-sight")] + targets).map(it => @tab.bounding_box(it))
-  for i, box in boxes {
-    expect @has_on_screen(box) and not boxes[..i].any(it => it.overlaps(box))
-  }
-
-  expect @has_on_screen(@tab.bounding_box(css(".frame .glass")))
-  expect not @tab.overflows_horizontally(css("html"))
-}
 
 test "the whole glass is in sight with the last film, a hint, and the last patch's side view" {
   set_time_limit(3m)
   (width, height) = each((390, 800), (360, 640), (800, 390))
   (morning, last_film, last_patch) = each((11, "Petal 7", "#patch-H"), (18, "Disc 5", "#patch-I"))
-  phone = open_on_phone(morning, width, height)
+  phone = open_screen("/?morning={morning}", width, height)
   tab = phone.tab
   turn = "Turn {last_film} clockwise"
   tab.click(turn)
-  phone.expect_in_sight([turn])
+  expect phone.shows_controls([turn])
   tab.click("Hint")
-  phone.expect_in_sight(["Hint", css(".hint")])
+  expect phone.shows_controls(["Hint", css(".hint")])
   tab.click(css(last_patch))
-  phone.expect_in_sight([css(last_patch), css(".side-view")])
+  expect phone.shows_controls([css(last_patch), css(".side-view")])
 
   // The side view stays open, and mustn't hide them either.
   tab.press_in(turn, "enter")
-  phone.expect_in_sight([turn, css(".side-view")])
+  expect phone.shows_controls([turn, css(".side-view")])
   tab.click("Hint")
-  phone.expect_in_sight(["Hint", css(".hint"), css(".side-view")])
+  expect phone.shows_controls(["Hint", css(".hint"), css(".side-view")])
 }
 
 test "a side view doesn't open over the row that was pressed, even just below the glass" {
   set_time_limit(2m)
-  phone = open_on_phone(11, 360, 640)
+  phone = open_screen("/?morning=11", 360, 640)
   phone.tab.scroll_by(css("html"), 0, 2000)
-  phone.expect_in_sight([css("#patch-A"), css("#patch-H")])
+  expect phone.shows_controls([css("#patch-A"), css("#patch-H")])
   phone.tab.click(css("#patch-A"))
-  phone.expect_in_sight([css("#patch-A"), css(".side-view")])
+  expect phone.shows_controls([css("#patch-A"), css(".side-view")])
 }
 
 test "the whole glass is in sight while films are hung, reordered and put on the sill" {
   set_time_limit(2m)
-  phone = open_on_phone(18, 390, 800)
+  phone = open_screen("/?morning=18", 390, 800)
   tab = phone.tab
   tab.click("Hang Heart 7")
-  phone.expect_in_sight(["Hang Heart 6"])
+  expect phone.shows_controls(["Hang Heart 6"])
   tab.focus("Move Heart 7")
   for key in ["space", "up", "up", "up", "space"] { tab.press(key) }
   expect tab.texts(css(".films .film b"))[0] == "Heart 7"
-  phone.expect_in_sight(["Move Heart 7"])
+  expect phone.shows_controls(["Move Heart 7"])
   tab.click("Put Disc 5 on the sill")
-  phone.expect_in_sight(["Put Heart 4 on the sill"])
+  expect phone.shows_controls(["Put Heart 4 on the sill"])
 }
 
 test "a finger can drag the last of seven films to the top, with the whole glass in sight" {
   set_time_limit(2m)
-  phone = open_on_phone(11, 390, 800)
+  phone = open_screen("/?morning=11", 390, 800)
   tab = phone.tab
   tab.scroll_by(css("html"), 0, tab.bounding_box("Move Petal 1").y - 400.0)
-  phone.expect_in_sight(["Move Petal 1", "Move Petal 7"])
+  expect phone.shows_controls(["Move Petal 1", "Move Petal 7"])
   rise = tab.bounding_box("Move Petal 7").y - tab.bounding_box("Move Petal 1").y
   tab.finger_down("Move Petal 7", 10, 10)
   wait(600ms)
@@ -87,15 +63,14 @@ test "a finger can drag the last of seven films to the top, with the whole glass
 
   tab.finger_up()
   expect tab.texts(css(".film b"))[0] == "Petal 7"
-  phone.expect_in_sight(["Move Petal 7"])
+  expect phone.shows_controls(["Move Petal 7"])
 }
 
 test "each row shows its name, its grain and all its buttons, however narrow the stack is" {
   set_time_limit(3m)
-  tab = open_blank_tab()
-  if each(true, false) { tab.add_touch_screen() }
+  is_touch = each(true, false)
   (morning, rows) = each((4, 4), (14, 3), (17, 4))
-  tab.visit("/?morning={morning}")
+  tab = open_screen("/?morning={morning}", 1280, 800, is_touch: is_touch, is_animated: true).tab
   tab.press("l")
   for (width, height) in [(360, 640), (320, 568), (568, 320), (1024, 768)] {
     tab.resize(width, height)

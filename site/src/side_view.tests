@@ -1,5 +1,6 @@
 import test_tabs { BrowserTab, css, open_tab, wait }
 import ./browsing { follow_hints, move_mouse, press_mouse, touch_with_mouse }
+import ./screens { open_screen }
 
 with test_tabs
 
@@ -78,8 +79,7 @@ test "a touch on black beside a bright patch shows the black" {
 
 test "a touch means a patch if it's near under the same films, or on its letter while that's drawn" {
   (width, height) = each((390, 800), (1280, 800), (1600, 1100))
-  tab = open_tab("/?morning=3")
-  tab.resize(width, height)
+  tab = open_screen("/?morning=3", width, height, is_animated: true).tab
   for (x, y) in [(5.0, 89.0), (4.5, 81.5)] {
     touch_with_mouse(tab, x, y)
     expect stages(tab) == ["Daylight 100%", "Disc 1 50% halved"]

@@ -1,9 +1,9 @@
 // The glass stays where it is on the screen for as long as it's held.
-import test_tabs { BoundingBox, BrowserTab, css, open_tab, wait }
+import test_tabs { BoundingBox, BrowserTab, css, wait }
 import ./browsing {
-  follow_hints, hanging, move_mouse, open_on_touch_screen, press_mouse, put_finger, slide_finger,
-  window,
+  follow_hints, hanging, move_mouse, press_mouse, put_finger, slide_finger, window,
 }
+import ./screens { open_screen }
 
 with test_tabs
 
@@ -42,7 +42,7 @@ fn drag_disc_one_step(tab: BrowserTab, is_finger: Bool) {
 
 test "a finger turns a film of a lit sign by one step, however the page is scrolled" {
   set_time_limit(3m)
-  tab = open_on_touch_screen("/?morning=17", 768, 1024)
+  tab = open_screen("/?morning=17", 768, 1024, is_touch: true).tab
   follow_hints(tab)
   lit = hanging(tab)
   expect lit[0] == "Disc 6 grain 0°"
@@ -57,8 +57,7 @@ test "a finger turns a film of a lit sign by one step, however the page is scrol
 
 test "a mouse turns a film of a lit sign at the bottom of the page, and that's saved" {
   set_time_limit(2m)
-  tab = open_tab("/?morning=17")
-  tab.set_reduced_motion(true)
+  tab = open_screen("/?morning=17", 1280, 800).tab
   follow_hints(tab)
   tab.scroll_by(css("html"), 0, 2000)
   drag_disc_one_step(tab, false)
@@ -72,22 +71,15 @@ const sizes = [
   (1280, 800), (1280, 600), (768, 1024), (1024, 768), (600, 1100), (360, 640), (844, 390),
 ]
 
-fn open_at_size(address: Str, width: Int, height: Int) -> BrowserTab {
-  if width < 1280 { return open_on_touch_screen(address, width, height) }
-  tab = open_tab(address)
-  tab.set_reduced_motion(true)
-  tab.resize(width, height)
-  tab
-}
-
 test "a held glass stays still while the card, a hint or the side view comes or goes" {
   set_time_limit(5m)
   (width, height) = sizes[each(0..sizes.size)]
-  tab = open_at_size("/?morning={each(1, 12)}", width, height)
+  is_touch = width < 1280
+  tab = open_screen("/?morning={each(1, 12)}", width, height, is_touch: is_touch).tab
   follow_hints(tab)
   for scroll in [-2000.0, 120.0, 2000.0] {
     tab.scroll_by(css("html"), 0, scroll)
-    held = hold(tab, width < 1280, 88, 0)
+    held = hold(tab, is_touch, 88, 0)
     held.move_to(85, 23)
     expect not tab.is_visible("The sign is lit!")
     tab.press("shift+left")
@@ -102,7 +94,7 @@ test "a held glass stays still while the card, a hint or the side view comes or 
   for scroll in [-2000.0, 2000.0] {
     tab.press("left")
     tab.scroll_by(css("html"), 0, scroll)
-    held = hold(tab, width < 1280, 88, 0)
+    held = hold(tab, is_touch, 88, 0)
     tab.press_in("Hint", "enter")
     expect tab.is_visible("Show me")
     held.expect_still()
@@ -113,10 +105,11 @@ test "a held glass stays still while the card, a hint or the side view comes or 
 test "the glass stays still while a sweep opens the side view, in a puzzle or the workshop" {
   set_time_limit(5m)
   (width, height) = sizes[each(0..sizes.size)]
-  tab = open_at_size(each("/?morning=12", "/?view=workshop"), width, height)
+  is_touch = width < 1280
+  tab = open_screen(each("/?morning=12", "/?view=workshop"), width, height, is_touch: is_touch).tab
   for scroll in [0.0, 120.0, 2000.0] {
     if scroll != 0.0 { tab.scroll_by(css("html"), 0, scroll) }
-    held = hold(tab, width < 1280, -99, 30)
+    held = hold(tab, is_touch, -99, 30)
     held.move_to(0, 0)
     expect tab.count(css(".stages li")) > 4
     held.let_go()
@@ -125,8 +118,7 @@ test "the glass stays still while a sweep opens the side view, in a puzzle or th
 }
 
 test "the wheel scrolls nothing while the glass is held, and works again once it's let go" {
-  tab = open_tab("/?morning=17")
-  tab.resize(1280, 600)
+  tab = open_screen("/?morning=17", 1280, 600, is_animated: true).tab
   held = hold(tab, false, 88, 0)
   tab.scroll_by(css(window), 0, 40)
   held.expect_still()

@@ -1,5 +1,5 @@
-import test_tabs { BoundingBox, BrowserTab, css, open_blank_tab }
-import ./browsing { open_on_touch_screen }
+import test_tabs { BrowserTab, css }
+import ./screens { are_apart, is_inside, open_screen }
 
 with test_tabs
 
@@ -15,9 +15,8 @@ fn tap_as_shown(tab: BrowserTab, name: Str) {
 test "on a phone held sideways, the top bar can be read, and a tap does what it says" {
   set_time_limit(3m)
   (width, height) = each((844, 390), (932, 430))
-  tab = open_on_touch_screen("/?morning={each(1, 18)}", width, height)
-  boxes = tab.bounding_boxes(css(words_and_icons))
-  for i, box in boxes { expect not boxes[..i].any(it => it.overlaps(box)) }
+  tab = open_screen("/?morning={each(1, 18)}", width, height, is_touch: true).tab
+  expect are_apart(tab.bounding_boxes(css(words_and_icons)))
 
   for (name, address) in [("Mornings", "/?view=street"), ("Cut your own", "/?view=workshop")] {
     tap_as_shown(tab, name)
@@ -32,16 +31,12 @@ test "on a phone held sideways, the top bar can be read, and a tap does what it 
 }
 
 test "the top bar has its labels where there's room" {
-  tab = open_on_touch_screen("/?morning=1", 1024, 600)
+  tab = open_screen("/?morning=1", 1024, 600, is_touch: true).tab
   expect tab.texts(css(".top span")) == ["Mornings", "Cut your own", "How it works"]
 }
 
-fn is_inside(inner: BoundingBox, outer: BoundingBox) -> Bool {
-  outer.x - 0.5 <= inner.x
-    and inner.x + inner.width <= outer.x + outer.width + 0.5
-    and outer.y - 0.5 <= inner.y
-    and inner.y + inner.height <= outer.y + outer.height + 0.5
-}
+// The bar's words and shares of its width come to fractions of a pixel.
+const rounding = 0.5
 
 // These are on both sides of each size at which the layout changes, and at common ones between.
 const widths = [320, 360, 480, 520, 521, 568, 640, 700, 701, 768, 769, 844, 932, 1040, 1041, 1280]
@@ -49,23 +44,21 @@ const heights = [300, 390, 520, 521, 800]
 
 test "at every size, each word and icon of the top bar is inside its own button, and no other" {
   set_time_limit(5m)
-  tab = open_blank_tab()
-  if each(true, false) { tab.add_touch_screen() }
-  tab.visit(each("/?morning=1", "/?view=workshop", "/?view=street"))
+  is_touch = each(true, false)
+  address = each("/?morning=1", "/?view=workshop", "/?view=street")
+  var screen = open_screen(address, 1280, 800, is_touch: is_touch, is_animated: true)
+  tab = screen.tab
   for width in widths {
     for height in heights {
-      tab.resize(width, height)
-      screen = BoundingBox { x: 0, y: 0, width: F64(width), height: F64(height) }
+      screen.resize(width, height)
       controls = tab.bounding_boxes(css(".top > *"))
-      for i, box in controls {
-        expect is_inside(box, screen) and not controls[..i].any(it => it.overlaps(box))
-      }
+      expect screen.shows(controls, slack: rounding)
 
       // The title is the first control, and has only its own words.
       expect not tab.overflows_horizontally(css(".wordmark"))
       for i in 1..controls.size {
         parts = tab.bounding_boxes(css(".top > :nth-child({i + 1}) > *"))
-        expect parts.all(it => is_inside(it, controls[i]))
+        expect parts.all(it => is_inside(it, controls[i], slack: rounding))
       }
     }
   }

@@ -1,12 +1,13 @@
 // What counts as a touch, and which spot it asks about, in a small, a middling and a large window.
 import random
-import test_tabs { BrowserTab, css, open_tab, wait }
+import test_tabs { BrowserTab, css, wait }
 import ./browsing {
   follow_hints, move_mouse, press_mouse, put_finger, slide_finger, touch_with_mouse, window,
 }
 import ./mornings
 import ./pane { Pane }
 import ./plane { Point }
+import ./screens { open_screen }
 
 with test_tabs
 
@@ -20,9 +21,7 @@ test "all round a patch, the side view has the touched spot's films, except on w
   set_time_limit(5m)
   (width, height, is_lit) =
     each((390, 800, false), (1280, 800, false), (1600, 1100, false), (390, 800, true))
-  tab = open_tab("/?morning=3")
-  tab.set_reduced_motion(true)
-  tab.resize(width, height)
+  tab = open_screen("/?morning=3", width, height).tab
   if is_lit { follow_hints(tab) }
   wait(400ms)
   puzzle = mornings.numbered(3)
@@ -57,8 +56,7 @@ test "all round a patch, the side view has the touched spot's films, except on w
 }
 
 test "a finger that slips a little opens the side view and turns nothing, and a longer drag turns" {
-  tab = open_tab("/?morning=1")
-  tab.resize(390, 800)
+  tab = open_screen("/?morning=1", 390, 800, is_animated: true).tab
   press_mouse(tab, 0, 4)
   move_mouse(tab, 3, 4)
   tab.pointer_up()
@@ -89,9 +87,7 @@ test "a press is a touch at its first spot exactly if it never strays more than 
   set_time_limit(5m)
   (width, height) = each((390, 800), (1280, 800), (1600, 1100))
   (address, edge) = each(("/?morning=1", 89.0), ("/?view=workshop", 69.0))
-  tab = open_tab(address)
-  tab.set_reduced_motion(true)
-  tab.resize(width, height)
+  tab = open_screen(address, width, height).tab
   for x in [1.0, edge] {
     touch_with_mouse(tab, x, 0)
     when_still = films_shown(tab)

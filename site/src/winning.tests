@@ -1,58 +1,41 @@
 // On a phone, the move that lights a sign shows the glass and the card that says so.
-import test_tabs { BrowserTab, css, open_tab, wait }
+import test_tabs { css }
 import ./browsing {
-  drag_with_finger, drag_with_mouse, follow_hints, hanging, open_on_touch_screen, touch_with_finger,
-  touch_with_mouse,
+  drag_with_finger, drag_with_mouse, follow_hints, hanging, touch_with_finger, touch_with_mouse,
 }
 import ./design { Design }
 import ./postcard { Postcard, max_note_length }
 import ./samples { disc, stack_of }
+import ./screens { open_screen }
 import ./sign { Spot }
 
 with test_tabs
-
-// The whole glass, the card's heading and its button are on the screen, with nothing over them.
-fn expect_win_in_sight(tab: BrowserTab, width: Int, height: Int) {
-  wait(100ms)
-  glass = tab.bounding_box(css(".frame .glass"))
-  expect not glass.overlaps(tab.bounding_box(css(".cheer")))
-  words = tab.bounding_boxes(css(".cheer :is(h2, .button)"))
-  for box in words + [glass] {
-    expect box.x >= 0.0 and box.x + box.width <= F64(width)
-    expect box.y >= 0.0 and box.y + box.height <= F64(height)
-  }
-
-  for cover in tab.bounding_boxes(css(".in-sight, .side-view:has(.stages)")) {
-    expect not words.any(it => it.overlaps(cover))
-  }
-}
 
 const crossed_heart: List<Text> = ["Daylight 100%", "Disc 1 50% halved", "Heart 2 0% crossed"]
 
 test "a drag that lights a sign on a phone shows the card, and a touch reopens the side view" {
   set_time_limit(3m)
   (width, height) = each((390, 664), (360, 640), (844, 390))
-  tab = open_on_touch_screen("/?morning=1", width, height)
+  phone = open_screen("/?morning=1", width, height, is_touch: true)
+  tab = phone.tab
   touch_with_finger(tab, 0, 0)
   drag_with_finger(tab, (0, -40), (35, -20))
   expect hanging(tab)[1] == "Heart 2 grain 90°"
-  expect_win_in_sight(tab, width, height)
+  expect phone.shows_card()
   if each(true, false) {
     tab.tap("Next morning")
     expect tab.texts(css("h1")) == ["Fair winds"]
   } else {
     touch_with_finger(tab, 0, 0)
     expect tab.texts(css(".stages li")) == crossed_heart
-    expect_win_in_sight(tab, width, height)
-    figures = tab.bounding_box(css(".stages"))
-    expect figures.y + figures.height <= F64(height)
+    expect phone.shows_card()
+    expect phone.shows([tab.bounding_box(css(".stages"))])
   }
 }
 
 test "a larger screen keeps its side view open as the sign lights" {
   (width, height) = each((1280, 800), (768, 1024), (1024, 600))
-  tab = open_tab("/?morning=1")
-  tab.resize(width, height)
+  tab = open_screen("/?morning=1", width, height, is_animated: true).tab
   touch_with_mouse(tab, 0, 0)
   drag_with_mouse(tab, (0, -40), (35, -20))
   expect tab.is_visible("The sign is lit!") and tab.texts(css(".stages li")) == crossed_heart
@@ -68,10 +51,11 @@ pub fn wordy_link() -> Text {
 test "any move that lights any puzzle on a phone shows the card, wherever the page was scrolled" {
   set_time_limit(5m)
   (width, height) = each((360, 640), (430, 932), (640, 360), (932, 430))
-  tab = open_on_touch_screen(each("/?morning=18", wordy_link()), width, height)
+  phone = open_screen(each("/?morning=18", wordy_link()), width, height, is_touch: true)
+  tab = phone.tab
   touch_with_finger(tab, 0, 0)
   follow_hints(tab)
-  expect_win_in_sight(tab, width, height)
+  expect phone.shows_card()
   turn_back = "Turn {tab.texts(css(`.films [aria-pressed="true"] b`))[0]} clockwise"
   for scroll in [-3000.0, 300.0, 3000.0] {
     for has_side_view in [true, false] {
@@ -80,13 +64,13 @@ test "any move that lights any puzzle on a phone shows the card, wherever the pa
       tab.scroll_by(css("html"), 0, scroll)
       expect not tab.is_visible("The sign is lit!")
       tab.press(if has_side_view { "right" } else { "ctrl+z" })
-      expect_win_in_sight(tab, width, height)
+      expect phone.shows_card()
     }
   }
 
   for button in [turn_back, "Undo"] {
     for key in ["left", "shift+left"] { tab.press(key) }
     tab.tap(button)
-    expect_win_in_sight(tab, width, height)
+    expect phone.shows_card()
   }
 }
