@@ -1,18 +1,21 @@
 import test_tabs { css, open_tab, wait }
-import ./browsing { black, color_of, follow_hints, hanging, on_sill, rose, touch_with_mouse }
+import ./browsing {
+  black, color_of, film_names, films, follow_hints, hanging, on_sill, rose, stages,
+  touch_with_mouse,
+}
 import ./screens { open_screen }
 
 with test_tabs
 
 test "the first sign lights on the step that crosses the heart with the disc" {
   tab = open_tab("/")
-  expect tab.texts(css(".film")) == ["Disc 1 grain 0°", "Heart 2 grain 30°"]
+  expect films(tab) == ["Disc 1 grain 0°", "Heart 2 grain 30°"]
   for _ in 0..4 {
     expect not tab.is_visible("The sign is lit!")
     tab.click("Turn Heart 2 clockwise")
   }
 
-  expect tab.texts(css(".film")) == ["Disc 1 grain 0°", "Heart 2 grain 90°"]
+  expect films(tab) == ["Disc 1 grain 0°", "Heart 2 grain 90°"]
   expect tab.texts(css(".patch"))
     == ["A wants 49–51% 50% just right", "B wants 0–1% 0% just right", "C wants 0–1% 0% just right"]
   expect tab.is_visible("The sign is lit!")
@@ -40,7 +43,7 @@ test "dragging the star between the crossed discs lights the third sign" {
   tab = open_tab("/?morning=3")
   expect tab.texts(css(".reading")) == ["0%", "0%", "0%", "50%"]
   tab.drag(css(".film", showing: "Star 3"), css(".film", showing: "Disc 2"))
-  expect tab.texts(css(".film b")) == ["Disc 1", "Star 3", "Disc 2"]
+  expect film_names(tab) == ["Disc 1", "Star 3", "Disc 2"]
   expect tab.texts(css(".reading")) == ["0%", "12.5%", "12.5%", "50%"]
   expect tab.is_visible("The sign is lit!")
 }
@@ -50,7 +53,7 @@ test "the next morning has its own films, and nothing to undo" {
   for _ in 0..4 { tab.click("Turn Heart 2 clockwise") }
   tab.click("Next morning")
   expect tab.texts(css("h1")) == ["Fair winds"] and tab.is_disabled("Undo")
-  expect tab.texts(css(".film b")) == ["Disc 1", "Sail 2", "Sail 3", "Hull 4"]
+  expect film_names(tab) == ["Disc 1", "Sail 2", "Sail 3", "Hull 4"]
   tab.back()
   expect tab.is_visible("The sign is lit!")
 }
@@ -62,7 +65,7 @@ test "a later visit opens the first unlit morning, as it was left" {
   tab.click("Turn Disc 1 clockwise")
   tab.visit("/")
   expect tab.texts(css("h1")) == ["Fair winds"]
-  expect tab.texts(css(".film"))[0] == "Disc 1 grain 45°"
+  expect films(tab)[0] == "Disc 1 grain 45°"
 }
 
 test "the street shows the signs that two tabs have lit at the same time" {
@@ -94,7 +97,7 @@ test "the neighbor shows the finished sign, and waves only when it's answered" {
 test "the fullest morning fits a phone and a tablet" {
   tab = open_screen("/?morning=12", each(360, 768), 800, is_animated: true).tab
   touch_with_mouse(tab, 0, 0)
-  expect tab.count(css(".stages li")) == 8 and not tab.overflows_horizontally(css("html"))
+  expect stages(tab).size == 8 and not tab.overflows_horizontally(css("html"))
 }
 
 test "a hint selects its film, and goes once it's out of date" {
@@ -106,7 +109,7 @@ test "a hint selects its film, and goes once it's out of date" {
   expect tab.count(css(".hint")) == 0
   tab.click("Hint")
   tab.click("Show me")
-  expect tab.texts(css(".film"))[0] == "Disc 1 grain 0°"
+  expect films(tab)[0] == "Disc 1 grain 0°"
 }
 
 test "all eighteen mornings can be played through" {
@@ -168,8 +171,8 @@ test "two tabs that take turns on different mornings both keep their windows" {
   second.click("Turn Star 3 clockwise")
   first.reload()
   second.reload()
-  expect first.texts(css(".film")) == ["Disc 1 grain 0°", "Heart 2 grain 60°"]
-  expect second.texts(css(".film")) == ["Disc 2 grain 90°", "Disc 1 grain 0°", "Star 3 grain 60°"]
+  expect films(first) == ["Disc 1 grain 0°", "Heart 2 grain 60°"]
+  expect films(second) == ["Disc 2 grain 90°", "Disc 1 grain 0°", "Star 3 grain 60°"]
 }
 
 test "the street doesn't count a lit morning that this version of the page doesn't have" {
@@ -186,7 +189,7 @@ test "a move in one tab doesn't erase what another has done to the same morning"
   for _ in 0..2 { first.click("Turn Heart 2 clockwise") }
   second.click("Turn Disc 1 clockwise")
   first.reload()
-  expect first.texts(css(".film")) == ["Disc 1 grain 15°", "Heart 2 grain 60°"]
+  expect films(first) == ["Disc 1 grain 15°", "Heart 2 grain 60°"]
 }
 
 test "play and undo go on when nothing can be saved, and while another tab saves its morning" {

@@ -62,13 +62,34 @@ pub fn drag_with_finger(tab: BrowserTab, from: (F64, F64), to: (F64, F64)) {
   tab.finger_up()
 }
 
+// Each film's name and grain: first those that hang, and then those on the sill.
+pub fn films(tab: BrowserTab) -> List<Text> { tab.texts(css(".film")) }
+
+pub fn film_names(tab: BrowserTab) -> List<Text> { tab.texts(css(".film b")) }
+
 pub fn hanging(tab: BrowserTab) -> List<Text> { tab.texts(css(".films .film")) }
+
+pub fn hanging_names(tab: BrowserTab) -> List<Text> { tab.texts(css(".films .film b")) }
 
 pub fn on_sill(tab: BrowserTab) -> List<Text> { tab.texts(css(".sill .film")) }
 
 // The names of the locked films, in stack order.
 pub fn locked(tab: BrowserTab) -> List<Text> {
   tab.texts(css(`.films li:has([aria-label^="Unlock "]) .film b`))
+}
+
+// The side view from the daylight on, as in "Disc 1 50% halved". It's empty while that's closed.
+pub fn stages(tab: BrowserTab) -> List<Text> { tab.texts(css(".stages li")) }
+
+// These have just its films' names, just its percentages, and each name and percentage in turn.
+pub fn stage_films(tab: BrowserTab) -> List<Text> { tab.texts(css(".stages li + li span")) }
+
+pub fn stage_lights(tab: BrowserTab) -> List<Text> { tab.texts(css(".stages b")) }
+
+pub fn stage_figures(tab: BrowserTab) -> List<Text> { tab.texts(css(".stages :is(span, b)")) }
+
+pub fn saved_draft(tab: BrowserTab) -> Text {
+  tab.stored(:local, "draft") else panic("nothing was saved")
 }
 
 pub fn follow_hints(tab: BrowserTab) {

@@ -5,14 +5,13 @@
 // line short of the test's.
 import test_tabs { BoundingBox, BrowserTab, css, wait }
 import ./browsing {
-  drag_with_finger, follow_hints, hanging, put_finger, slide_finger, touch_with_finger,
+  drag_with_finger, follow_hints, hanging, put_finger, slide_finger, stage_figures,
+  touch_with_finger,
 }
+import ./samples { wordy_link }
 import ./screens { open_screen }
-import ./winning { wordy_link }
 
 with test_tabs
-
-fn figures(tab: BrowserTab) -> List<Text> { tab.texts(css(".stages :is(span, b)")) }
 
 const slanted_heart: List<Text> = ["Daylight", "100%", "Disc 1", "50%", "Heart 2", "37.5%"]
 
@@ -21,18 +20,18 @@ test "a touch shows its side view with the glass, and the next touch moves nothi
   (width, height) = each((390, 664), (360, 640), (844, 390), (640, 360), (1024, 768))
   screen = open_screen("/?morning=1", width, height, is_touch: true)
   touch_with_finger(screen.tab, 0, 0)
-  expect figures(screen.tab) == slanted_heart and screen.tab.is_disabled("Undo")
+  expect stage_figures(screen.tab) == slanted_heart and screen.tab.is_disabled("Undo")
   expect screen.shows_side_view()
   glass = screen.glass()
   touch_with_finger(screen.tab, 0, 70)
-  expect figures(screen.tab) == ["Daylight", "100%", "Disc 1", "50%"]
+  expect stage_figures(screen.tab) == ["Daylight", "100%", "Disc 1", "50%"]
   expect screen.shows_side_view() and screen.glass() == glass
 }
 
 test "the side view of seven films is in sight on the smallest phone" {
   screen = open_screen("/?morning=12", 360, 640, is_touch: true)
   touch_with_finger(screen.tab, 0, 0)
-  expect figures(screen.tab).chunks(2).map(it => it.join(" ")) == [
+  expect stage_figures(screen.tab).chunks(2).map(it => it.join(" ")) == [
     "Daylight 100%", "Sun 1 50%", "Disc 2 12.5%", "Disc 3 3.1%", "Disc 4 0%", "Heart 5 0%",
     "Sun 6 0%", "Sun 7 0%",
   ]
@@ -52,7 +51,7 @@ test "a sweep shows its side view once the finger lifts, and a key at once" {
     screen.tab.press("shift+up")
   }
 
-  expect figures(screen.tab) == slanted_heart and screen.tab.is_disabled("Undo")
+  expect stage_figures(screen.tab) == slanted_heart and screen.tab.is_disabled("Undo")
   expect screen.shows_side_view()
 }
 
@@ -61,7 +60,7 @@ test "a drag that turns a film opens no side view, and doesn't scroll" {
   drag_with_finger(screen.tab, (0, -40), (10, -39))
   wait(100ms)
   expect hanging(screen.tab)[1] == "Heart 2 grain 45°"
-  expect figures(screen.tab).is_empty() and screen.scroll() == 0.0
+  expect stage_figures(screen.tab).is_empty() and screen.scroll() == 0.0
 }
 
 test "a touch on a lit sign at the top of a phone's page leaves the card in sight" {
@@ -73,7 +72,7 @@ test "a touch on a lit sign at the top of a phone's page leaves the card in sigh
   tab.reload()
   tab.scroll_by(css("html"), 0, -2000)
   touch_with_finger(tab, 0, 0)
-  expect figures(tab) == ["Daylight", "100%", "Disc 1", "50%", "Heart 2", "0%"]
+  expect stage_figures(tab) == ["Daylight", "100%", "Disc 1", "50%", "Heart 2", "0%"]
   expect tab.is_visible("The sign is lit!") and screen.shows_side_view()
   button = tab.bounding_box("Next morning")
   screen.tap_at(button.x + button.width / 2.0, button.y + button.height / 2.0)
@@ -91,7 +90,7 @@ test "a touch doesn't scroll where all is in sight, where there's no room, or in
   screen = open_screen(address, width, height, is_touch: true)
   touch_with_finger(screen.tab, 0, 0)
   wait(100ms)
-  expect not figures(screen.tab).is_empty() and screen.scroll() == 0.0
+  expect not stage_figures(screen.tab).is_empty() and screen.scroll() == 0.0
 }
 
 type Way = touch | sweep | key | row
@@ -165,7 +164,7 @@ test "a touch on a film moves nothing after one on bare glass, at any height of 
     screen.resize(390, height)
     screen.scroll_to(0)
     touch_with_finger(tab, -95, -95)
-    expect figures(tab) == ["Daylight", "100%"] and screen.shows_side_view()
+    expect stage_figures(tab) == ["Daylight", "100%"] and screen.shows_side_view()
     glass = screen.glass()
     touch_with_finger(tab, 0, 0)
     expect screen.shows_side_view() and screen.glass() == glass
@@ -227,7 +226,7 @@ test "the page scrolls only once every finger has left the glass, whatever came 
     :incoming_call => tab.cancel_touch()
   }
 
-  expect figures(tab) == slanted_heart and screen.shows_side_view()
+  expect stage_figures(tab) == slanted_heart and screen.shows_side_view()
 }
 
 test "nothing that doesn't ask for the side view scrolls back to it" {
@@ -241,5 +240,5 @@ test "nothing that doesn't ask for the side view scrolls back to it" {
   expect hanging(tab)[1] == "Heart 2 grain 60°"
   expect not screen.shows_side_view() and screen.scroll() == 0.0
   tab.press("escape")
-  expect figures(tab).is_empty() and screen.scroll() == 0.0
+  expect stage_figures(tab).is_empty() and screen.scroll() == 0.0
 }

@@ -1,29 +1,31 @@
 import random
 import test_tabs { BrowserTab, css, open_tab }
-import ./browsing { move_mouse, press_mouse, touch_with_mouse }
+import ./browsing {
+  film_names, films, move_mouse, press_mouse, stage_films, stage_lights, stages, touch_with_mouse,
+}
 
 with test_tabs
 
 test "a film is chosen, turned and moved by the keys, and stops at the ends of the stack" {
   tab = open_tab("/?morning=3")
   for key in ["2", "7", "right", "right", "left", "s", "s"] { tab.press(key) }
-  expect tab.texts(css(".film")) == ["Disc 1 grain 0°", "Star 3 grain 45°", "Disc 2 grain 105°"]
+  expect films(tab) == ["Disc 1 grain 0°", "Star 3 grain 45°", "Disc 2 grain 105°"]
   tab.press("ctrl+z")
-  expect tab.texts(css(".film b")) == ["Disc 1", "Disc 2", "Star 3"]
+  expect film_names(tab) == ["Disc 1", "Disc 2", "Star 3"]
   for key in ["ctrl+shift+z", "left"] { tab.press(key) }
   expect tab.is_visible("The sign is lit!")
   for _ in 0..3 { tab.press("w") }
-  expect tab.texts(css(".film b")) == ["Disc 2", "Disc 1", "Star 3"]
+  expect film_names(tab) == ["Disc 2", "Disc 1", "Star 3"]
 }
 
 test "the keys open the side view, carry it to the edge of the glass, and close it" {
   tab = open_tab("/?morning=1")
   tab.press("shift+up")
-  expect tab.texts(css(".stages b")) == ["100%", "50%", "37.5%"]
+  expect stage_lights(tab) == ["100%", "50%", "37.5%"]
   for _ in 0..27 { tab.press("shift+up") }
-  expect tab.texts(css(".stages b")) == ["100%"]
+  expect stage_lights(tab) == ["100%"]
   tab.press("escape")
-  expect tab.count(css(".stages")) == 0
+  expect stages(tab).is_empty()
 }
 
 test "a key that's pressed during a drag ends the drag" {
@@ -40,9 +42,9 @@ test "a key that's pressed during a drag ends the drag" {
 test "the help's three films work, and its keys don't reach the window" {
   tab = open_tab("/?morning=1")
   tab.click("How it works")
-  expect tab.texts(css(".help .stages b")) == ["100%", "50%", "25%", "12.5%"]
+  expect stage_lights(tab) == ["100%", "50%", "25%", "12.5%"]
   tab.press_in(css(".help input"), "left")
-  expect tab.texts(css(".help .stages b")) == ["100%", "50%", "37.5%", "9.4%"]
+  expect stage_lights(tab) == ["100%", "50%", "37.5%", "9.4%"]
   tab.click("Got it")
   expect tab.is_disabled("Undo")
   tab.press("left")
@@ -52,7 +54,7 @@ test "the help's three films work, and its keys don't reach the window" {
 test "the right arrow on the size slider enlarges the film, and doesn't turn it" {
   tab = open_tab("/?view=workshop")
   tab.press_in("Size", "right")
-  expect tab.value("Size") == "71" and tab.texts(css(".film"))[3] == "Disc 4 grain 90°"
+  expect tab.value("Size") == "71" and films(tab)[3] == "Disc 4 grain 90°"
 }
 
 test "on every slider in the workshop, each arrow does just what sliding one notch does" {
@@ -77,20 +79,20 @@ test "on every slider in the workshop, each arrow does just what sliding one not
 test "the keys alone can move a film's pin" {
   tab = open_tab("/?view=workshop")
   tab.press("shift+up")
-  expect tab.texts(css(".stages span")).has("Disc 4")
+  expect stage_films(tab).has("Disc 4")
   tab.press_in("Across", "end")
-  expect tab.texts(css(".stages span")) == ["Daylight", "Sun 1", "Leaf 2", "Leaf 3"]
+  expect stage_films(tab) == ["Sun 1", "Leaf 2", "Leaf 3"]
 }
 
 test "the keys alone can look between their usual steps" {
   // The disc ends at 90, between the steps at 88 and 92.
   tab = open_tab("/?morning=1")
   for _ in 0..=23 { tab.press("shift+up") }
-  expect tab.texts(css(".stages b")) == ["100%"]
+  expect stage_lights(tab) == ["100%"]
   tab.press("ctrl+shift+down")
-  expect tab.texts(css(".stages b")) == ["100%"]
+  expect stage_lights(tab) == ["100%"]
   for _ in 0..2 { tab.press("ctrl+shift+down") }
-  expect tab.texts(css(".stages b")) == ["100%", "50%"]
+  expect stage_lights(tab) == ["100%", "50%"]
 }
 
 // Presses `more` this many times, or `less` if the count is negative.

@@ -1,8 +1,8 @@
 // Locking a film, by its padlock or by L.
 import test_tabs { BrowserTab, css, open_tab }
 import ./browsing {
-  color_of, drag_with_mouse, guide_color, hanging, locked, move_mouse, press_mouse,
-  touch_with_mouse,
+  color_of, drag_with_mouse, guide_color, hanging, hanging_names, locked, move_mouse, press_mouse,
+  stage_films, stage_lights, stages, touch_with_mouse,
 }
 import ./sent_links { house_to_cat, spare_heart }
 
@@ -28,11 +28,11 @@ test "a drag passes through locked films and their handles, and at last sweeps t
   turned = hanging(tab)
   expect turned == ["Disc 1 grain 45°", "Disc 2 grain 135°", "Star 3 grain 45°"]
   tab.click("Lock Disc 1")
-  expect tab.count(css(".stages")) == 0
+  expect stages(tab).is_empty()
   drag_with_mouse(tab, (0, -20), (14, -14))
   expect hanging(tab) == turned
-  expect tab.texts(css(".stages span"))[1..] == ["Disc 1", "Disc 2", "Star 3"]
-  expect tab.texts(css(".stages b"))[1..] == ["50%", "0%", "0%"]
+  expect stage_films(tab) == ["Disc 1", "Disc 2", "Star 3"]
+  expect stage_lights(tab)[1..] == ["50%", "0%", "0%"]
   tab.click("Undo")
   expect locked(tab) == ["Disc 2", "Star 3"] and hanging(tab) == turned
 }
@@ -41,7 +41,7 @@ test "a touch on a locked film or its handle chooses it, and shows its light" {
   tab = open_tab("/?morning=3")
   for button in ["Lock Star 3", "Disc 1"] { tab.click(button) }
   touch_with_mouse(tab, 0, each(-20, -62))
-  expect tab.texts(css(".stages span")).last() == "Star 3"
+  expect stage_films(tab).last() == "Star 3"
   tab.press("l")
   expect locked(tab).is_empty()
 }
@@ -94,8 +94,7 @@ test "locked films can be reordered to light the sign, and stay locked" {
   if each(true, false) { tab.drag("Move Star 3", "Move Disc 2") } else { tab.press("w") }
   expect tab.is_visible("The sign is lit!") and locked(tab) == ["Disc 1", "Star 3", "Disc 2"]
   tab.click(css("#patch-B"))
-  expect tab.texts(css(".stages li"))[1..]
-    == ["Disc 1 50% halved", "Star 3 25% 45° off", "Disc 2 12.5% 45° off"]
+  expect stages(tab)[1..] == ["Disc 1 50% halved", "Star 3 25% 45° off", "Disc 2 12.5% 45° off"]
   tab.click("Unlock Star 3")
   expect tab.is_visible("The sign is lit!")
 }
@@ -105,7 +104,7 @@ test "a lock is saved and shows in another tab, and Start over unlocks it" {
   address = each("/?morning=14", "/?sign={house_to_cat.trim()}")
   tab = open_tab(address)
   other = open_tab(address)
-  film = tab.texts(css(".films .film b"))[1]
+  film = hanging_names(tab)[1]
   expect locked(tab).is_empty() and tab.is_disabled("Start over")
   tab.click("Lock {film}")
   tab.reload()

@@ -1,5 +1,6 @@
 // On a phone, the glass stays in sight while the controls scroll.
 import test_tabs { BrowserTab, css, wait }
+import ./browsing { film_names, hanging_names }
 import ./screens { open_screen }
 
 with test_tabs
@@ -42,7 +43,7 @@ test "the whole glass is in sight while films are hung, reordered and put on the
   expect phone.shows_controls(["Hang Heart 6"])
   tab.focus("Move Heart 7")
   for key in ["space", "up", "up", "up", "space"] { tab.press(key) }
-  expect tab.texts(css(".films .film b"))[0] == "Heart 7"
+  expect hanging_names(tab)[0] == "Heart 7"
   expect phone.shows_controls(["Move Heart 7"])
   tab.click("Put Disc 5 on the sill")
   expect phone.shows_controls(["Put Heart 4 on the sill"])
@@ -62,7 +63,7 @@ test "a finger can drag the last of seven films to the top, with the whole glass
   }
 
   tab.finger_up()
-  expect tab.texts(css(".film b"))[0] == "Petal 7"
+  expect film_names(tab)[0] == "Petal 7"
   expect phone.shows_controls(["Move Petal 7"])
 }
 

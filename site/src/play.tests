@@ -2,7 +2,7 @@
 // the sign's own films.
 import random { Rng }
 import test_tabs { BrowserTab, css, open_tab }
-import ./browsing { follow_hints, hanging, locked, move_mouse, press_mouse }
+import ./browsing { films, follow_hints, hanging, locked, move_mouse, on_sill, press_mouse }
 import ./sent_links { house_to_cat }
 
 with test_tabs
@@ -10,7 +10,7 @@ with test_tabs
 // The films' order and grains, the free hooks, and the light at each patch.
 fn window_shown(tab: BrowserTab) -> List<Text> { tab.texts(css(".film, .hooks, .reading")) }
 
-fn make_a_move(tab: BrowserTab, edit rng: Rng) {
+fn make_a_random_move(tab: BrowserTab, edit rng: Rng) {
   if tab.count(css(".sill")) > 0 and rng.chance(0.4) {
     for key in ["{rng.between(1, 7)}", "h"] { tab.press(key) }
     return
@@ -40,7 +40,7 @@ test "mixed play is undone and redone step by step, and leaves films that can li
   var rng = random.new(3)
   var seen: List<List<Text>> = [window_shown(tab)]
   for _ in 0..16 {
-    make_a_move(tab, edit rng)
+    make_a_random_move(tab, edit rng)
     if window_shown(tab) != seen.last() { seen.push(window_shown(tab)) }
   }
 
@@ -82,7 +82,7 @@ test "in mixed play by two tabs, a film keeps its grain while it's locked, and h
     match rng.below(6) {
       0 | 1 => for key in ["{rng.between(1, 6)}", "l"] { tab.press(key) }
       2 => tab.press(["ctrl+z", "ctrl+shift+z"][rng.below(2)])
-      else => make_a_move(tab, edit rng)
+      else => make_a_random_move(tab, edit rng)
     }
 
     after = held_fast(tabs[0])
@@ -102,11 +102,11 @@ test "a save from the first version is restored, unless a film in it has another
   (pin, grain) = each((0, "grain 75°"), (1, "grain 30°"))
   disc = `{"id":1,"cut":{"shape":"disc","radius":90,"x":0,"y":0,"grain":3},"turn":9}`
   heart = `{"id":2,"cut":{"shape":"heart","radius":64,"x":PIN,"y":0,"grain":6},"turn":23}`
-  films = "[{disc},{heart.replace("PIN", "{pin}")}]"
+  saved = "[{disc},{heart.replace("PIN", "{pin}")}]"
   tab = open_tab("/?view=street")
-  tab.store(:local, "progress", `{"windows":[[1,{"films":` + films + `}]],"lit":[]}`)
+  tab.store(:local, "progress", `{"windows":[[1,{"films":` + saved + `}]],"lit":[]}`)
   tab.visit("/?morning=1")
-  expect tab.texts(css(".film")) == ["Disc 1 grain 0°", "Heart 2 {grain}"]
+  expect films(tab) == ["Disc 1 grain 0°", "Heart 2 {grain}"]
 }
 
 test "two tabs show one window, whoever moves and however, and neither undoes the other's move" {
@@ -117,11 +117,11 @@ test "two tabs show one window, whoever moves and however, and neither undoes th
   var rng = random.new(4)
   for _ in 0..12 {
     who = rng.below(2)
-    before = tabs[who].texts(css(".film"))
+    before = films(tabs[who])
     tabs[who].press("{rng.between(1, 4)}")
     tabs[who].press(["left", "right", "w", "s", "ctrl+z"][rng.below(5)])
-    after = tabs[who].texts(css(".film"))
-    expect tabs[1 - who].texts(css(".film")) == after
+    after = films(tabs[who])
+    expect films(tabs[1 - who]) == after
     if after != before { expect tabs[1 - who].is_disabled("Undo") }
   }
 }
@@ -130,10 +130,10 @@ test "putting a film on the sill in the middle of its drag ends the drag" {
   tab = open_tab("/?morning=13")
   press_mouse(tab, 0, -20)
   move_mouse(tab, 20, 0)
-  expect tab.texts(css(".films .film"))[1] == "Disc 2 grain 0°"
+  expect hanging(tab)[1] == "Disc 2 grain 0°"
   tab.press("h")
   tab.pointer_up()
-  expect tab.texts(css(".sill .film"))[0] == "Disc 2 grain 90°"
+  expect on_sill(tab)[0] == "Disc 2 grain 90°"
   tab.click("Undo")
   expect tab.is_disabled("Undo") and tab.is_disabled("Start over")
 }

@@ -1,25 +1,16 @@
 // Progress on the signs that friends have sent.
-import test_tabs { BrowserTab, css, open_tab }
-import ./browsing { follow_hints, touch_with_mouse }
-import ./design { Design }
-import ./postcard { Postcard }
-import ./samples { disc, stack_of }
+import test_tabs { BrowserTab, open_tab }
+import ./browsing { films, follow_hints, touch_with_mouse }
+import ./samples { link_to_discs }
 import ./sent_links { house_to_cat }
-import ./sign { Spot }
 
 with test_tabs
 
 // These differ only in their notes, so one's save would fit any of the others.
-fn link(number: Int) -> Text {
-  sent = Design { stack: stack_of([disc(0), disc(3)]), spots: [Spot(0, 0)] }
-  :link(code) = Postcard { design: sent, note: "No. {number}" }.offer() else panic("it has no link")
-  "/?sign={code}"
-}
+fn link(number: Int) -> Text { link_to_discs([0, 3], "No. {number}") }
 
-fn films(tab: BrowserTab) -> List<Text> { tab.texts(css(".film")) }
-
-// Returns the films as the move leaves them.
-fn make_a_move(tab: BrowserTab) -> List<Text> {
+// Returns the films as the turn leaves them.
+fn turn_chosen_film(tab: BrowserTab) -> List<Text> {
   before = films(tab)
   tab.press("right")
   expect films(tab) != before
@@ -31,12 +22,12 @@ test "each link opens as it was left, and playing them changes no morning and no
   tab = open_tab("/?morning=1")
   follow_hints(tab)
   tab.click("Cut your own")
-  drafted = make_a_move(tab)
+  drafted = turn_chosen_film(tab)
   own_work = ["progress", "draft"].map(key => tab.stored(:local, key))
 
   first = open_tab("/?sign={house_to_cat.trim()}")
   muddle = films(first)
-  left = make_a_move(first)
+  left = turn_chosen_film(first)
   second = open_tab(link(2))
   follow_hints(second)
   first.reload()
@@ -61,7 +52,7 @@ test "a sender who tries a sign again finds it as it was left" {
   drafted = films(tab)
   touch_with_mouse(tab, 0, 0)
   for button in ["Mark this spot", "Send it", "Try it"] { tab.click(button) }
-  left = make_a_move(tab)
+  left = turn_chosen_film(tab)
   tab.back()
   expect films(tab) == drafted
   for button in ["Send it", "Try it"] { tab.click(button) }
@@ -74,14 +65,14 @@ test "a move in a 51st link drops the one played longest ago, but only opening a
   tab.set_reduced_motion(true)
   muddle = films(tab)
   expect tab.stored(:local, "mailbox") is none
-  moved_once = make_a_move(tab)
+  moved_once = turn_chosen_film(tab)
   for number in 2..=50 {
     tab.visit(link(number))
-    expect make_a_move(tab) == moved_once
+    expect turn_chosen_film(tab) == moved_once
   }
 
   tab.visit(link(1))
-  moved_twice = make_a_move(tab)
+  moved_twice = turn_chosen_film(tab)
   full = tab.stored(:local, "mailbox") else panic("nothing was saved")
   for number in [2, 51] {
     tab.visit(link(number))
@@ -89,7 +80,7 @@ test "a move in a 51st link drops the one played longest ago, but only opening a
     expect tab.stored(:local, "mailbox") == full
   }
 
-  _ = make_a_move(tab)
+  _ = turn_chosen_film(tab)
   for (number, left) in [(2, muddle), (1, moved_twice), (3, moved_once), (51, moved_once)] {
     tab.visit(link(number))
     expect films(tab) == left
@@ -100,10 +91,10 @@ test "tabs on two links keep their own windows and steps to undo, even when noth
   first = open_tab(link(1))
   second = open_tab(link(2))
   muddle = films(first)
-  moved_once = make_a_move(first)
-  expect make_a_move(second) == moved_once
+  moved_once = turn_chosen_film(first)
+  expect turn_chosen_film(second) == moved_once
   first.set_storage_full(each(false, true))
-  _ = make_a_move(first)
+  _ = turn_chosen_film(first)
   for _ in 0..2 { first.click("Undo") }
   second.reload()
   expect films(first) == muddle and films(second) == moved_once
@@ -113,14 +104,14 @@ test "a link whose save is spoiled begins afresh and is saved again, and costs n
   set_time_limit(2m)
   (sound, spoiled) = each((`"cat"`, `"dragon"`), (`"cat"`, `"fish"`))
   other = open_tab(link(1))
-  other_left = make_a_move(other)
+  other_left = turn_chosen_film(other)
   tab = open_tab("/?sign={house_to_cat.trim()}")
   muddle = films(tab)
-  _ = make_a_move(tab)
+  _ = turn_chosen_film(tab)
   tab.store(:local, "mailbox", tab.stored(:local, "mailbox")?.replace(sound, spoiled))
   tab.reload()
   expect films(tab) == muddle
-  left = make_a_move(tab)
+  left = turn_chosen_film(tab)
   tab.reload()
   other.reload()
   expect films(tab) == left and films(other) == other_left
@@ -129,11 +120,11 @@ test "a link whose save is spoiled begins afresh and is saved again, and costs n
 test "a link opens in its first muddle if what's saved can't be read at all" {
   tab = open_tab(link(1))
   muddle = films(tab)
-  left = make_a_move(tab)
+  left = turn_chosen_film(tab)
   tab.store(:local, "mailbox", `{"links":[{"code":`)
   tab.reload()
   expect films(tab) == muddle
-  _ = make_a_move(tab)
+  _ = turn_chosen_film(tab)
   tab.reload()
   expect films(tab) == left
 }

@@ -1,6 +1,8 @@
-// Films and stacks for the tests of the rules.
+// Films, stacks and links for the tests.
 import ./angle { Grain }
+import ./design { Design }
 import ./film { Cut, Film, FilmId, PinOffset, Radius }
+import ./postcard { Note, Postcard, max_note_length }
 import ./puzzle { Puzzle }
 import ./sign { Sign, Spot }
 import ./stack { Stack }
@@ -39,3 +41,13 @@ pub fn puzzle_with_spare() -> Puzzle {
   answer = star_and_spare_heart()
   Puzzle(Sign(answer, [Spot(0, 0), Spot(0, 70)]), with_on_sill(answer, [1, 2, 3]))
 }
+
+// The address of a friend's sign, which has discs of these grains and a patch in their middle.
+pub fn link_to_discs(grains: [Grain], note: Note) -> Text {
+  design = Design { stack: stack_of(grains.map(it => disc(it))), spots: [Spot(0, 0)] }
+  :link(code) = Postcard { design, note }.offer() else panic("it has no link")
+  "/?sign={code}"
+}
+
+// The longest note puts the glass lowest on the page.
+pub fn wordy_link() -> Text { link_to_discs([0, 6], "W".repeat(max_note_length)) }

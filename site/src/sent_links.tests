@@ -2,7 +2,7 @@
 // as the same puzzles. If a test here fails, mend the page, and leave sent_links/ as it is.
 import crc
 import test_tabs { css, open_tab }
-import ./browsing { follow_hints, hanging }
+import ./browsing { films, follow_hints, hanging }
 import ./film { Cut, Film }
 import ./postcard { Postcard }
 import ./puzzle { Puzzle }
@@ -23,7 +23,7 @@ pub fn opened(link: Str) -> Puzzle {
   Postcard.from_code(link.trim())?.puzzle() else panic("a link that was sent is torn")
 }
 
-fn films(made: Puzzle) -> List<Text> {
+fn cuts_and_turns(made: Puzzle) -> List<Text> {
   made.sign.answer.films.map(it => {
     cut = it.cut
     "{it.name()}, size {cut.radius} at ({cut.x}, {cut.y}), grain {cut.grain}, turn {it.turn}"
@@ -42,7 +42,7 @@ fn muddle(made: Puzzle) -> List<(Int, Int)> {
 test "a sent link keeps its discs to leaves, its largest and smallest films, and its note" {
   made = opened(disc_to_leaf)
   expect made.note == "Grüß dich <3 ☀️ ???>>>"
-  expect films(made) == [
+  expect cuts_and_turns(made) == [
     "Disc 1, size 130 at (-40, -40), grain 0, turn 0",
     "Bead 4, size 10 at (-3, 13), grain 5, turn 8",
     "Sun 7, size 79 at (34, -15), grain 10, turn 18",
@@ -61,7 +61,7 @@ test "a sent link keeps its discs to leaves, its largest and smallest films, and
 test "a sent link keeps its petals to fish, its farthest pins, and a patch across an edge" {
   made = opened(petal_to_fish)
   expect made.note == "I cut this one myself. Can you light it?"
-  expect films(made) == [
+  expect cuts_and_turns(made) == [
     "Petal 1, size 64 at (-24, 7), grain 11, turn 2",
     "Square 4, size 81 at (-80, -21), grain 4, turn 0",
     "Sail 7, size 48 at (-31, 80), grain 9, turn 0",
@@ -80,7 +80,7 @@ test "a sent link keeps its petals to fish, its farthest pins, and a patch acros
 test "a sent link keeps its houses to cats, and the quotes in its note" {
   made = opened(house_to_cat)
   expect made.note == `Say "when"`
-  expect films(made) == [
+  expect cuts_and_turns(made) == [
     "House 1, size 83 at (-8, -27), grain 10, turn 6",
     "Door 4, size 50 at (29, 26), grain 3, turn 18",
     "Tower 7, size 67 at (-15, -2), grain 8, turn 8",
@@ -97,13 +97,13 @@ test "a sent link keeps its houses to cats, and the quotes in its note" {
 
 test "a sent link keeps the band of a patch that only just touches an edge" {
   made = opened(touching_an_edge)
-  expect films(made) == ["Beam 1, size 65 at (0, 0), grain 0, turn 6"]
+  expect cuts_and_turns(made) == ["Beam 1, size 65 at (0, 0), grain 0, turn 6"]
   expect patches(made) == ["(0, 0) 49–51%"] and muddle(made) == [(1, 23)]
 }
 
 test "a sent link with a spare keeps its films' new numbers and turns" {
   made = opened(spare_heart)
-  expect films(made) == [
+  expect cuts_and_turns(made) == [
     "Disc 1, size 90 at (0, 0), grain 0, turn 0",
     "Star 2, size 50 at (0, 0), grain 3, turn 0",
     "Disc 4, size 50 at (0, 0), grain 6, turn 0",
@@ -134,7 +134,7 @@ test "a sign without spares has no sill, and H does nothing there" with test_tab
 test "a sent link opens at its address, as the same puzzle in a browser" with test_tabs {
   tab = open_tab("/?sign={disc_to_leaf.trim()}")
   expect tab.is_visible("Grüß dich <3 ☀️ ???>>>")
-  expect tab.texts(css(".film")) == [
+  expect films(tab) == [
     "Disc 1 grain 75°", "Bead 4 grain 15°", "Star 6 grain 135°", "Moon 3 grain 105°",
     "Leaf 5 grain 30°", "Heart 2 grain 75°", "Sun 7 grain 90°",
   ]
@@ -155,7 +155,7 @@ test "a sent sign with a patch across an edge still opens, and hints light it" w
   tab = open_tab("/?sign={petal_to_fish.trim()}")
   tab.set_reduced_motion(true)
   expect tab.texts(css(".wanted"))[0] == "wants 11–51%"
-  expect tab.texts(css(".film")) == [
+  expect films(tab) == [
     "Petal 1 grain 90°", "Square 4 grain 60°", "Cup 6 grain 90°", "Hull 3 grain 30°",
     "Fish 5 grain 45°", "Wisp 2 grain 60°", "Sail 7 grain 165°",
   ]

@@ -1,10 +1,8 @@
 import test_tabs { BrowserTab, css, open_tab, wait }
-import ./browsing { follow_hints, move_mouse, press_mouse, touch_with_mouse }
+import ./browsing { follow_hints, move_mouse, press_mouse, stages, touch_with_mouse }
 import ./screens { open_screen }
 
 with test_tabs
-
-fn stages(tab: BrowserTab) -> List<Text> { tab.texts(css(".stages li")) }
 
 test "touching a spot shows its light film by film, and follows a change of order" {
   tab = open_tab("/?morning=3")

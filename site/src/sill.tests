@@ -1,6 +1,8 @@
 // The workshop's sill.
 import test_tabs { BrowserTab, css, open_tab }
-import ./browsing { color_of, hanging, on_sill, rose, touch_with_mouse }
+import ./browsing {
+  color_of, films, hanging, hanging_names, on_sill, rose, stages, touch_with_mouse,
+}
 import ./sent_links { spare_heart }
 
 with test_tabs
@@ -33,8 +35,7 @@ test "a film on the workshop's sill changes no band, side view or pixel, also af
     expect tab.texts(css(".marks li")) == ["A 11–14%", "B 49–51%"]
     expect on_sill(tab) == ["Heart 4 grain 30°"] and color_of(tab, 0, 0) == rose
     touch_with_mouse(tab, 0, 0)
-    expect tab.texts(css(".stages li"))[1..]
-      == ["Disc 1 50% halved", "Star 3 25% 45° off", "Disc 2 12.5% 45° off"]
+    expect stages(tab)[1..] == ["Disc 1 50% halved", "Star 3 25% 45° off", "Disc 2 12.5% 45° off"]
     tab.reload()
   }
 
@@ -75,10 +76,9 @@ test "spares count toward the seven films, hooks never run out, and Clear emptie
   expect tab.is_disabled("Add a star") and tab.count(css(".hooks")) == 0
   expect tab.texts(css(".sill .film b")) == ["Sun 1", "Leaf 3"]
   for film in ["Leaf 3", "Sun 1"] { tab.click("Hang {film}") }
-  expect tab.texts(css(".films .film b"))
-    == ["Leaf 2", "Disc 4", "Star 5", "Star 6", "Star 7", "Leaf 3", "Sun 1"]
+  expect hanging_names(tab) == ["Leaf 2", "Disc 4", "Star 5", "Star 6", "Star 7", "Leaf 3", "Sun 1"]
   for button in ["Undo", "Clear"] { tab.click(button) }
-  expect tab.count(css(".film")) == 0
+  expect films(tab).is_empty()
   tab.click("Undo")
   expect on_sill(tab) == ["Sun 1 grain 0°"]
 }

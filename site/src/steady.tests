@@ -1,7 +1,7 @@
 // The glass stays where it is on the screen for as long as it's held.
 import test_tabs { BoundingBox, BrowserTab, css, wait }
 import ./browsing {
-  follow_hints, hanging, move_mouse, press_mouse, put_finger, slide_finger, window,
+  follow_hints, hanging, move_mouse, press_mouse, put_finger, slide_finger, stages, window,
 }
 import ./screens { open_screen }
 
@@ -85,7 +85,7 @@ test "a held glass stays still while the card, a hint or the side view comes or 
     tab.press("shift+left")
     held.expect_still()
     held.move_to(88, 0)
-    expect tab.is_visible("The sign is lit!") and tab.is_visible(css(".stages"))
+    expect tab.is_visible("The sign is lit!") and not stages(tab).is_empty()
     held.let_go()
     tab.press("escape")
   }
@@ -111,7 +111,7 @@ test "the glass stays still while a sweep opens the side view, in a puzzle or th
     if scroll != 0.0 { tab.scroll_by(css("html"), 0, scroll) }
     held = hold(tab, is_touch, -99, 30)
     held.move_to(0, 0)
-    expect tab.count(css(".stages li")) > 4
+    expect stages(tab).size > 4
     held.let_go()
     tab.press("escape")
   }

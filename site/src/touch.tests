@@ -1,8 +1,9 @@
 // What counts as a touch, and which spot it asks about, in a small, a middling and a large window.
 import random
-import test_tabs { BrowserTab, css, wait }
+import test_tabs { css, wait }
 import ./browsing {
-  follow_hints, move_mouse, press_mouse, put_finger, slide_finger, touch_with_mouse, window,
+  films, follow_hints, move_mouse, press_mouse, put_finger, slide_finger, stage_films, stages,
+  touch_with_mouse, window,
 }
 import ./mornings
 import ./pane { Pane }
@@ -10,8 +11,6 @@ import ./plane { Point }
 import ./screens { open_screen }
 
 with test_tabs
-
-fn films_shown(tab: BrowserTab) -> List<Text> { tab.texts(css(".stages li + li span")) }
 
 fn films_over(pane: Pane, spot: Point) -> List<Text> { pane.films_at(spot).map(it => it.name()) }
 
@@ -51,7 +50,7 @@ test "all round a patch, the side view has the touched spot's films, except on w
       expect not means_patch
     }
 
-    expect films_shown(tab) == films_over(pane, if means_patch { middle } else { spot })
+    expect stage_films(tab) == films_over(pane, if means_patch { middle } else { spot })
   }
 }
 
@@ -60,15 +59,14 @@ test "a finger that slips a little opens the side view and turns nothing, and a 
   press_mouse(tab, 0, 4)
   move_mouse(tab, 3, 4)
   tab.pointer_up()
-  expect tab.texts(css(".film")) == ["Disc 1 grain 0°", "Heart 2 grain 30°"]
+  expect films(tab) == ["Disc 1 grain 0°", "Heart 2 grain 30°"]
   expect tab.is_disabled("Undo")
-  expect tab.texts(css(".stages li"))
-    == ["Daylight 100%", "Disc 1 50% halved", "Heart 2 37.5% 30° off"]
+  expect stages(tab) == ["Daylight 100%", "Disc 1 50% halved", "Heart 2 37.5% 30° off"]
 
   press_mouse(tab, 0, 70)
   move_mouse(tab, 18, 68)
   tab.pointer_up()
-  expect tab.texts(css(".film")) == ["Disc 1 grain 165°", "Heart 2 grain 30°"]
+  expect films(tab) == ["Disc 1 grain 165°", "Heart 2 grain 30°"]
 }
 
 // The pixels that a finger passes through, counted from where it came down.
@@ -90,7 +88,7 @@ test "a press is a touch at its first spot exactly if it never strays more than 
   tab = open_screen(address, width, height).tab
   for x in [1.0, edge] {
     touch_with_mouse(tab, x, 0)
-    when_still = films_shown(tab)
+    when_still = stage_films(tab)
     expect not when_still.is_empty()
     for slip in slips {
       tab.press("escape")
@@ -98,9 +96,9 @@ test "a press is a touch at its first spot exactly if it never strays more than 
       for pixels in slip { slide_finger(tab, x, 0, slip: pixels) }
       tab.finger_up()
       if slip.all(((across, down)) => across.hypot(down) <= 8.0) {
-        expect films_shown(tab) == when_still and tab.is_disabled("Undo")
+        expect stage_films(tab) == when_still and tab.is_disabled("Undo")
       } else {
-        expect tab.count(css(".stages")) == 0
+        expect stages(tab).is_empty()
         tab.press("ctrl+z")
       }
     }

@@ -1,7 +1,7 @@
 import test_tabs { css, open_tab, wait }
 import ./browsing {
-  black, color_of, cream, gold, guide_color, move_mouse, orange, press_mouse, put_finger, rose,
-  slide_finger,
+  black, color_of, cream, film_names, films, gold, guide_color, move_mouse, orange, press_mouse,
+  put_finger, rose, slide_finger,
 }
 import ./light { daylight }
 import ./mornings
@@ -18,7 +18,7 @@ test "the glass is painted in the actual stacking order" {
   expect color_of(tab, 0, 0) == rose and color_of(tab, 0, 60) == black
   expect color_of(tab, 0, 88) == gold and color_of(tab, 90, -90) == cream
   tab.drag("Move Star 3", "Move Disc 1")
-  expect tab.texts(css(".film b")) == ["Star 3", "Disc 1", "Disc 2"]
+  expect film_names(tab) == ["Star 3", "Disc 1", "Disc 2"]
   expect color_of(tab, 0, 0) == black
 }
 
@@ -41,7 +41,7 @@ test "a disc is turned by its handle" {
   press_mouse(tab, 66, 66)
   move_mouse(tab, 80, 46)
   tab.pointer_up()
-  expect tab.texts(css(".film")) == ["Disc 1 grain 165°", "Heart 2 grain 30°"]
+  expect films(tab) == ["Disc 1 grain 165°", "Heart 2 grain 30°"]
   expect color_of(tab, 0, 0) == orange and tab.attribute("Disc 1", "aria-pressed") == "true"
 }
 
@@ -52,7 +52,7 @@ test "a second finger is ignored, and a drag that's interrupted changes nothing"
   put_finger(tab, 0, 80, finger: 2)
   slide_finger(tab, -30, 0, finger: 2)
   tab.finger_up(finger: 2)
-  expect tab.texts(css(".film")) == ["Disc 1 grain 0°", "Heart 2 grain 120°"]
+  expect films(tab) == ["Disc 1 grain 0°", "Heart 2 grain 120°"]
   tab.cancel_touch()
   expect tab.is_visible("grain 30°") and tab.is_disabled("Undo")
 }

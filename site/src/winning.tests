@@ -1,13 +1,11 @@
 // On a phone, the move that lights a sign shows the glass and the card that says so.
 import test_tabs { css }
 import ./browsing {
-  drag_with_finger, drag_with_mouse, follow_hints, hanging, touch_with_finger, touch_with_mouse,
+  drag_with_finger, drag_with_mouse, follow_hints, hanging, stages, touch_with_finger,
+  touch_with_mouse,
 }
-import ./design { Design }
-import ./postcard { Postcard, max_note_length }
-import ./samples { disc, stack_of }
+import ./samples { wordy_link }
 import ./screens { open_screen }
-import ./sign { Spot }
 
 with test_tabs
 
@@ -27,7 +25,7 @@ test "a drag that lights a sign on a phone shows the card, and a touch reopens t
     expect tab.texts(css("h1")) == ["Fair winds"]
   } else {
     touch_with_finger(tab, 0, 0)
-    expect tab.texts(css(".stages li")) == crossed_heart
+    expect stages(tab) == crossed_heart
     expect phone.shows_card()
     expect phone.shows([tab.bounding_box(css(".stages"))])
   }
@@ -38,14 +36,7 @@ test "a larger screen keeps its side view open as the sign lights" {
   tab = open_screen("/?morning=1", width, height, is_animated: true).tab
   touch_with_mouse(tab, 0, 0)
   drag_with_mouse(tab, (0, -40), (35, -20))
-  expect tab.is_visible("The sign is lit!") and tab.texts(css(".stages li")) == crossed_heart
-}
-
-// The longest note puts the glass lowest on the page.
-pub fn wordy_link() -> Text {
-  design = Design { stack: stack_of([disc(0), disc(6)]), spots: [Spot(0, 0)] }
-  :link(code) = Postcard { design, note: "W".repeat(max_note_length) }.offer() else never
-  "/?sign={code}"
+  expect tab.is_visible("The sign is lit!") and stages(tab) == crossed_heart
 }
 
 test "any move that lights any puzzle on a phone shows the card, wherever the page was scrolled" {

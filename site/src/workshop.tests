@@ -1,6 +1,7 @@
 import test_tabs { BrowserTab, css, open_tab }
 import ./browsing {
-  color_of, cream, follow_hints, gold, move_mouse, orange, press_mouse, touch_with_mouse,
+  color_of, cream, film_names, films, follow_hints, gold, move_mouse, orange, press_mouse,
+  saved_draft, touch_with_mouse,
 }
 
 with test_tabs
@@ -24,7 +25,7 @@ test "a film is cut, sized, given a grain and carried, and is still there after 
   move_mouse(tab, 40, 5)
   tab.pointer_up()
   tab.reload()
-  expect tab.texts(css(".film")) == ["Disc 1 grain 0°", "Square 2 grain 45°"]
+  expect films(tab) == ["Disc 1 grain 0°", "Square 2 grain 45°"]
   expect color_of(tab, 40, 0) == orange and color_of(tab, 20, 0) == gold
 }
 
@@ -70,8 +71,7 @@ test "a window holds seven films, and a number is free again once its film is th
   tab.click("Leaf 2")
   tab.click("Throw away")
   tab.click("Add a cat")
-  expect tab.texts(css(".film b"))
-    == ["Sun 1", "Leaf 3", "Disc 4", "Star 5", "Star 6", "Star 7", "Cat 2"]
+  expect film_names(tab) == ["Sun 1", "Leaf 3", "Disc 4", "Star 5", "Star 6", "Star 7", "Cat 2"]
 }
 
 test "a spot is marked only once, and its band follows the films" {
@@ -93,7 +93,7 @@ test "two tabs work on one draft, and neither can undo the other's work" {
   second = open_tab("/?view=workshop")
   first.click("Add a star")
   second.click("Add a moon")
-  expect first.texts(css(".film b"))[4..] == ["Star 5", "Moon 6"] and first.is_disabled("Undo")
+  expect film_names(first)[4..] == ["Star 5", "Moon 6"] and first.is_disabled("Undo")
 }
 
 test "a friend gets the sign and its note from the link, and lighting it isn't a morning" {
@@ -196,8 +196,6 @@ test "undoing a slide doesn't take the patches that were marked before it" {
   expect tab.value("Size") == "70" and tab.count(css(".marks li")) == 4
 }
 
-fn draft(tab: BrowserTab) -> Text { tab.stored(:local, "draft") else panic("nothing was saved") }
-
 test "after any other step, a slide is a step of its own, and leaves nothing to redo" {
   set_time_limit(3m)
   tab = open_tab("/?view=workshop")
@@ -213,11 +211,11 @@ test "after any other step, a slide is a step of its own, and leaves nothing to 
     tab.click("Disc 4")
     slide_there_and_back(tab)
     tab.click(step)
-    before = draft(tab)
+    before = saved_draft(tab)
     tab.type("Size", "30")
-    expect draft(tab) != before and tab.is_disabled("Redo")
+    expect saved_draft(tab) != before and tab.is_disabled("Redo")
     tab.click("Undo")
-    expect draft(tab) == before
+    expect saved_draft(tab) == before
   }
 }
 
@@ -227,10 +225,10 @@ test "a slide that ends where it began takes no Undo, and leaves Redo" {
   tab.click("Disc 4")
   slide_there_and_back(tab)
   tab.click("Undo")
-  expect tab.texts(css(".film"))[1] == "Leaf 2 grain 30°"
+  expect films(tab)[1] == "Leaf 2 grain 30°"
   slide_there_and_back(tab)
   tab.click("Redo")
-  expect tab.texts(css(".film"))[1] == "Leaf 2 grain 45°"
+  expect films(tab)[1] == "Leaf 2 grain 45°"
 }
 
 // One press that passes through these shares of the slider's length.
@@ -251,10 +249,10 @@ test "on every slider, Undo and Redo have a step for just those slides that end 
   expect sliders.has("Size")
   for slider in sliders {
     tab.reload()
-    var seen: List<Text> = [draft(tab)]
+    var seen: List<Text> = [saved_draft(tab)]
     for shares in [[0.3, 0.9, 0.2], [0.2, 0.8, 0.2], [0.4, 0.2, 0.8], [0.8, 0.4, 0.2]] {
       slide_through(tab, slider, shares)
-      if draft(tab) != seen.last() { seen.push(draft(tab)) }
+      if saved_draft(tab) != seen.last() { seen.push(saved_draft(tab)) }
     }
 
     expect seen.size == 4
@@ -262,13 +260,13 @@ test "on every slider, Undo and Redo have a step for just those slides that end 
     slide_through(tab, slider, [0.8, 0.2, 0.8])
     for earlier in reverse seen[..2] {
       tab.click("Undo")
-      expect draft(tab) == earlier
+      expect saved_draft(tab) == earlier
     }
 
     expect tab.is_disabled("Undo")
     for later in seen[1..] {
       tab.click("Redo")
-      expect draft(tab) == later
+      expect saved_draft(tab) == later
     }
 
     expect tab.is_disabled("Redo")
