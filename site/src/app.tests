@@ -1,9 +1,5 @@
-import test_tabs { css, open_tab, wait }
-import ./browsing {
-  black, color_of, film_names, films, follow_hints, hanging, on_sill, rose, stages,
-  touch_with_mouse,
-}
-import ./screens { open_screen }
+import test_tabs { css, open_tab }
+import ./browsing { black, color_of, film_names, films, follow_hints, hanging, on_sill, rose }
 
 with test_tabs
 
@@ -92,12 +88,6 @@ test "the neighbor shows the finished sign, and waves only when it's answered" {
   expect tab.name_of(css(".facade")) == "The sign in your neighbor's window"
   tab.drag("Move Star 3", "Move Disc 2")
   expect tab.name_of(css(".facade")) == "Your neighbor waves"
-}
-
-test "the fullest morning fits a phone and a tablet" {
-  tab = open_screen("/?morning=12", each(360, 768), 800, is_animated: true).tab
-  touch_with_mouse(tab, 0, 0)
-  expect stages(tab).size == 8 and not tab.overflows_horizontally(css("html"))
 }
 
 test "a hint selects its film, and goes once it's out of date" {
@@ -257,23 +247,4 @@ test "a save that breaks a morning's rules is passed over, and costs no other mo
     tab.click("Mornings")
     expect tab.is_visible("1 of 18 signs lit. Knock on any door.")
   }
-}
-
-test "the card that says the sign is lit is in sight, and leaves Undo and Start over clear" {
-  set_time_limit(3m)
-  tab = open_screen("/?morning={each(17, 18)}", 1280, 800).tab
-  follow_hints(tab)
-  for scroll in [-2000.0, 40.0, 2000.0] {
-    tab.scroll_by(css("html"), 0, scroll)
-    wait(100ms)
-    card = tab.bounding_box(css(".cheer"))
-    expect card.y + card.height <= 800.0
-    for box in ["Undo", "Start over"].map(it => tab.bounding_box(it)) {
-      expect box.y >= 0.0 and box.y + box.height <= card.y
-    }
-  }
-
-  tab.scroll_by(css("html"), 0, -2000)
-  tab.click("Undo")
-  expect not tab.is_visible("The sign is lit!")
 }

@@ -1,9 +1,9 @@
 // The glass stays where it is on the screen for as long as it's held.
 import test_tabs { BoundingBox, BrowserTab, css, wait }
-import ./browsing {
+import ../browsing {
   follow_hints, hanging, move_mouse, press_mouse, put_finger, slide_finger, stages, window,
 }
-import ./screens { open_screen }
+import ../screens { open_screen }
 
 with test_tabs
 

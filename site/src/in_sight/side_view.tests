@@ -4,12 +4,12 @@
 // it. So where the byline wraps only in capitals, as at 640 by 360, the page's own measures are a
 // line short of the test's.
 import test_tabs { BoundingBox, BrowserTab, css, wait }
-import ./browsing {
+import ../browsing {
   drag_with_finger, follow_hints, hanging, put_finger, slide_finger, stage_figures,
   touch_with_finger,
 }
-import ./samples { wordy_link }
-import ./screens { open_screen }
+import ../samples { wordy_link }
+import ../screens { open_screen }
 
 with test_tabs
 

@@ -1,11 +1,12 @@
-// On a phone, the move that lights a sign shows the glass and the card that says so.
-import test_tabs { css }
-import ./browsing {
+// The card that says a sign is lit is in sight. On a phone, the move that lights it shows the glass
+// too.
+import test_tabs { css, wait }
+import ../browsing {
   drag_with_finger, drag_with_mouse, follow_hints, hanging, stages, touch_with_finger,
   touch_with_mouse,
 }
-import ./samples { wordy_link }
-import ./screens { open_screen }
+import ../samples { wordy_link }
+import ../screens { open_screen }
 
 with test_tabs
 
@@ -64,4 +65,23 @@ test "any move that lights any puzzle on a phone shows the card, wherever the pa
     tab.tap(button)
     expect phone.shows_card()
   }
+}
+
+test "the card that says the sign is lit is in sight, and leaves Undo and Start over clear" {
+  set_time_limit(3m)
+  tab = open_screen("/?morning={each(17, 18)}", 1280, 800).tab
+  follow_hints(tab)
+  for scroll in [-2000.0, 40.0, 2000.0] {
+    tab.scroll_by(css("html"), 0, scroll)
+    wait(100ms)
+    card = tab.bounding_box(css(".cheer"))
+    expect card.y + card.height <= 800.0
+    for box in ["Undo", "Start over"].map(it => tab.bounding_box(it)) {
+      expect box.y >= 0.0 and box.y + box.height <= card.y
+    }
+  }
+
+  tab.scroll_by(css("html"), 0, -2000)
+  tab.click("Undo")
+  expect not tab.is_visible("The sign is lit!")
 }
