@@ -54,29 +54,6 @@ test "the next morning has its own films, and nothing to undo" {
   expect tab.is_visible("The sign is lit!")
 }
 
-test "a later visit opens the first unlit morning, as it was left" {
-  tab = open_tab("/")
-  for _ in 0..4 { tab.click("Turn Heart 2 clockwise") }
-  tab.click("Next morning")
-  tab.click("Turn Disc 1 clockwise")
-  tab.visit("/")
-  expect tab.texts(css("h1")) == ["Fair winds"]
-  expect films(tab)[0] == "Disc 1 grain 45°"
-}
-
-test "the street shows the signs that two tabs have lit at the same time" {
-  first = open_tab("/?morning=1")
-  second = open_tab("/?morning=3")
-  for _ in 0..3 { first.click("Turn Heart 2 clockwise") }
-  for key in ["space", "up", "space"] { second.press_in("Move Star 3", key) }
-  first.click("Turn Heart 2 clockwise")
-  first.click("Mornings")
-  expect first.is_visible("2 of 18 signs lit. Knock on any door.")
-  expect first.texts(css(".glowing .nameplate")) == ["Good morning", "Out of the dark"]
-  first.click(css(".house", showing: "Tea?"))
-  expect first.texts(css("h1")) == ["Tea?"]
-}
-
 test "an address with no such morning opens the one that's due" {
   tab = open_tab("/?morning={each("0", "19", "tea")}")
   expect tab.texts(css("h1")) == ["Good morning"]
@@ -123,15 +100,6 @@ test "the sound stays off after a reload" {
   expect tab.is_visible("Turn the sound off")
 }
 
-test "saved progress that breaks a rule is set aside" {
-  tab = open_tab("/")
-  tab.click("Turn Heart 2 clockwise")
-  text = tab.stored(:local, "progress") else panic("nothing was saved")
-  tab.store(:local, "progress", text.replace(`"turn":21`, `"turn":21.5`))
-  tab.reload()
-  expect tab.is_visible("grain 30°")
-}
-
 test "the page survives someone who presses anything" {
   set_time_limit(5m)
   open_tab(each("/?morning=5", "/?morning=15", "/?view=workshop")).run_random_steps(50)
@@ -144,56 +112,6 @@ test "a patch says when it's too dark, and when an edge crosses it" {
   expect tab.texts(css(".patch"))[3] == "D wants 11–14% mixed on an edge"
 }
 
-test "an undo is remembered after a reload" {
-  tab = open_tab("/")
-  for _ in 0..2 { tab.click("Turn Heart 2 clockwise") }
-  tab.click("Undo")
-  tab.reload()
-  expect tab.is_visible("grain 45°")
-}
-
-test "two tabs that take turns on different mornings both keep their windows" {
-  first = open_tab("/?morning=1")
-  second = open_tab("/?morning=3")
-  first.click("Turn Heart 2 clockwise")
-  for key in ["1", "s"] { second.press(key) }
-  first.click("Turn Heart 2 clockwise")
-  second.click("Turn Star 3 clockwise")
-  first.reload()
-  second.reload()
-  expect films(first) == ["Disc 1 grain 0°", "Heart 2 grain 60°"]
-  expect films(second) == ["Disc 2 grain 90°", "Disc 1 grain 0°", "Star 3 grain 60°"]
-}
-
-test "the street doesn't count a lit morning that this version of the page doesn't have" {
-  tab = open_tab("/?view=street")
-  tab.store(:local, "progress", `{"windows":[],"lit":[2,19]}`)
-  tab.reload()
-  expect tab.texts(css(".glowing .nameplate")) == ["Fair winds"]
-  expect tab.texts(css(".street p")) == ["1 of 18 signs lit. Knock on any door."]
-}
-
-test "a move in one tab doesn't erase what another has done to the same morning" {
-  first = open_tab("/?morning=1")
-  second = open_tab("/?morning=1")
-  for _ in 0..2 { first.click("Turn Heart 2 clockwise") }
-  second.click("Turn Disc 1 clockwise")
-  first.reload()
-  expect films(first) == ["Disc 1 grain 15°", "Heart 2 grain 60°"]
-}
-
-test "play and undo go on when nothing can be saved, and while another tab saves its morning" {
-  tab = open_tab("/?morning=1")
-  other = open_tab("/?morning=3")
-  tab.click("Turn Heart 2 clockwise")
-  other.click("Turn Star 3 clockwise")
-  tab.set_storage_full(true)
-  for _ in 0..3 { tab.click("Turn Heart 2 clockwise") }
-  expect tab.is_visible("The sign is lit!")
-  for _ in 0..4 { tab.click("Undo") }
-  expect tab.is_visible("grain 30°")
-}
-
 test "the thirteenth sign lights when the right film is hung, and then moved between the others" {
   tab = open_tab("/?morning=13")
   expect hanging(tab) == ["Leaf 1 grain 0°", "Disc 2 grain 90°"] and tab.is_visible("1 free hook")
@@ -204,47 +122,4 @@ test "the thirteenth sign lights when the right film is hung, and then moved bet
   expect tab.is_visible("The sign is lit!")
   for _ in 0..2 { tab.click("Undo") }
   expect on_sill(tab) == ["Heart 3 grain 45°", "Star 4 grain 45°"] and tab.is_disabled("Undo")
-}
-
-test "someone who lit all twelve mornings before there were more goes on to the thirteenth" {
-  disc = `{"id":1,"cut":{"shape":"disc","radius":90,"x":0,"y":0,"grain":3},"turn":9}`
-  heart = `{"id":2,"cut":{"shape":"heart","radius":64,"x":0,"y":0,"grain":6},"turn":0}`
-  windows = `"windows":[[1,{"films":[` + "{disc},{heart}" + `]}]]`
-  tab = open_tab("/?view=street")
-  tab.store(:local, "progress", "\{{windows}," + `"lit":[1,2,3,4,5,6,7,8,9,10,11,12]}`)
-  tab.visit("/")
-  expect tab.is_visible("Morning 13 of 18, from Mina")
-  tab.click("Mornings")
-  expect tab.count(css(".house")) == 18 and tab.texts(css("h1")) == ["Eighteen mornings"]
-  expect tab.is_visible("12 of 18 signs lit. Knock on any door.")
-  tab.visit("/?morning=1")
-  expect tab.is_visible("The sign is lit!")
-}
-
-test "a save that breaks a morning's rules is passed over, and costs no other morning anything" {
-  set_time_limit(2m)
-  tab = open_tab("/?morning=1")
-  for _ in 0..4 { tab.click("Turn Heart 2 clockwise") }
-  tab.visit("/?morning=13")
-  start = (hanging(tab), on_sill(tab))
-  tab.click("Hang Heart 3")
-  saved = tab.stored(:local, "progress") else panic("nothing was saved")
-
-  // The star, which is on the sill, is hung too, takes the heart's number, is recut, or is lost.
-  spoilings = [
-    (`],"sill":[`, ","),
-    (`"id":4`, `"id":3`),
-    (`"radius":27`, `"radius":28`),
-    (`"sill"`, `"floor"`),
-  ]
-  for (sound, spoiled) in spoilings {
-    tab.store(:local, "progress", saved.replace(sound, spoiled))
-    tab.visit("/?morning=13")
-    expect (hanging(tab), on_sill(tab)) == start
-    tab.click("Hang Star 4")
-    tab.visit("/?morning=1")
-    expect tab.is_visible("The sign is lit!")
-    tab.click("Mornings")
-    expect tab.is_visible("1 of 18 signs lit. Knock on any door.")
-  }
 }

@@ -4,7 +4,7 @@ import ./browsing {
   color_of, drag_with_mouse, guide_color, hanging, hanging_names, locked, move_mouse, press_mouse,
   stage_films, stage_lights, stages, touch_with_mouse,
 }
-import ./sent_links { house_to_cat, spare_heart }
+import ./sent_links { house_to_cat }
 
 with test_tabs
 
@@ -148,33 +148,6 @@ test "a film that's locked in the middle of its drag, here or in another tab, ke
   move_mouse(tab, 52, -30)
   tab.pointer_up()
   expect tabs.all(it => locked(it) == ["Heart 2"] and hanging(it)[1] == "Heart 2 grain 30°")
-}
-
-// The page wrote these before there were locks.
-const old_morning = `{"films":[`
-  + `{"id":1,"cut":{"shape":"leaf","radius":60,"x":0,"y":-15,"grain":6},"turn":21},`
-  + `{"id":3,"cut":{"shape":"disc","radius":97,"x":0,"y":0,"grain":3},"turn":0},`
-  + `{"id":4,"cut":{"shape":"square","radius":20,"x":0,"y":58,"grain":6},"turn":0},`
-  + `{"id":5,"cut":{"shape":"wing","radius":122,"x":0,"y":46,"grain":3},"turn":2}],"sill":[`
-  + `{"id":2,"cut":{"shape":"wing","radius":122,"x":0,"y":46,"grain":5},"turn":21}]}`
-
-const old_link = `{"films":[`
-  + `{"id":1,"cut":{"shape":"disc","radius":90,"x":0,"y":0,"grain":0},"turn":18},`
-  + `{"id":2,"cut":{"shape":"star","radius":50,"x":0,"y":0,"grain":3},"turn":17}],"sill":[`
-  + `{"id":3,"cut":{"shape":"heart","radius":50,"x":0,"y":0,"grain":2},"turn":6},`
-  + `{"id":4,"cut":{"shape":"disc","radius":50,"x":0,"y":0,"grain":6},"turn":17}]}`
-
-test "a morning and a link that were saved before there were locks open as they were left" {
-  code = spare_heart.trim()
-  tab = open_tab("/?view=street")
-  tab.store(:local, "progress", `{"windows":[[14,` + old_morning + `]],"lit":[]}`)
-  tab.store(:local, "mailbox", `{"links":[{"code":"` + code + `","stack":` + old_link + `}]}`)
-  tab.visit("/?morning=14")
-  expect hanging(tab)
-    == ["Leaf 1 grain 45°", "Disc 3 grain 45°", "Square 4 grain 90°", "Wing 5 grain 75°"]
-  expect locked(tab).is_empty() and tab.count(css(".padlock")) == 4
-  tab.visit("/?sign={code}")
-  expect hanging(tab) == ["Disc 1 grain 90°", "Star 2 grain 120°"] and locked(tab).is_empty()
 }
 
 test "the workshop has no padlocks, and L does nothing there" {

@@ -2,7 +2,7 @@
 // the sign's own films.
 import random { Rng }
 import test_tabs { BrowserTab, css, open_tab }
-import ./browsing { films, follow_hints, hanging, locked, move_mouse, on_sill, press_mouse }
+import ./browsing { follow_hints, hanging, locked, move_mouse, on_sill, press_mouse }
 import ./sent_links { house_to_cat }
 
 with test_tabs
@@ -96,34 +96,6 @@ test "in mixed play by two tabs, a film keeps its grain while it's locked, and h
   expect compared > 15
   follow_hints(tabs[0])
   expect tabs[1].is_visible("The sign is lit!")
-}
-
-test "a save from the first version is restored, unless a film in it has another pin" {
-  (pin, grain) = each((0, "grain 75°"), (1, "grain 30°"))
-  disc = `{"id":1,"cut":{"shape":"disc","radius":90,"x":0,"y":0,"grain":3},"turn":9}`
-  heart = `{"id":2,"cut":{"shape":"heart","radius":64,"x":PIN,"y":0,"grain":6},"turn":23}`
-  saved = "[{disc},{heart.replace("PIN", "{pin}")}]"
-  tab = open_tab("/?view=street")
-  tab.store(:local, "progress", `{"windows":[[1,{"films":` + saved + `}]],"lit":[]}`)
-  tab.visit("/?morning=1")
-  expect films(tab) == ["Disc 1 grain 0°", "Heart 2 {grain}"]
-}
-
-test "two tabs show one window, whoever moves and however, and neither undoes the other's move" {
-  set_time_limit(5m)
-  address = each("/?morning=5", "/?view=workshop", "/?sign={house_to_cat.trim()}")
-  tabs = [open_tab(address), open_tab(address)]
-  for tab in tabs { tab.set_reduced_motion(true) }
-  var rng = random.new(4)
-  for _ in 0..12 {
-    who = rng.below(2)
-    before = films(tabs[who])
-    tabs[who].press("{rng.between(1, 4)}")
-    tabs[who].press(["left", "right", "w", "s", "ctrl+z"][rng.below(5)])
-    after = films(tabs[who])
-    expect films(tabs[1 - who]) == after
-    if after != before { expect tabs[1 - who].is_disabled("Undo") }
-  }
 }
 
 test "putting a film on the sill in the middle of its drag ends the drag" {

@@ -88,14 +88,6 @@ test "a spot is marked only once, and its band follows the films" {
   expect tab.texts(css(".marks li")) == ["A 2–5%"]
 }
 
-test "two tabs work on one draft, and neither can undo the other's work" {
-  first = open_tab("/?view=workshop")
-  second = open_tab("/?view=workshop")
-  first.click("Add a star")
-  second.click("Add a moon")
-  expect film_names(first)[4..] == ["Star 5", "Moon 6"] and first.is_disabled("Undo")
-}
-
 test "a friend gets the sign and its note from the link, and lighting it isn't a morning" {
   tab = open_tab("/?view=workshop")
   touch_with_mouse(tab, 0, 0)
@@ -155,36 +147,6 @@ test "a slide that ends where it began doesn't swallow the next step" {
   tab.type("Size", "30")
   tab.click("Undo")
   expect tab.value("Size") == "70" and tab.is_visible("grain 105°")
-}
-
-test "the note for a friend is still there after a reload" {
-  tab = open_tab("/?view=workshop")
-  tab.click("Choose for me")
-  tab.click("Send it")
-  tab.type("A note to go with it", "Happy birthday!")
-  tab.reload()
-  tab.click("Send it")
-  expect tab.value("A note to go with it") == "Happy birthday!"
-}
-
-// The link holds all that the sender has made, including anything that's added to it later.
-test "the link is the same in another tab and after a reload, whatever the note says" {
-  set_time_limit(2m)
-  tab = open_tab("/?view=workshop")
-  other = open_tab("/?view=workshop")
-  tab.click("Add a cat")
-  tab.type("Size", "33")
-  tab.click("Choose for me")
-  other.click("Send it")
-  tab.click("Send it")
-  for note in [`Say "when" \ ☀️`, "ü".repeat(120), ""] {
-    tab.type("A note to go with it", note)
-    link = tab.value("Link")
-    expect other.value("Link") == link
-    tab.reload()
-    tab.click("Send it")
-    expect tab.value("Link") == link and tab.value("A note to go with it") == note
-  }
 }
 
 test "undoing a slide doesn't take the patches that were marked before it" {
@@ -271,13 +233,4 @@ test "on every slider, Undo and Redo have a step for just those slides that end 
 
     expect tab.is_disabled("Redo")
   }
-}
-
-test "a saved draft may have eight patches, but no more" {
-  (patches, shown) = each((8, "8 of 8"), (9, "0 of 8"))
-  tab = open_tab("/?view=workshop")
-  spots = List.filled_by(patches, i => `{"y":0,"x":` + "{i * 10}}").join(",")
-  tab.store(:local, "draft", `{"stack":{"films":[]},"spots":[` + spots + "]}")
-  tab.reload()
-  expect tab.texts(css(".patches h2 small")) == [shown]
 }

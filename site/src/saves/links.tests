@@ -1,8 +1,8 @@
-// Progress on the signs that friends have sent.
+// The browser remembers progress on the signs that friends have sent.
 import test_tabs { BrowserTab, open_tab }
-import ./browsing { films, follow_hints, touch_with_mouse }
-import ./samples { link_to_discs }
-import ./sent_links { house_to_cat }
+import ../browsing { films, follow_hints, touch_with_mouse }
+import ../samples { link_to_discs }
+import ../sent_links { house_to_cat }
 
 with test_tabs
 
