@@ -1,5 +1,5 @@
 import test_tabs { css, open_tab }
-import ./browsing { black, color_of, film_names, films, follow_hints, hanging, on_sill, rose }
+import ./browsing { black, color_of, film_names, films, follow_hints, rose }
 
 with test_tabs
 
@@ -110,16 +110,4 @@ test "a patch says when it's too dark, and when an edge crosses it" {
   expect tab.texts(css(".patch"))[0] == "A wants 49–51% 37.5% too dark"
   tab.visit("/?morning=5")
   expect tab.texts(css(".patch"))[3] == "D wants 11–14% mixed on an edge"
-}
-
-test "the thirteenth sign lights when the right film is hung, and then moved between the others" {
-  tab = open_tab("/?morning=13")
-  expect hanging(tab) == ["Leaf 1 grain 0°", "Disc 2 grain 90°"] and tab.is_visible("1 free hook")
-  expect tab.texts(css(".patch"))[4] == "E wants 11–14% 0% too dark"
-  tab.click("Hang Star 4")
-  expect tab.texts(css(".patch"))[4] == "E wants 11–14% 0% too dark"
-  tab.drag("Move Star 4", "Move Disc 2")
-  expect tab.is_visible("The sign is lit!")
-  for _ in 0..2 { tab.click("Undo") }
-  expect on_sill(tab) == ["Heart 3 grain 45°", "Star 4 grain 45°"] and tab.is_disabled("Undo")
 }

@@ -108,23 +108,6 @@ test "at least three mornings have a spare that's a needed film's twin" {
     >= 3
 }
 
-test "a morning with spares needs each of its films, and no spare can stand in for one" {
-  target = numbered(each(13..=count)).sign
-  for wanted in target.answer.films {
-    var short = copy target.answer
-    short.put_on_sill(wanted.id)
-    expect not target.is_lit_by(short)
-    for spare in target.answer.sill {
-      for place in 0..=short.films.size {
-        var mended = copy short
-        mended.hang(spare.id)
-        mended.move(short.films.size, place)
-        for steps in 0..24 { expect not target.is_lit_by(mended.turned(spare.id, steps)) }
-      }
-    }
-  }
-}
-
 test "no two mornings have the same words" {
   words = all.flat_map(it => [it.title, it.note, it.tip, it.reply])
   expect Set.of(words).size == 4 * count

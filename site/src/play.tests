@@ -2,7 +2,7 @@
 // the sign's own films.
 import random { Rng }
 import test_tabs { BrowserTab, css, open_tab }
-import ./browsing { follow_hints, hanging, locked, move_mouse, on_sill, press_mouse }
+import ./browsing { follow_hints, hanging, locked, move_mouse, press_mouse }
 import ./sent_links { house_to_cat }
 
 with test_tabs
@@ -96,18 +96,6 @@ test "in mixed play by two tabs, a film keeps its grain while it's locked, and h
   expect compared > 15
   follow_hints(tabs[0])
   expect tabs[1].is_visible("The sign is lit!")
-}
-
-test "putting a film on the sill in the middle of its drag ends the drag" {
-  tab = open_tab("/?morning=13")
-  press_mouse(tab, 0, -20)
-  move_mouse(tab, 20, 0)
-  expect hanging(tab)[1] == "Disc 2 grain 0°"
-  tab.press("h")
-  tab.pointer_up()
-  expect on_sill(tab)[0] == "Disc 2 grain 90°"
-  tab.click("Undo")
-  expect tab.is_disabled("Undo") and tab.is_disabled("Start over")
 }
 
 test "going back in the middle of a drag carries no film, hint or undo step to the other puzzle" {

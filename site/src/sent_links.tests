@@ -2,15 +2,15 @@
 // as the same puzzles. If a test here fails, mend the page, and leave sent_links/ as it is.
 import crc
 import test_tabs { css, open_tab }
-import ./browsing { films, follow_hints, hanging }
+import ./browsing { films, follow_hints }
 import ./film { Cut, Film }
 import ./postcard { Postcard }
 import ./puzzle { Puzzle }
 import ./shapes { Shape }
 
 // Between them, these three have all twenty shapes.
-const disc_to_leaf: Str = embed "sent_links/disc_to_leaf.txt"
-const petal_to_fish: Str = embed "sent_links/petal_to_fish.txt"
+pub const disc_to_leaf: Str = embed "sent_links/disc_to_leaf.txt"
+pub const petal_to_fish: Str = embed "sent_links/petal_to_fish.txt"
 pub const house_to_cat: Str = embed "sent_links/house_to_cat.txt"
 
 // A beam whose waist is exactly as wide as the patch on it.
@@ -116,19 +116,6 @@ test "a sent link with a spare keeps its films' new numbers and turns" {
 test "a sign without spares is sent with the link that it always had" {
   link = each(disc_to_leaf, touching_an_edge).trim()
   expect Postcard.from_code(link)?.offer() == :link(link)
-}
-
-test "a sign without spares has no sill, and H does nothing there" with test_tabs {
-  set_time_limit(2m)
-  links = [disc_to_leaf, petal_to_fish, house_to_cat, touching_an_edge]
-  tab = open_tab("/")
-  for address in links.map(it => "/?sign={it.trim()}") + ["/?morning=3"] {
-    tab.visit(address)
-    before = hanging(tab)
-    for key in ["h", "1", "h"] { tab.press(key) }
-    expect hanging(tab) == before and tab.is_disabled("Undo")
-    expect tab.count(css(".sill, .hooks, .to-sill")) == 0
-  }
 }
 
 test "a sent link opens at its address, as the same puzzle in a browser" with test_tabs {

@@ -58,6 +58,23 @@ test "a window that once lit a morning opens as it was left, and hints light it"
   expect tab.is_visible("The sign is lit!")
 }
 
+test "a morning with spares needs each of its films, and no spare can stand in for one" {
+  target = mornings.numbered(each(13..=mornings.count)).sign
+  for wanted in target.answer.films {
+    var short = copy target.answer
+    short.put_on_sill(wanted.id)
+    expect not target.is_lit_by(short)
+    for spare in target.answer.sill {
+      for place in 0..=short.films.size {
+        var mended = copy short
+        mended.hang(spare.id)
+        mended.move(short.films.size, place)
+        for steps in 0..24 { expect not target.is_lit_by(mended.turned(spare.id, steps)) }
+      }
+    }
+  }
+}
+
 // A film at one turn, and its grain at the middle of each patch that it then covers.
 data Pose { film: Film, grains: List<Grain?> }
 
