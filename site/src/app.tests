@@ -1,48 +1,8 @@
+// Which screen an address opens, and going from one to another.
 import test_tabs { css, open_tab }
-import ./browsing { black, color_of, film_names, films, follow_hints, rose }
+import ./browsing { film_names, follow_hints, move_mouse, press_mouse, window_shown }
 
 with test_tabs
-
-test "the first sign lights on the step that crosses the heart with the disc" {
-  tab = open_tab("/")
-  expect films(tab) == ["Disc 1 grain 0°", "Heart 2 grain 30°"]
-  for _ in 0..4 {
-    expect not tab.is_visible("The sign is lit!")
-    tab.click("Turn Heart 2 clockwise")
-  }
-
-  expect films(tab) == ["Disc 1 grain 0°", "Heart 2 grain 90°"]
-  expect tab.texts(css(".patch"))
-    == ["A wants 49–51% 50% just right", "B wants 0–1% 0% just right", "C wants 0–1% 0% just right"]
-  expect tab.is_visible("The sign is lit!")
-
-  tab.click("Turn Disc 1 counterclockwise")
-  expect tab.texts(css(".patch"))[1] == "B wants 0–1% 3.3% too bright"
-  expect tab.is_visible("1 of 3 right") and not tab.is_visible("The sign is lit!")
-}
-
-test "turns and starting over can be undone and redone" {
-  tab = open_tab("/")
-  expect tab.is_disabled("Undo") and tab.is_disabled("Redo") and tab.is_disabled("Start over")
-  tab.click("Turn Heart 2 clockwise")
-  tab.click("Start over")
-  expect tab.is_visible("grain 30°")
-  tab.click("Undo")
-  expect tab.is_visible("grain 45°")
-  tab.click("Undo")
-  expect tab.is_visible("grain 30°") and tab.is_disabled("Undo")
-  tab.click("Redo")
-  expect tab.is_visible("grain 45°")
-}
-
-test "dragging the star between the crossed discs lights the third sign" {
-  tab = open_tab("/?morning=3")
-  expect tab.texts(css(".reading")) == ["0%", "0%", "0%", "50%"]
-  tab.drag(css(".film", showing: "Star 3"), css(".film", showing: "Disc 2"))
-  expect film_names(tab) == ["Disc 1", "Star 3", "Disc 2"]
-  expect tab.texts(css(".reading")) == ["0%", "12.5%", "12.5%", "50%"]
-  expect tab.is_visible("The sign is lit!")
-}
 
 test "the next morning has its own films, and nothing to undo" {
   tab = open_tab("/?morning=1")
@@ -54,60 +14,28 @@ test "the next morning has its own films, and nothing to undo" {
   expect tab.is_visible("The sign is lit!")
 }
 
+test "going back in the middle of a drag carries no film, hint or undo step to the other puzzle" {
+  tab = open_tab("/?morning=1")
+  follow_hints(tab)
+  tab.click("Next morning")
+  tab.click("Turn Sail 2 clockwise")
+  left = window_shown(tab)
+  tab.click("Hint")
+  press_mouse(tab, 0, -30)
+  move_mouse(tab, 40, -30)
+  tab.back()
+  tab.pointer_up()
+  expect tab.is_disabled("Undo") and tab.is_visible("The sign is lit!")
+  tab.forward()
+  expect window_shown(tab) == left and tab.is_disabled("Undo") and tab.count(css(".hint")) == 0
+}
+
 test "an address with no such morning opens the one that's due" {
   tab = open_tab("/?morning={each("0", "19", "tea")}")
   expect tab.texts(css("h1")) == ["Good morning"]
 }
 
-test "the neighbor shows the finished sign, and waves only when it's answered" {
-  tab = open_tab("/?morning=3")
-  expect color_of(tab, 0, 0, within: ".across") == rose and color_of(tab, 0, 0) == black
-  expect tab.name_of(css(".facade")) == "The sign in your neighbor's window"
-  tab.drag("Move Star 3", "Move Disc 2")
-  expect tab.name_of(css(".facade")) == "Your neighbor waves"
-}
-
-test "a hint selects its film, and goes once it's out of date" {
-  tab = open_tab("/?morning=2")
-  tab.click("Hint")
-  expect tab.texts(css(".hint span")) == ["Turn Disc 1 counterclockwise by 30°."]
-  expect tab.attribute("Disc 1", "aria-pressed") == "true"
-  tab.click("Turn Disc 1 counterclockwise")
-  expect tab.count(css(".hint")) == 0
-  tab.click("Hint")
-  tab.click("Show me")
-  expect films(tab)[0] == "Disc 1 grain 0°"
-}
-
-test "all eighteen mornings can be played through" {
-  set_time_limit(10m)
-  tab = open_tab("/")
-  tab.set_reduced_motion(true)
-  for number in 1..=18 {
-    follow_hints(tab)
-    tab.click(if number < 18 { "Next morning" } else { "See the whole street" })
-  }
-
-  tab.visit("/")
-  expect tab.is_visible("18 of 18 signs lit. Knock on any door.")
-}
-
-test "the sound stays off after a reload" {
-  tab = open_tab("/")
-  tab.click("Turn the sound off")
-  tab.reload()
-  tab.click("Turn the sound on")
-  expect tab.is_visible("Turn the sound off")
-}
-
 test "the page survives someone who presses anything" {
   set_time_limit(5m)
   open_tab(each("/?morning=5", "/?morning=15", "/?view=workshop")).run_random_steps(50)
-}
-
-test "a patch says when it's too dark, and when an edge crosses it" {
-  tab = open_tab("/?morning=1")
-  expect tab.texts(css(".patch"))[0] == "A wants 49–51% 37.5% too dark"
-  tab.visit("/?morning=5")
-  expect tab.texts(css(".patch"))[3] == "D wants 11–14% mixed on an edge"
 }

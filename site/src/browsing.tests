@@ -1,5 +1,6 @@
 // Helpers that work the glass and read the page. Places are in the pane's units, which run
 // from -100 to 100.
+import random { Rng }
 import test_tabs { BoundingBox, BrowserTab, TestColor, css, wait }
 
 pub const window = ".guides"
@@ -73,6 +74,9 @@ pub fn hanging_names(tab: BrowserTab) -> List<Text> { tab.texts(css(".films .fil
 
 pub fn on_sill(tab: BrowserTab) -> List<Text> { tab.texts(css(".sill .film")) }
 
+// The films' order and grains, the free hooks, and the light at each patch.
+pub fn window_shown(tab: BrowserTab) -> List<Text> { tab.texts(css(".film, .hooks, .reading")) }
+
 // The names of the locked films, in stack order.
 pub fn locked(tab: BrowserTab) -> List<Text> {
   tab.texts(css(`.films li:has([aria-label^="Unlock "]) .film b`))
@@ -96,6 +100,30 @@ pub fn follow_hints(tab: BrowserTab) {
   while tab.is_enabled("Hint") {
     tab.click("Hint")
     tab.click("Show me")
+  }
+}
+
+// In a long session of these, Play's tested claim checks after each event that the window has the
+// sign's own films.
+pub fn make_a_random_move(tab: BrowserTab, edit rng: Rng) {
+  if tab.count(css(".sill")) > 0 and rng.chance(0.4) {
+    for key in ["{rng.between(1, 7)}", "h"] { tab.press(key) }
+    return
+  }
+
+  match rng.below(4) {
+    0 => if tab.is_enabled("Hint") {
+      tab.click("Hint")
+      tab.click("Show me")
+    }
+    1 => {
+      tab.press("{rng.between(1, 5)}")
+      tab.press(["left", "right", "w", "s"][rng.below(4)])
+    }
+    else => {
+      from = (F64(rng.between(-50, 50)), F64(rng.between(-50, 50)))
+      drag_with_mouse(tab, from, (F64(rng.between(-100, 100)), F64(rng.between(-100, 100))))
+    }
   }
 }
 

@@ -1,4 +1,6 @@
 import random
+import test_tabs { css, open_tab }
+import ./browsing { films }
 import ./design { nearest_spot }
 import ./film { Cut }
 import ./mornings { MorningNumber }
@@ -169,4 +171,16 @@ test "a player who locks every film before each hint gets the same hints, and li
   }
 
   expect puzzle.sign.is_lit_by(window)
+}
+
+test "a hint selects its film, and goes once it's out of date" with test_tabs {
+  tab = open_tab("/?morning=2")
+  tab.click("Hint")
+  expect tab.texts(css(".hint span")) == ["Turn Disc 1 counterclockwise by 30°."]
+  expect tab.attribute("Disc 1", "aria-pressed") == "true"
+  tab.click("Turn Disc 1 counterclockwise")
+  expect tab.count(css(".hint")) == 0
+  tab.click("Hint")
+  tab.click("Show me")
+  expect films(tab)[0] == "Disc 1 grain 0°"
 }

@@ -1,3 +1,4 @@
+// The keyboard, and the help that lists its keys.
 import random
 import test_tabs { BrowserTab, css, open_tab }
 import ./browsing {

@@ -1,8 +1,9 @@
 // Locking a film, by its padlock or by L.
+import random
 import test_tabs { BrowserTab, css, open_tab }
 import ./browsing {
-  color_of, drag_with_mouse, guide_color, hanging, hanging_names, locked, move_mouse, press_mouse,
-  stage_films, stage_lights, stages, touch_with_mouse,
+  color_of, drag_with_mouse, follow_hints, guide_color, hanging, hanging_names, locked,
+  make_a_random_move, move_mouse, press_mouse, stage_films, stage_lights, stages, touch_with_mouse,
 }
 import ./sent_links { house_to_cat }
 
@@ -148,6 +149,42 @@ test "a film that's locked in the middle of its drag, here or in another tab, ke
   move_mouse(tab, 52, -30)
   tab.pointer_up()
   expect tabs.all(it => locked(it) == ["Heart 2"] and hanging(it)[1] == "Heart 2 grain 30°")
+}
+
+// The locked films' names and grains.
+fn held_fast(tab: BrowserTab) -> Map<Text, Text> {
+  Map.of(
+    locked(tab),
+    name => (name, hanging(tab).first_where(it => it.starts_with(name)) else never),
+  )
+}
+
+test "in mixed play by two tabs, a film keeps its grain while it's locked, and hints still work" {
+  set_time_limit(5m)
+  address = each("/?morning=5", "/?morning=17")
+  tabs = [open_tab(address), open_tab(address)]
+  for tab in tabs { tab.set_reduced_motion(true) }
+  var rng = random.new(5), compared = 0
+  for _ in 0..30 {
+    tab = tabs[Int(rng.chance(0.2))]
+    before = held_fast(tab)
+    match rng.below(6) {
+      0 | 1 => for key in ["{rng.between(1, 6)}", "l"] { tab.press(key) }
+      2 => tab.press(["ctrl+z", "ctrl+shift+z"][rng.below(2)])
+      else => make_a_random_move(tab, edit rng)
+    }
+
+    after = held_fast(tabs[0])
+    expect held_fast(tabs[1]) == after
+    for name, was in before {
+      expect (after.get(name) else continue) == was
+      compared += 1
+    }
+  }
+
+  expect compared > 15
+  follow_hints(tabs[0])
+  expect tabs[1].is_visible("The sign is lit!")
 }
 
 test "the workshop has no padlocks, and L does nothing there" {

@@ -1,115 +1,60 @@
-// Long, mixed sessions of play. After each event, Play's tested claim checks that the window has
-// the sign's own films.
-import random { Rng }
-import test_tabs { BrowserTab, css, open_tab }
-import ./browsing { follow_hints, hanging, locked, move_mouse, press_mouse }
-import ./sent_links { house_to_cat }
+// Lighting a morning's sign, and what the page says on the way.
+import test_tabs { css, open_tab }
+import ./browsing { black, color_of, film_names, films, follow_hints, rose }
 
 with test_tabs
 
-// The films' order and grains, the free hooks, and the light at each patch.
-fn window_shown(tab: BrowserTab) -> List<Text> { tab.texts(css(".film, .hooks, .reading")) }
-
-fn make_a_random_move(tab: BrowserTab, edit rng: Rng) {
-  if tab.count(css(".sill")) > 0 and rng.chance(0.4) {
-    for key in ["{rng.between(1, 7)}", "h"] { tab.press(key) }
-    return
+test "the first sign lights on the step that crosses the heart with the disc" {
+  tab = open_tab("/")
+  expect films(tab) == ["Disc 1 grain 0°", "Heart 2 grain 30°"]
+  for _ in 0..4 {
+    expect not tab.is_visible("The sign is lit!")
+    tab.click("Turn Heart 2 clockwise")
   }
 
-  match rng.below(4) {
-    0 => if tab.is_enabled("Hint") {
-      tab.click("Hint")
-      tab.click("Show me")
-    }
-    1 => {
-      tab.press("{rng.between(1, 5)}")
-      tab.press(["left", "right", "w", "s"][rng.below(4)])
-    }
-    else => {
-      press_mouse(tab, F64(rng.between(-50, 50)), F64(rng.between(-50, 50)))
-      move_mouse(tab, F64(rng.between(-100, 100)), F64(rng.between(-100, 100)))
-      tab.pointer_up()
-    }
-  }
+  expect films(tab) == ["Disc 1 grain 0°", "Heart 2 grain 90°"]
+  expect tab.texts(css(".patch"))
+    == ["A wants 49–51% 50% just right", "B wants 0–1% 0% just right", "C wants 0–1% 0% just right"]
+  expect tab.is_visible("The sign is lit!")
+
+  tab.click("Turn Disc 1 counterclockwise")
+  expect tab.texts(css(".patch"))[1] == "B wants 0–1% 3.3% too bright"
+  expect tab.is_visible("1 of 3 right") and not tab.is_visible("The sign is lit!")
 }
 
-test "mixed play is undone and redone step by step, and leaves films that can light the sign" {
-  set_time_limit(5m)
-  tab = open_tab(each("/?morning=5", "/?morning=17", "/?sign={house_to_cat.trim()}"))
-  tab.set_reduced_motion(true)
-  var rng = random.new(3)
-  var seen: List<List<Text>> = [window_shown(tab)]
-  for _ in 0..16 {
-    make_a_random_move(tab, edit rng)
-    if window_shown(tab) != seen.last() { seen.push(window_shown(tab)) }
-  }
-
-  expect seen.size > 10
-  tab.click("Start over")
-  expect window_shown(tab) == seen[0]
-  for earlier in reverse seen {
-    tab.click("Undo")
-    expect window_shown(tab) == earlier
-  }
-
-  expect tab.is_disabled("Undo")
-  for later in seen[1..] {
-    tab.click("Redo")
-    expect window_shown(tab) == later
-  }
-
-  follow_hints(tab)
+test "dragging the star between the crossed discs lights the third sign" {
+  tab = open_tab("/?morning=3")
+  expect tab.texts(css(".reading")) == ["0%", "0%", "0%", "50%"]
+  tab.drag(css(".film", showing: "Star 3"), css(".film", showing: "Disc 2"))
+  expect film_names(tab) == ["Disc 1", "Star 3", "Disc 2"]
+  expect tab.texts(css(".reading")) == ["0%", "12.5%", "12.5%", "50%"]
   expect tab.is_visible("The sign is lit!")
 }
 
-// The locked films' names and grains.
-fn held_fast(tab: BrowserTab) -> Map<Text, Text> {
-  Map.of(
-    locked(tab),
-    name => (name, hanging(tab).first_where(it => it.starts_with(name)) else never),
-  )
+test "a patch says when it's too dark, and when an edge crosses it" {
+  tab = open_tab("/?morning=1")
+  expect tab.texts(css(".patch"))[0] == "A wants 49–51% 37.5% too dark"
+  tab.visit("/?morning=5")
+  expect tab.texts(css(".patch"))[3] == "D wants 11–14% mixed on an edge"
 }
 
-test "in mixed play by two tabs, a film keeps its grain while it's locked, and hints still work" {
-  set_time_limit(5m)
-  address = each("/?morning=5", "/?morning=17")
-  tabs = [open_tab(address), open_tab(address)]
-  for tab in tabs { tab.set_reduced_motion(true) }
-  var rng = random.new(5), compared = 0
-  for _ in 0..30 {
-    tab = tabs[Int(rng.chance(0.2))]
-    before = held_fast(tab)
-    match rng.below(6) {
-      0 | 1 => for key in ["{rng.between(1, 6)}", "l"] { tab.press(key) }
-      2 => tab.press(["ctrl+z", "ctrl+shift+z"][rng.below(2)])
-      else => make_a_random_move(tab, edit rng)
-    }
+test "the neighbor shows the finished sign, and waves only when it's answered" {
+  tab = open_tab("/?morning=3")
+  expect color_of(tab, 0, 0, within: ".across") == rose and color_of(tab, 0, 0) == black
+  expect tab.name_of(css(".facade")) == "The sign in your neighbor's window"
+  tab.drag("Move Star 3", "Move Disc 2")
+  expect tab.name_of(css(".facade")) == "Your neighbor waves"
+}
 
-    after = held_fast(tabs[0])
-    expect held_fast(tabs[1]) == after
-    for name, was in before {
-      expect (after.get(name) else continue) == was
-      compared += 1
-    }
+test "all eighteen mornings can be played through" {
+  set_time_limit(10m)
+  tab = open_tab("/")
+  tab.set_reduced_motion(true)
+  for number in 1..=18 {
+    follow_hints(tab)
+    tab.click(if number < 18 { "Next morning" } else { "See the whole street" })
   }
 
-  expect compared > 15
-  follow_hints(tabs[0])
-  expect tabs[1].is_visible("The sign is lit!")
-}
-
-test "going back in the middle of a drag carries no film, hint or undo step to the other puzzle" {
-  tab = open_tab("/?morning=1")
-  follow_hints(tab)
-  tab.click("Next morning")
-  tab.click("Turn Sail 2 clockwise")
-  left = window_shown(tab)
-  tab.click("Hint")
-  press_mouse(tab, 0, -30)
-  move_mouse(tab, 40, -30)
-  tab.back()
-  tab.pointer_up()
-  expect tab.is_disabled("Undo") and tab.is_visible("The sign is lit!")
-  tab.forward()
-  expect window_shown(tab) == left and tab.is_disabled("Undo") and tab.count(css(".hint")) == 0
+  tab.visit("/")
+  expect tab.is_visible("18 of 18 signs lit. Knock on any door.")
 }

@@ -1,3 +1,4 @@
+// What the side view shows, and for which spot. in_sight/ has where it is on the screen.
 import test_tabs { BrowserTab, css, open_tab, wait }
 import ./browsing { follow_hints, move_mouse, press_mouse, stages, touch_with_mouse }
 import ./screens { open_screen }

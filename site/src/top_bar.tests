@@ -1,3 +1,4 @@
+// The top bar can be read and tapped at every size.
 import test_tabs { BrowserTab, css }
 import ./screens { are_apart, is_inside, open_screen }
 

@@ -1,3 +1,4 @@
+// How the glass is painted, and how a drag turns a film.
 import test_tabs { css, open_tab, wait }
 import ./browsing {
   black, color_of, cream, film_names, films, gold, guide_color, move_mouse, orange, press_mouse,
