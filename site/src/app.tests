@@ -35,6 +35,26 @@ test "an address with no such morning opens the one that's due" {
   expect tab.texts(css("h1")) == ["Good morning"]
 }
 
+test "each screen has its title, and a sign in the address outranks a view, and that a morning" {
+  tab = open_tab("/?morning=3")
+  expect tab.title() == "Out of the dark · Signals in the Window"
+  tab.visit("/?morning=3&view=street")
+  expect tab.title() == "Mornings · Signals in the Window" and tab.is_visible("Eighteen mornings")
+  tab.visit("/?view=workshop")
+  expect tab.title() == "Cut your own · Signals in the Window"
+  tab.visit("/?view=workshop&sign=x")
+  expect tab.title() == "A torn sign · Signals in the Window"
+  tab.click("See what your neighbor has put up")
+  expect tab.texts(css("h1")) == ["Good morning"]
+}
+
+test "the title in the top bar leads from the street to the morning that's due" {
+  tab = open_tab("/?morning=1")
+  for _ in 0..4 { tab.press("right") }
+  for link in ["Mornings", "Signals in the Window"] { tab.click(link) }
+  expect tab.texts(css("h1")) == ["Fair winds"]
+}
+
 test "the page survives someone who presses anything" {
   set_time_limit(5m)
   open_tab(each("/?morning=5", "/?morning=15", "/?view=workshop")).run_random_steps(50)

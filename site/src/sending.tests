@@ -1,6 +1,7 @@
 // Sending a homemade sign, and opening its link. edges.tests has the patches that stop a link.
 import test_tabs { css, open_tab }
-import ./browsing { follow_hints, touch_with_mouse }
+import ./browsing { film_names, follow_hints, touch_with_mouse }
+import ./samples { link_to_discs }
 
 with test_tabs
 
@@ -45,4 +46,15 @@ test "a sign with no patches can't be sent" {
 test "a link that's cut short says so" {
   tab = open_tab("/?sign=eyJkZXNpZ24iOn")
   expect tab.texts(css("h1")) == ["This sign was torn on the way"]
+}
+
+test "a reply begins from the workshop's own sample, and Back shows the friend's sign still lit" {
+  tab = open_tab(link_to_discs([0, 3], "Hello"))
+  expect tab.is_visible("From a friend")
+  follow_hints(tab)
+  tab.click("Cut a reply")
+  expect film_names(tab) == ["Sun 1", "Leaf 2", "Leaf 3", "Disc 4"]
+  expect tab.is_visible("0 of 8") and tab.is_disabled("Undo")
+  tab.back()
+  expect tab.is_visible("Hello") and tab.is_visible("The sign is lit!")
 }

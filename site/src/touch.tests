@@ -1,9 +1,9 @@
 // What counts as a touch, and which spot it asks about, in a small, a middling and a large window.
 import random
-import test_tabs { css, wait }
+import test_tabs { css, open_tab, wait }
 import ./browsing {
-  films, follow_hints, move_mouse, press_mouse, put_finger, slide_finger, stage_films, stages,
-  touch_with_mouse, window,
+  films, follow_hints, move_mouse, press_mouse, put_finger, slide_finger, stage_figures,
+  stage_films, stages, touch_with_mouse, window,
 }
 import ./mornings
 import ./pane { Pane }
@@ -103,4 +103,13 @@ test "a press is a touch at its first spot exactly if it never strays more than 
       }
     }
   }
+}
+
+test "a right click isn't a touch, and a left click is" {
+  tab = open_tab("/?morning=1")
+  move_mouse(tab, 0, 0)
+  tab.right_click(css(window))
+  expect stages(tab).is_empty() and films(tab)[1] == "Heart 2 grain 30°" and tab.is_disabled("Undo")
+  touch_with_mouse(tab, 0, 0)
+  expect stage_figures(tab) == ["Daylight", "100%", "Disc 1", "50%", "Heart 2", "37.5%"]
 }

@@ -32,6 +32,18 @@ test "a move in one tab doesn't erase what another has done to the same morning"
   expect films(first) == ["Disc 1 grain 15°", "Heart 2 grain 60°"]
 }
 
+test "a hint outlasts another tab's move in another morning, but not one in the same morning" {
+  (first, second) = (open_tab("/?morning=2"), open_tab("/?morning=2"))
+  third = open_tab("/?morning=3")
+  first.click("Hint")
+  expect first.texts(css(".hint span")) == ["Turn Disc 1 counterclockwise by 30°."]
+  third.press("right")
+  expect first.texts(css(".hint span")) == ["Turn Disc 1 counterclockwise by 30°."]
+  second.press("right")
+  expect first.count(css(".hint")) == 0
+  expect films(first)[3] == "Hull 4 grain 150°" and first.is_disabled("Undo")
+}
+
 test "two tabs that take turns on different mornings both keep their windows" {
   first = open_tab("/?morning=1")
   second = open_tab("/?morning=3")

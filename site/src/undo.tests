@@ -2,8 +2,10 @@
 import random
 import test_tabs { BrowserTab, css, open_tab }
 import ./browsing {
-  films, follow_hints, make_a_random_move, saved_draft, touch_with_mouse, window_shown,
+  films, follow_hints, make_a_random_move, saved_draft, stages, touch_with_finger, touch_with_mouse,
+  window_shown,
 }
+import ./screens { open_screen }
 import ./sent_links { house_to_cat }
 
 with test_tabs
@@ -20,6 +22,17 @@ test "turns and starting over can be undone and redone" {
   expect tab.is_visible("grain 30°") and tab.is_disabled("Undo")
   tab.click("Redo")
   expect tab.is_visible("grain 45°")
+}
+
+test "turning a phone keeps the side view and the steps to undo" {
+  var phone = open_screen("/?morning=1", 390, 664, is_touch: true)
+  tab = phone.tab
+  tab.press("right")
+  touch_with_finger(tab, 0, 0)
+  phone.resize(844, 390)
+  expect stages(tab).last() == "Heart 2 25% 45° off"
+  tab.click("Undo")
+  expect films(tab)[1] == "Heart 2 grain 30°" and stages(tab).last() == "Heart 2 37.5% 30° off"
 }
 
 test "mixed play is undone and redone step by step, and leaves films that can light the sign" {

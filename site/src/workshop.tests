@@ -76,3 +76,23 @@ test "a spot is marked only once, and its band follows the films" {
   tab.click("Undo")
   expect tab.texts(css(".marks li")) == ["A 2–5%"]
 }
+
+test "patches are at least 10 units apart, and there are at most eight" {
+  set_time_limit(2m)
+  tab = open_tab("/?view=workshop")
+  touch_with_mouse(tab, 0, 0)
+  tab.click("Mark this spot")
+  touch_with_mouse(tab, -9, 0)
+  expect tab.is_disabled("Mark this spot")
+  for i in 1..=7 {
+    touch_with_mouse(tab, F64(-10 * i), 0)
+    expect tab.is_enabled("Mark this spot")
+    tab.click("Mark this spot")
+  }
+
+  touch_with_mouse(tab, 50, 50)
+  buttons = ["Mark this spot", "Choose for me"]
+  expect tab.is_visible("8 of 8") and buttons.all(it => tab.is_disabled(it))
+  tab.click("Unmark patch A")
+  expect buttons.all(it => tab.is_enabled(it))
+}

@@ -40,6 +40,22 @@ test "a larger screen keeps its side view open as the sign lights" {
   expect tab.is_visible("The sign is lit!") and stages(tab) == crossed_heart
 }
 
+test "a win closes the side view on the largest phones, and not on screens a pixel larger" {
+  set_time_limit(2m)
+  (width, height, is_phone) = each(
+    (700, 900, true),
+    (1040, 520, true),
+    (701, 900, false),
+    (1041, 520, false),
+    (1040, 521, false),
+  )
+  tab = open_screen("/?morning=1", width, height, is_touch: true).tab
+  tab.press("shift+up")
+  for _ in 0..4 { tab.press("right") }
+  expect tab.is_visible("The sign is lit!")
+  expect stages(tab) == if is_phone { [] } else { crossed_heart }
+}
+
 test "any move that lights any puzzle on a phone shows the card, wherever the page was scrolled" {
   set_time_limit(5m)
   (width, height) = each((360, 640), (430, 932), (640, 360), (932, 430))
