@@ -61,11 +61,11 @@ html { background: #171528 }
   min-width: 0;
 }
 
-/* While its glass is held, the room has a fixed height. What's in it neither stretches nor squeezes
-   to fit that, and can't bring on a scroll bar. */
-.room.held { grid-template-rows: 100%; overflow-anchor: none }
-.held > .column > * { flex: none }
-.page:has(.held) { overflow-y: clip }
+/* During a gesture on the glass, the room's height is frozen. What's in it neither stretches nor
+   squeezes to fit that, and can't bring on a scroll bar. */
+.room.frozen { grid-template-rows: 100%; overflow-anchor: none }
+.frozen > .column > * { flex: none }
+.page:has(.frozen) { overflow-y: clip }
 
 /* A long stack and sill scroll past the window. */
 .puzzle > .column:has(.in-sight) { position: sticky; top: 8px; align-self: start }

@@ -14,9 +14,13 @@ pub helper board(first: Bench, on.arrange: Design) {
   pub var probe: Point? = none  // This is the spot that the side view shows.
   pub var looks = 0  // This counts each time that a spot is asked for, even if it's the same one.
   var chosen: FilmId? = none
-  var held: Gesture? = none
-  var pointers_down = Set<Int>()
   var history = undo.History<Bench>.new()
+
+  // One pointer at a time has a gesture, which a key or another move can cancel.
+  var current_gesture: Gesture? = none
+
+  // Every pointer on the glass, even a second finger, or one whose gesture has been canceled.
+  var pointers_down = Set<Int>()
 
   // Where a slide began, for as long as it's somewhere else. It enters the history when it ends.
   var slid_from: Bench? = none
@@ -34,12 +38,16 @@ pub helper board(first: Bench, on.arrange: Design) {
   }
 
   // A drag only changes what's shown until it's let go, so canceling one leaves nothing to undo.
-  pub live shown = if @held is some(held) { @current.dragged(held).design.stack } else { @stack }
-  pub live pane = Pane(@shown)
-  pub live is_pressed = @held is not none
+  pub live shown = if @current_gesture is some(it) {
+    @current.dragged(it).design.stack
+  } else {
+    @stack
+  }
 
-  // Unlike `is_pressed`, this counts a second finger, and one whose gesture has been canceled.
-  pub live is_touched = not @pointers_down.is_empty()
+  pub live pane = Pane(@shown)
+
+  pub live has_gesture = @current_gesture is not none
+  pub live has_pointers_down = not @pointers_down.is_empty()
 
   pub live can_undo = @slid_from is not none or @history.can_undo()
   pub live can_redo = @slid_from is none and @history.can_redo()
@@ -141,7 +149,7 @@ pub helper board(first: Bench, on.arrange: Design) {
   // A second finger is ignored while the first is down.
   pub fn press(pointer: Int, point: Point, pixel: Pixel) {
     @pointers_down.add(pointer)
-    if @held is some(other) and other.pointer != pointer { return }
+    if @current_gesture is some(other) and other.pointer != pointer { return }
     grip = grip_at(
       @pane,
       point,
@@ -149,12 +157,12 @@ pub helper board(first: Bench, on.arrange: Design) {
       has_loose_pins: @current.has_loose_pins(),
       locked: @stack.locked,
     )
-    @held = Gesture { pointer, grip, first_pixel: pixel, from: point, to: point }
+    @current_gesture = Gesture { pointer, grip, first_pixel: pixel, from: point, to: point }
   }
 
   pub fn drag(pointer: Int, point: Point, pixel: Pixel) {
     moved = gesture_of(pointer)?.moved_to(point, pixel) else return
-    @held = moved
+    @current_gesture = moved
     if not moved.is_drag { return }
     if moved.film() is some(id) { select(id) } else { look_at(point) }
   }
@@ -181,9 +189,9 @@ pub helper board(first: Bench, on.arrange: Design) {
     cancel_gesture()
   }
 
-  pub fn cancel_gesture() { @held = none }
+  pub fn cancel_gesture() { @current_gesture = none }
 
   fn gesture_of(pointer: Int) -> Gesture? {
-    if @held?.pointer == pointer { @held } else { none }
+    if @current_gesture?.pointer == pointer { @current_gesture } else { none }
   }
 }

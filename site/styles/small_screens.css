@@ -5,7 +5,7 @@
     gap: 16px 24px;
   }
 
-  .room.held { grid-template-rows: auto minmax(0, 1fr) }
+  .room.frozen { grid-template-rows: auto minmax(0, 1fr) }
 
   .column:first-child {
     display: grid;
@@ -36,7 +36,7 @@
   .top .wide-only { display: none }
   .wordmark { font-size: 1.15rem }
   .room { grid-template-columns: 100%; gap: 10px }
-  .room.held { grid-template-rows: none; align-content: start; grid-auto-rows: max-content }
+  .room.frozen { grid-template-rows: none; align-content: start; grid-auto-rows: max-content }
   .room > .column { display: contents }
   .request, .tip { order: -1 }
   .request { grid-template-columns: 45% 1fr }
@@ -60,7 +60,7 @@
 @media (max-width: 700px), (max-width: 1040px) and (max-height: 520px) {
   .page { --frame: min(100vw - 24px, 46svh); --under-glass: calc(var(--frame) + 16px) }
   .puzzle { --covered: var(--under-glass); display: flex; flex-direction: column; gap: 10px }
-  .puzzle.held { justify-content: start }
+  .puzzle.frozen { justify-content: start }
   .puzzle:has(.stages) { --covered: calc(var(--under-glass) + 140px) }
   .puzzle > .column, .foot { display: contents }
   .lit .news { position: sticky; bottom: 8px; order: 2 }

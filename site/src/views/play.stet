@@ -50,7 +50,7 @@ pub view Play(puzzle: Puzzle, kept: Stack, byline: Str, children: view(), on.arr
       await until @window.shown.films != heard
 
       // Another tab's move leaves no history here, and has been sounded there.
-      is_ours = @window.is_pressed or @window.can_undo or @window.can_redo
+      is_ours = @window.has_gesture or @window.can_undo or @window.can_redo
       if is_ours { sound.tick(count_right(puzzle.sign.patches, @window.pane)) }
     }
   }
@@ -71,7 +71,7 @@ pub view Play(puzzle: Puzzle, kept: Stack, byline: Str, children: view(), on.arr
   task follow_side_view {
     loop {
       seen = @window.looks
-      await until @window.looks != seen and not @window.is_touched
+      await until @window.looks != seen and not @window.has_pointers_down
       await next_draw()
       if @window.probe is not none { show_side_view() }
     }

@@ -24,15 +24,15 @@ pub view Shell(title: Str, children: view(), ...div) {
 // A screen with a window to work on.
 pub view Room(title: Str, window: board, children: view(), ...main) {
   var listener = shortcuts.Listener()
-  var held_height: F64? = none
+  var frozen_height: F64? = none
 
   // A drag is measured on the glass, so that mustn't move while it's held. The room keeps its
   // height, since a card that came or went would shift the page, and any scrolling is put back.
   task keep_still {
-    run while window.is_pressed
+    run while window.has_gesture
 
-    @held_height = page.rect(".room")?.height
-    on_exit(() => @held_height = none)
+    @frozen_height = page.rect(".room")?.height
+    on_exit(() => @frozen_height = none)
     (left, top) = (browser.window.scroll_x, browser.window.scroll_y)
     loop {
       await Window.wait_for(["scroll"])
@@ -56,7 +56,7 @@ pub view Room(title: Str, window: board, children: view(), ...main) {
       :look(way) => window.look_at(window.probe.map(spot => spot + way) else Point(0, 0))
       :back => window.step_back()
       :forward => window.step_forward()
-      :dismiss => if window.is_pressed { window.cancel_gesture() } else { window.look_at(none) }
+      :dismiss => if window.has_gesture { window.cancel_gesture() } else { window.look_at(none) }
     }
   }
 
@@ -66,8 +66,8 @@ pub view Room(title: Str, window: board, children: view(), ...main) {
   >
     <main
       class="room"
-      class.held={@held_height is not none}
-      style.height={if @held_height is some(height) { "{height}px" } else { "auto" }}
+      class.frozen={@frozen_height is not none}
+      style.height={if @frozen_height is some(height) { "{height}px" } else { "auto" }}
       ...
     >
       children()
