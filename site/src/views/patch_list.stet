@@ -1,7 +1,7 @@
 import ../band { percent_text }
 import ../board { board }
 import ../sign { Patch, Reading, Verdict, count_right, measure, patch_letter }
-import ./scrolling { is_phone, is_side_view_in_sight }
+import ./scrolling { show_row }
 
 pub view PatchList(window: board, patches: List<Patch>) {
   live right = count_right(patches, window.pane)
@@ -19,10 +19,9 @@ pub view PatchList(window: board, patches: List<Patch>) {
 view PatchRow(window: board, patch: Patch, letter: Str) {
   live verdict = patch.judge(window.pane)
 
-  // On a phone the side view opens above the rows, and might cover this one or push it off.
   fn open() {
     window.look_at(patch.spot.point())
-    if is_phone() or not is_side_view_in_sight() { Window.scroll_into_view("patch-{letter}") }
+    show_row("patch-{letter}")
   }
 
   <button

@@ -12,7 +12,7 @@ import ../sound
 import ../stack { Stack }
 import ./film_list { FilmList, UndoButtons }
 import ./patch_list { PatchList }
-import ./scrolling { is_phone, show_card, show_side_view }
+import ./scrolling { following }
 import ./shell { Room }
 import ./side_view { SideView }
 import ./window_frame { WindowFrame }
@@ -27,6 +27,7 @@ pub view Play(puzzle: Puzzle, kept: Stack, byline: Str, children: view(), on.arr
   // A drag that passes through the answer doesn't light the sign, and one that leaves it puts it
   // out.
   live is_lit = @window.shown == @window.stack and puzzle.sign.is_lit_by(@window.stack)
+  live _ = following(@window, () => @is_lit)
 
   fn note_move(arranged: Stack) {
     @offered = none
@@ -52,28 +53,6 @@ pub view Play(puzzle: Puzzle, kept: Stack, byline: Str, children: view(), on.arr
       // Another tab's move leaves no history here, and has been sounded there.
       is_ours = @window.has_gesture or @window.can_undo or @window.can_redo
       if is_ours { sound.tick(count_right(puzzle.sign.patches, @window.pane)) }
-    }
-  }
-
-  // On a phone, the side view or the glass itself could hide the card that says the sign is lit.
-  task make_room_for_card {
-    loop {
-      seen = @window.stack.films
-      await until @window.stack.films != seen
-      if not @is_lit or not is_phone() { continue }
-      @window.look_at(none)
-      await next_draw()
-      show_card()
-    }
-  }
-
-  // The glass mustn't move under a finger, so this waits until it's let go.
-  task follow_side_view {
-    loop {
-      seen = @window.looks
-      await until @window.looks != seen and not @window.has_pointers_down
-      await next_draw()
-      if @window.probe is not none { show_side_view() }
     }
   }
 

@@ -1,6 +1,11 @@
-// Scrolls a puzzle's page, so that what the player has just asked for, or won, is in sight.
+// All that scrolls the page, or stops it from scrolling.
+//
+// - On any screen with a window, `staying_still` holds the page still during a gesture.
+// - In a puzzle, `following` scrolls to a win's card and to the side view, and `show_row` to a row.
+// - A tap can scroll the page in that way, so `watching_taps` tells the glass when one has.
 import browser
 import page
+import ../board { board }
 
 // A phone, held either way, as styles/small_screens.css has it.
 const phone = "(max-width: 700px), (max-width: 1040px) and (max-height: 520px)"
@@ -12,12 +17,69 @@ const side_view_and_card = 300.0
 // edge or the phone's home bar, and the next spot's side view may be a little taller.
 const clearance = 24.0
 
-pub fn is_phone() -> Bool { Window.matches_media(phone) }
+// A drag is measured on the glass, so that mustn't move during a gesture. The room is to keep
+// `frozen_height`, since a card that came or went would shift the page. Any scrolling is put back.
+pub helper staying_still(window: board) {
+  pub var frozen_height: F64? = none
 
-pub fn is_side_view_in_sight() -> Bool { is_all_above(screen_height()) }
+  task keep_still {
+    run while window.has_gesture
+
+    @frozen_height = page.rect(".room")?.height
+    on_exit(() => @frozen_height = none)
+    (left, top) = (browser.window.scroll_x, browser.window.scroll_y)
+    loop {
+      await Window.wait_for(["scroll"])
+      browser.window.scroll_to(left, top)
+    }
+  }
+}
+
+// Brings what the player has just won, or asked for, into sight. It asks `is_lit` afresh after a
+// move, and so doesn't depend on when the page was last drawn.
+pub helper following(window: board, is_lit: fn() -> Bool) {
+  // On a phone, the side view or the glass itself could hide the card that says the sign is lit.
+  task make_room_for_card {
+    loop {
+      seen = window.stack.films
+      await until window.stack.films != seen
+      if not is_lit() or not is_phone() { continue }
+      window.look_at(none)
+      await next_draw()
+      show_card()
+    }
+  }
+
+  // The glass mustn't move under a finger, so this waits until it's let go.
+  task follow_side_view {
+    loop {
+      seen = window.looks
+      await until window.looks != seen and not window.has_pointers_down
+      await next_draw()
+      if window.probe is not none { show_side_view() }
+    }
+  }
+}
+
+// This is for a patch's row that has just been pressed. On a phone the side view opens above the
+// rows, and might cover this one or push it off.
+pub fn show_row(id: Str) {
+  if is_phone() or not is_all_above(screen_height()) { Window.scroll_into_view(id) }
+}
+
+// A tap that has scrolled the page would go on to click whatever is now under the finger.
+pub helper watching_taps() {
+  var scroll_at_start = 0.0
+
+  pub fn start() { @scroll_at_start = browser.window.scroll_y }
+
+  pub fn has_scrolled() -> Bool { browser.window.scroll_y != @scroll_at_start }
+}
+
+fn is_phone() -> Bool { Window.matches_media(phone) }
 
 // Leaves room for the side view too, since a later touch reopens it.
-pub fn show_card() {
+fn show_card() {
   side_view = page.rect(".side-view") else return
   lacking = side_view.y + side_view_and_card - screen_height()
   if lacking > 0.0 { browser.window.scroll_by(0, lacking) }
@@ -25,7 +87,7 @@ pub fn show_card() {
 
 // Shows the open side view with the whole glass. On a phone, a lit sign's card lies along the
 // bottom of the screen, so they go above its heading if they can.
-pub fn show_side_view() {
+fn show_side_view() {
   if is_phone() {
     floor = page.rect(".cheer h2")?.y else screen_height()
     if is_all_above(floor) or fit_above(floor - clearance) { return }

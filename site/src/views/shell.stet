@@ -1,6 +1,4 @@
-import browser
 import icons { Icon }
-import page
 import widgets/shortcuts
 import widgets/toasts
 import widgets/tooltips
@@ -9,6 +7,7 @@ import ../keys { Action }
 import ../plane { Point }
 import ../sound
 import ./help { Help }
+import ./scrolling { staying_still }
 
 // What's round every screen.
 pub view Shell(title: Str, children: view(), ...div) {
@@ -24,21 +23,7 @@ pub view Shell(title: Str, children: view(), ...div) {
 // A screen with a window to work on.
 pub view Room(title: Str, window: board, children: view(), ...main) {
   var listener = shortcuts.Listener()
-  var frozen_height: F64? = none
-
-  // A drag is measured on the glass, so that mustn't move while it's held. The room keeps its
-  // height, since a card that came or went would shift the page, and any scrolling is put back.
-  task keep_still {
-    run while window.has_gesture
-
-    @frozen_height = page.rect(".room")?.height
-    on_exit(() => @frozen_height = none)
-    (left, top) = (browser.window.scroll_x, browser.window.scroll_y)
-    loop {
-      await Window.wait_for(["scroll"])
-      browser.window.scroll_to(left, top)
-    }
-  }
+  live still = staying_still(window)
 
   fn run(command: Action) {
     match command {
@@ -66,8 +51,8 @@ pub view Room(title: Str, window: board, children: view(), ...main) {
   >
     <main
       class="room"
-      class.frozen={@frozen_height is not none}
-      style.height={if @frozen_height is some(height) { "{height}px" } else { "auto" }}
+      class.frozen={@still.frozen_height is not none}
+      style.height={if @still.frozen_height is some(height) { "{height}px" } else { "auto" }}
       ...
     >
       children()

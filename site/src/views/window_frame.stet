@@ -1,5 +1,4 @@
 // The player's own window, which takes the presses and drags.
-import browser
 import ../angle { full_turn, half_turn }
 import ../board { board }
 import ../film { Film, max_films }
@@ -10,6 +9,7 @@ import ../paint/guides { Guides, Mark, Swing }
 import ../pane { Layer, Pane }
 import ../plane { Point }
 import ../sign { Patch, Spot }
+import ./scrolling { watching_taps }
 
 // A window that `is_bare` has no marks on it, so that its sign can be admired. The workshop's
 // patches that are `on_edges` can't be sent, so they're never right.
@@ -19,7 +19,7 @@ pub view WindowFrame(
   on_edges: List<Spot> = [],
   is_bare: Bool = false,
 ) {
-  var scroll_at_touch = 0.0
+  live taps = watching_taps()
   live motion = swinging(window.shown.films)
   live layers =
     @motion.swings.map(it => Layer { film: it.film, outline: it.film.cut.outline(it.turn) })
@@ -54,11 +54,8 @@ pub view WindowFrame(
       on.pointermove={window.drag(event.id, point_of(event), pixel_of(event))}
       on.pointerup={window.release(event.id, if is_bare { none } else { label_zoom(event.width) })}
       on.pointercancel={window.lose(event.id)}
-      on.touchstart={@scroll_at_touch = browser.window.scroll_y}
-      on.touchend={
-        // A tap that has scrolled the page would go on to click whatever is now under the finger.
-        if browser.window.scroll_y != @scroll_at_touch { event.prevent_default() }
-      }
+      on.touchstart={@taps.start()}
+      on.touchend={if @taps.has_scrolled() { event.prevent_default() }}
     />
   </div>
 }
