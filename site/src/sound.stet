@@ -1,6 +1,9 @@
 // Small glassy notes, which are made as they're needed.
 import browser
 import storage
+import ./board { board }
+import ./sign { Sign, count_right }
+import ./stack { Stack }
 
 live muted_slot = storage.slot("muted", false)
 
@@ -15,10 +18,29 @@ const lowest_hertz = 392.0
 
 pub fn toggle() { @muted_slot.set(not @is_muted) }
 
-// The note climbs as more patches come right.
-pub fn tick(patches_right: Size) { ring(min(patches_right, scale.size - 1), 0, 0.14) }
+// A puzzle ticks at each step, even within a drag, and has a fanfare for a move that leaves it lit.
+pub helper chiming(window: board, target: Sign) {
+  pub fn hear_move(before: Stack, after: Stack) {
+    // A lock changes no light, so it makes no sound.
+    if after.films != before.films and target.is_lit_by(after) { fanfare() }
+  }
 
-pub fn fanfare() {
+  task tick_at_each_step {
+    loop {
+      heard = window.shown.films
+      await until window.shown.films != heard
+
+      // Another tab's move leaves no history here, and has been sounded there.
+      is_ours = window.has_gesture or window.can_undo or window.can_redo
+      if is_ours { tick(count_right(target.patches, window.pane)) }
+    }
+  }
+}
+
+// The note climbs as more patches come right.
+fn tick(patches_right: Size) { ring(min(patches_right, scale.size - 1), 0, 0.14) }
+
+fn fanfare() {
   for i, degree in [0, 2, 3, 5, 7] { ring(degree, 0.1 * F64(i + 1), 1.6) }
 }
 

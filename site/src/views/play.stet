@@ -2,15 +2,14 @@ import icons { Icon }
 import ../bench { Bench }
 import ../board { board }
 import ../design { Design }
-import ../hint { Hint, next_hint }
 import ../paint/glass { Glass }
 import ../paint/house { HouseAcross }
 import ../pane { Pane }
 import ../puzzle { Puzzle }
-import ../sign { count_right }
-import ../sound
+import ../sound { chiming }
 import ../stack { Stack }
 import ./film_list { FilmList, UndoButtons }
+import ./hints { HintCard, hinting }
 import ./patch_list { PatchList }
 import ./scrolling { following }
 import ./shell { Room }
@@ -20,20 +19,20 @@ import ./window_frame { WindowFrame }
 // `kept` is the window as any tab last saved it. `children` says where to go once the sign is lit.
 pub view Play(puzzle: Puzzle, kept: Stack, byline: Str, children: view(), on.arrange: Stack) {
   live window = board(Bench.for_puzzle(puzzle, kept), on.arrange: note_move(value.stack))
-  var offered: Hint? = none
 
   tested claim @window.shown.fits(puzzle.sign.answer)
 
   // A drag that passes through the answer doesn't light the sign, and one that leaves it puts it
   // out.
   live is_lit = @window.shown == @window.stack and puzzle.sign.is_lit_by(@window.stack)
+
+  live hints = hinting(@window, puzzle.sign)
+  live chimes = chiming(@window, puzzle.sign)
   live _ = following(@window, () => @is_lit)
 
   fn note_move(arranged: Stack) {
-    @offered = none
-
-    // A lock changes no light, so it makes no sound.
-    if arranged.films != kept.films and puzzle.sign.is_lit_by(arranged) { sound.fanfare() }
+    @hints.withdraw()
+    @chimes.hear_move(kept, arranged)
     on.arrange(arranged)
   }
 
@@ -42,24 +41,7 @@ pub view Play(puzzle: Puzzle, kept: Stack, byline: Str, children: view(), on.arr
 
     if kept == @window.stack { return }
     @window.adopt(Design { ..@window.work, stack: kept })
-    @offered = none
-  }
-
-  task tick_at_each_step {
-    loop {
-      heard = @window.shown.films
-      await until @window.shown.films != heard
-
-      // Another tab's move leaves no history here, and has been sounded there.
-      is_ours = @window.has_gesture or @window.can_undo or @window.can_redo
-      if is_ours { sound.tick(count_right(puzzle.sign.patches, @window.pane)) }
-    }
-  }
-
-  fn ask_for_hint() {
-    found = next_hint(puzzle.sign, @window.stack) else return
-    @window.select(found.subject().id)
-    @offered = found
+    @hints.withdraw()
   }
 
   <Room title={puzzle.title} window={@window} class="puzzle" class.lit={@is_lit}>
@@ -86,7 +68,7 @@ pub view Play(puzzle: Puzzle, kept: Stack, byline: Str, children: view(), on.arr
           >
             "Start over"
           </button>
-          <button class="end" disabled={@is_lit} on.click={ask_for_hint()}>
+          <button class="end" disabled={@is_lit} on.click={@hints.ask()}>
             <Icon name={icons.lightbulb}/>"Hint"
           </button>
         </div>
@@ -97,7 +79,7 @@ pub view Play(puzzle: Puzzle, kept: Stack, byline: Str, children: view(), on.arr
               <p>"“{puzzle.reply}”"</p>
               children()
             </section>
-          } else if @offered is some(offered) {
+          } else if @hints.offered is some(offered) {
             <HintCard window={@window} offered={offered}/>
           }
         </div>
@@ -118,11 +100,4 @@ view Request(puzzle: Puzzle, byline: Str, is_answered: Bool) {
       <p>{puzzle.note}</p>
     </div>
   </section>
-}
-
-view HintCard(window: board, offered: Hint) {
-  <p class="hint">
-    <span>{offered.text(locked: window.stack.locked)}</span>
-    <button autofocus on.click={window.follow(offered)}>"Show me"</button>
-  </p>
 }
