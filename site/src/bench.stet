@@ -1,5 +1,5 @@
 // What someone is working on, and every way that they can change it.
-import ./design { Design, Draft, max_spots }
+import ./design { Design, Draft }
 import ./film { FilmId }
 import ./gesture { Gesture }
 import ./hint { Hint }
@@ -12,10 +12,8 @@ pub type Bench { pub readonly design: Design, pub readonly given: Puzzle? }
   // Play only turns, locks and reorders films, and moves them between the hooks and the sill. The
   // steps to undo are benches too, so this covers them.
   claim if @given is some(given) { @design.stack.fits(given.sign.answer) }
-  // The workshop has no locks.
-  claim if @given is none { @design.stack.locked.is_empty() }
-  // Nor has it more patches than a link can carry.
-  claim if @given is none { @design.spots.size <= max_spots }
+  // The workshop has no locks, and no more patches than a link can carry.
+  claim if @is_workshop() { @design.is_draft() }
 
 // No film of a puzzle is ever lost, doubled or altered, none is added, and no hook has two.
 pub proof fn each_film_is_in_one_place(bench: Bench, given: Puzzle) {
@@ -50,10 +48,7 @@ pub fn Bench.for_puzzle(asked: Puzzle, take left: Stack) -> Bench {
 
 pub fn Bench.for_workshop(take draft: Draft) -> Bench { Bench { design: draft, given: none } }
 
-// Where pins are loose, dragging a film carries it about, and only its handle turns it.
-pub fn Bench.has_loose_pins(self) -> Bool { @given is none }
-
-pub fn Bench.has_locks(self) -> Bool { @given is not none }
+pub fn Bench.is_workshop(self) -> Bool { @given is none }
 
 pub fn Bench.has_sill(self) -> Bool {
   given = @given else return true
@@ -114,7 +109,7 @@ pub fn Bench.lock_toggled(self, id: FilmId) -> Bench {
   claim result.given == @given and result.design.spots == @design.spots
 
   spec was = @design.stack
-  spec is_lockable = @given is not none and was.film(id) is not none
+  spec is_lockable = not @is_workshop() and was.film(id) is not none
   claim result.design.stack.films == was.films and result.design.stack.sill == was.sill
   claim every other: FilmId {
     (result.design.stack.locked.has(other) != was.locked.has(other))
@@ -122,7 +117,7 @@ pub fn Bench.lock_toggled(self, id: FilmId) -> Bench {
   }
 
   var films = @design.stack
-  if films.locked.has(id) { films.unlock(id) } else if @has_locks() { films.lock(id) }
+  if films.locked.has(id) { films.unlock(id) } else if not @is_workshop() { films.lock(id) }
   @restacked(films)
 }
 
@@ -147,7 +142,7 @@ pub fn Bench.moved(self, from: Size, to: Size) -> Bench {
 }
 
 pub fn Bench.dragged(self, drag: Gesture) -> Bench {
-  require @has_loose_pins() or drag.grip is not :carrying(_)
+  require @is_workshop() or drag.grip is not :carrying(_)
   claim result.given == @given and result.design.spots == @design.spots
   claim result.design.stack == drag.applied_to(@design.stack)
 
@@ -169,7 +164,7 @@ pub fn Bench.started_over(self) -> Bench {
 }
 
 pub fn Bench.redesigned(self, take next: Draft) -> Bench {
-  require @has_loose_pins()
+  require @is_workshop()
 
   Bench.for_workshop(next)
 }
@@ -177,8 +172,7 @@ pub fn Bench.redesigned(self, take next: Draft) -> Bench {
 // The same puzzle or workshop, as another tab has left it.
 pub fn Bench.caught_up(self, take theirs: Design) -> Bench {
   require if @given is some(given) { theirs.stack.fits(given.sign.answer) }
-  require @has_locks() or theirs.stack.locked.is_empty()
-  require @given is not none or theirs.spots.size <= max_spots
+  require if @is_workshop() { theirs.is_draft() }
   claim result.given == @given and result.design == theirs
 
   Bench { design: theirs, given: @given }
@@ -187,7 +181,7 @@ pub fn Bench.caught_up(self, take theirs: Design) -> Bench {
 // Every move in a puzzle comes through here.
 fn Bench.restacked(self, take films: Stack) -> Bench {
   proved require if @given is some(given) { films.fits(given.sign.answer) }
-  proved require @has_locks() or films.locked.is_empty()
+  proved require if @is_workshop() { films.locked.is_empty() }
 
   // A film keeps its turn for as long as it's locked.
   proved require every id in films.locked { films.film(id) == @design.stack.film(id) }

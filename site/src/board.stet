@@ -27,7 +27,7 @@ pub helper board(first: Bench, on.arrange: Design) {
 
   pub live work = @current.design
   pub live stack = @work.stack
-  pub live has_locks = @current.has_locks()
+  pub live is_workshop = @current.is_workshop()
   pub live has_sill = @current.has_sill()
   pub live free_hooks = @current.free_hooks()
 
@@ -150,13 +150,7 @@ pub helper board(first: Bench, on.arrange: Design) {
   pub fn press(pointer: Int, point: Point, pixel: Pixel) {
     @pointers_down.add(pointer)
     if @current_gesture is some(other) and other.pointer != pointer { return }
-    grip = grip_at(
-      @pane,
-      point,
-      @selected,
-      has_loose_pins: @current.has_loose_pins(),
-      locked: @stack.locked,
-    )
+    grip = grip_at(@pane, point, @selected, has_loose_pins: @is_workshop, locked: @stack.locked)
     @current_gesture = Gesture { pointer, grip, first_pixel: pixel, from: point, to: point }
   }
 

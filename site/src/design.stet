@@ -3,7 +3,8 @@ import ./plane { Point }
 import ./sign { Spot, farthest_spot }
 import ./stack { Stack }
 
-pub const max_spots = 8
+// A morning can have more.
+pub const max_draft_spots = 8
 
 // Patches that are nearer than this would hide each other's letters.
 pub const spot_spacing = 10.0
@@ -11,9 +12,10 @@ pub const spot_spacing = 10.0
 // The films in a window, and the spots that are marked on it.
 pub data Design is Json { stack: Stack, spots: List<Spot> = [] }
 
-// A design as the workshop keeps it and a link carries it. Only a puzzle's films can be locked, and
-// only a morning can have more patches.
-pub type Draft = Design where it.stack.locked.is_empty() and it.spots.size <= max_spots
+// A design as the workshop keeps it and a link carries it.
+pub type Draft = Design where it.is_draft()
+
+pub fn Design.is_draft(self) -> Bool { @stack.locked.is_empty() and @spots.size <= max_draft_spots }
 
 pub fn nearest_spot(point: Point) -> Spot {
   Spot(
@@ -23,7 +25,8 @@ pub fn nearest_spot(point: Point) -> Spot {
 }
 
 pub fn Design.can_mark(self, spot: Spot) -> Bool {
-  @spots.size < max_spots and @spots.all(it => it.point().distance_to(spot.point()) >= spot_spacing)
+  @spots.size < max_draft_spots
+    and @spots.all(it => it.point().distance_to(spot.point()) >= spot_spacing)
 }
 
 pub fn Design.mark(edit self, spot: Spot) {

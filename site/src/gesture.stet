@@ -47,7 +47,8 @@ pub fn handle_of(cut: Cut, turn: F64) -> Point {
 }
 
 // A press takes the nearest handle, or else the smallest film that's under it. One on bare glass
-// sweeps the side view across the window. Films that are `locked` are passed through.
+// sweeps the side view across the window. Films that are `locked` are passed through. Where pins
+// are loose, dragging a film carries it about, and only its handle turns it.
 pub fn grip_at(
   pane: Pane,
   point: Point,

@@ -60,7 +60,7 @@ view Sill(window: board) {
     </ul>
     if @is_full {
       <p class="aside">"No hook is free. Put a film on the sill first."</p>
-    } else if window.free_hooks is none {
+    } else if window.is_workshop {
       <p class="aside">"Films on the sill are sent as spares."</p>
     }
   </section>
@@ -102,7 +102,7 @@ view FilmRow(window: board, shown: Film) {
   >
     <Icon name={icons.rotate_cw}/>
   </button>
-  if window.has_locks {
+  if not window.is_workshop {
     <button
       class="icon ghost padlock"
       class.locked={@is_locked}

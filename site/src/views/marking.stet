@@ -2,7 +2,7 @@
 import icons { Icon }
 import widgets/toasts
 import ../board { board }
-import ../design { Design, max_spots, nearest_spot }
+import ../design { Design, max_draft_spots, nearest_spot }
 import ../sign { Patch, Spot, patch_letter }
 import ../suggest { mark_telling_spots }
 
@@ -29,11 +29,13 @@ pub view Marking(window: board, patches: List<Patch>, on_edges: List<Spot>) {
   }
 
   <section class="patches">
-    <h2>"Patches " <small>"{patches.size} of {max_spots}"</small></h2>
+    <h2>"Patches " <small>"{patches.size} of {max_draft_spots}"</small></h2>
     <p class="aside">"Touch a spot and mark it. A friend will have to match its light."</p>
     <div class="row">
       <button disabled={not @can_mark} on.click={mark()}>"Mark this spot"</button>
-      <button disabled={patches.size == max_spots} on.click={mark_for_me()}>"Choose for me"</button>
+      <button disabled={patches.size == max_draft_spots} on.click={mark_for_me()}>
+        "Choose for me"
+      </button>
     </div>
     <ul class="marks" tabindex="-1">
       for i, patch in patches key i {

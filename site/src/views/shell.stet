@@ -37,7 +37,7 @@ pub view Room(title: Str, window: board, children: view(), ...main) {
         id = window.selected else return
         if window.stack.film(id) is none { window.hang(id) } else { window.put_on_sill(id) }
       }
-      :toggle_lock => if window.has_locks { window.toggle_lock(window.selected else return) }
+      :toggle_lock => if not window.is_workshop { window.toggle_lock(window.selected else return) }
       :look(way) => window.look_at(window.probe.map(spot => spot + way) else Point(0, 0))
       :back => window.step_back()
       :forward => window.step_forward()
