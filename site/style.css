@@ -52,6 +52,7 @@ html { background: #171528 }
     minmax(285px, 320px) minmax(0, clamp(400px, 100dvh - 266px, 760px)) minmax(270px, 320px);
   justify-content: center;
   gap: 28px;
+  --frozen-rows: 100%;
 }
 
 .column {
@@ -61,9 +62,16 @@ html { background: #171528 }
   min-width: 0;
 }
 
-/* During a gesture on the glass, the room's height is frozen. What's in it neither stretches nor
-   squeezes to fit that, and can't bring on a scroll bar. */
-.room.frozen { grid-template-rows: 100%; overflow-anchor: none }
+/* During a gesture on the glass, src/views/scrolling.stet freezes the room's height. What's in it
+   neither stretches nor squeezes to fit that, and can't bring on a scroll bar. Each layout says by
+   `--frozen-rows` which row takes up the slack. */
+.room.frozen {
+  grid-template-rows: var(--frozen-rows);
+  grid-auto-rows: max-content;
+  align-content: start;
+  overflow-anchor: none;
+}
+
 .frozen > .column > * { flex: none }
 .page:has(.frozen) { overflow-y: clip }
 

@@ -1,11 +1,14 @@
+/* Each layout here builds on those before it. What several share is at the end. */
+
 /* On a tablet the request goes above the rest. */
 @media (max-width: 1040px) {
   .room {
     grid-template-columns: minmax(0, 560px) 280px;
     gap: 16px 24px;
-  }
 
-  .room.frozen { grid-template-rows: auto minmax(0, 1fr) }
+    /* The request's row keeps its height, so that the glass below it stays put. */
+    --frozen-rows: auto minmax(0, 1fr);
+  }
 
   .column:first-child {
     display: grid;
@@ -28,18 +31,21 @@
   .note { align-self: stretch; align-content: center }
 }
 
-/* On a phone it's all one column, with the window near the top. */
+/* On a narrow screen it's all one column, with the window near the top. */
 @media (max-width: 700px) {
   .page { padding-inline: 12px }
   .top { height: auto; min-height: 48px; gap: 0 }
-  .top :is(.button, button) { min-width: 0; width: 38px; padding: 0 }
-  .top .wide-only { display: none }
-  .wordmark { font-size: 1.15rem }
-  .room { grid-template-columns: 100%; gap: 10px }
-  .room.frozen { grid-template-rows: none; align-content: start; grid-auto-rows: max-content }
+  .top, .side-view { container: compact / inline-size }
+
+  .room {
+    grid-template-columns: 100%;
+    gap: 10px;
+
+    /* Each part has a row of its own, and none of them takes up the slack. */
+    --frozen-rows: none;
+  }
+
   .room > .column { display: contents }
-  .request, .tip { order: -1 }
-  .request { grid-template-columns: 45% 1fr }
   .tip { padding: 0 4px; background: none; font-size: 0.82rem }
   .patches { order: 1 }
   .tray { grid: auto / auto-flow 52px; overflow-x: auto }
@@ -48,27 +54,41 @@
   .note small { font-size: 0.6rem }
   .side-view { min-height: 0; padding-inline: 4px }
   .invitation { display: flex; align-items: center; font-size: 0.8rem; text-align: left }
-  .beam { height: 46px }
-  .stages { min-height: 38px; font-size: 0.64rem }
-
   .cheer { display: grid; grid-template-columns: 1fr auto; padding: 8px 12px }
   .cheer .button { grid-area: 1 / 2 / 3; margin: auto 0 auto 8px }
 }
 
 /* On a phone, held either way, a puzzle's glass stays in sight and the controls scroll past it. So
-   does an open side view. `--covered` is how much of the top of the screen those two may hide. */
+   does an open side view. `--covered` is how much of the top of the screen those two may hide.
+
+   `phone` in src/views/scrolling.stet copies this query, and a test fails if they differ. */
 @media (max-width: 700px), (max-width: 1040px) and (max-height: 520px) {
-  .page { --frame: min(100vw - 24px, 46svh); --under-glass: calc(var(--frame) + 16px) }
-  .puzzle { --covered: var(--under-glass); display: flex; flex-direction: column; gap: 10px }
-  .puzzle.frozen { justify-content: start }
-  .puzzle:has(.stages) { --covered: calc(var(--under-glass) + 140px) }
+  .page {
+    --frame: min(100vw - 24px, 46svh);
+    --under-glass: calc(var(--frame) + 16px);
+
+    /* This is room for an open side view, at the compact sizes below. If that grows, raise this and
+       `side_view_and_card` in src/views/scrolling.stet. */
+    --side-view-room: 140px;
+  }
+
+  .page:has(.puzzle) .top, .puzzle .side-view { container: compact / inline-size }
+
+  .puzzle {
+    --covered: var(--under-glass);
+    display: flex;
+    flex-direction: column;
+    justify-content: start;
+    gap: 10px;
+  }
+
+  .puzzle:has(.stages) { --covered: calc(var(--under-glass) + var(--side-view-room)) }
   .puzzle > .column, .foot { display: contents }
   .lit .news { position: sticky; bottom: 8px; order: 2 }
-  .puzzle :is(.request, .tip) { order: -1 }
+  .request, .tip { order: -1 }
+  .request { grid-template-columns: 45% 1fr }
   .puzzle .patches { order: 1 }
   .puzzle .frame { width: var(--frame); margin-inline: auto }
-  .puzzle .beam { height: 46px }
-  .puzzle .stages { min-height: 38px }
   .puzzle .side-view { min-height: 0 }
 
   .in-sight {
@@ -101,12 +121,7 @@
   }
 
   .in-sight { position: fixed; top: 4px; left: 16px; margin: 0; background: none }
-  .page:has(.puzzle) .top :is(.button, button) { min-width: 0; width: 38px; padding: 0 }
-  .page:has(.puzzle) .top .wide-only { display: none }
-  .page:has(.puzzle) .wordmark { font-size: 1.15rem }
-  .puzzle .request { grid-template-columns: 45% 1fr }
   .puzzle .note { font-size: 0.88rem }
-  .puzzle .stages { font-size: 0.64rem }
 }
 
 /* Beside the glass, the narrowest screens have no room for the title and the icons in one row. */
@@ -114,4 +129,16 @@
   .page:has(.puzzle) .top { flex-wrap: wrap; padding-top: 6px }
   .page:has(.puzzle) .top :is(.button, button) { width: 25% }
   .page:has(.puzzle) .wordmark { width: 100% }
+}
+
+/* The top bar and the side view are compact on every narrow screen, and in a puzzle on any phone. No
+   one media query can say that, so those layouts make them `compact` containers, of any width. */
+@container compact (min-width: 0) {
+  .top :is(.button, button) { min-width: 0; width: 38px; padding: 0 }
+  .top .wide-only { display: none }
+  .wordmark { font-size: 1.15rem }
+
+  /* `--side-view-room` rests on these. */
+  .beam { height: 46px }
+  .stages { min-height: 38px; font-size: 0.64rem }
 }

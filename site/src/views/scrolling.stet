@@ -7,10 +7,11 @@ import browser
 import page
 import ../board { board }
 
-// A phone, held either way, as styles/small_screens.css has it.
+// A phone, held either way. scrolling.tests checks that styles/small_screens.css has this query.
 const phone = "(max-width: 700px), (max-width: 1040px) and (max-height: 520px)"
 
-// On a phone, an open side view and the tallest card fit in this many pixels together.
+// On a phone, an open side view and the tallest card fit in this many pixels together. It rests on
+// the side view's height, as does `--side-view-room` in styles/small_screens.css.
 const side_view_and_card = 300.0
 
 // When a phone scrolls to the side view, it leaves this many pixels below. That clears the card's
