@@ -97,6 +97,8 @@ html { background: #171528 }
   list-style: none;
 }
 
+.aside { margin: 0 0 10px; color: var(--muted-foreground) }
+
 .glass {
   display: block;
   width: 100%;

@@ -11,8 +11,8 @@ import ./views/workshop { Workshop }
 const config = site.Config {
   base: "./",
   stylesheets: [
-    "style.css", "styles/window.css", "styles/request.css", "styles/stack.css",
-    "styles/workshop.css", "styles/small_screens.css",
+    "style.css", "styles/window.css", "styles/request.css", "styles/patches.css",
+    "styles/stack.css", "styles/workshop.css", "styles/small_screens.css",
   ],
 }
 

@@ -1,4 +1,4 @@
-/* The request. */
+/* The request: the neighbor's house, her sign and her note. */
 
 .across {
   position: relative;
@@ -41,33 +41,3 @@
   font-size: 1.3rem;
   font-style: normal;
 }
-
-.patch {
-  display: grid;
-  grid-template-columns: 20px 1fr auto 4.5rem;
-  align-items: center;
-  gap: 8px;
-  width: 100%;
-  padding: 5px 6px;
-  border-radius: 6px;
-  font-size: 0.85rem;
-  font-variant-numeric: tabular-nums;
-  white-space: nowrap;
-}
-
-.patch:hover, .patch[aria-pressed="true"] { background: var(--accent) }
-
-.letter {
-  border-radius: 50%;
-  background: white;
-  color: var(--ink);
-  font-size: 0.75rem;
-  line-height: 20px;
-  text-align: center;
-}
-
-.wanted, .verdict { color: var(--muted-foreground) }
-.reading { font-weight: 600 }
-.verdict { text-align: right }
-.right .letter { background: var(--mint) }
-.right .verdict { color: var(--mint) }

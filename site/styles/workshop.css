@@ -32,7 +32,6 @@
 .cut input { width: calc(100% - 3.2rem) }
 .slider { display: grid; grid-template-columns: 1fr 2.3rem; align-items: center }
 .slider span { font-size: 0.85rem; font-variant-numeric: tabular-nums; text-align: right }
-.aside { margin: 0 0 10px; color: var(--muted-foreground) }
 
 .room .marks {
   display: grid;
