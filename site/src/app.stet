@@ -3,7 +3,7 @@ import site
 import ./mornings { MorningNumber }
 import ./saved
 import ./views/morning { MorningScreen }
-import ./views/post { Received }
+import ./views/received { Received }
 import ./views/street { Street }
 import ./views/workshop { Workshop }
 

@@ -1,3 +1,4 @@
+// The lists of a window's films: those in the stack, and those on the sill.
 import icons { Icon }
 import extra/sortable { Sortable }
 import ../angle { degrees }
@@ -121,25 +122,4 @@ view FilmRow(window: board, shown: Film) {
       "Put on the sill"
     </button>
   }
-}
-
-pub view UndoButtons(window: board) {
-  <button
-    class="icon ghost"
-    aria-label="Undo"
-    data-tip="Undo"
-    disabled={not window.can_undo}
-    on.click={window.step_back()}
-  >
-    <Icon name={icons.undo_2}/>
-  </button>
-  <button
-    class="icon ghost"
-    aria-label="Redo"
-    data-tip="Redo"
-    disabled={not window.can_redo}
-    on.click={window.step_forward()}
-  >
-    <Icon name={icons.redo_2}/>
-  </button>
 }

@@ -8,12 +8,13 @@ import ../pane { Pane }
 import ../puzzle { Puzzle }
 import ../sound { chiming }
 import ../stack { Stack }
-import ./film_list { FilmList, UndoButtons }
+import ./film_list { FilmList }
 import ./hints { HintCard, hinting }
 import ./patch_list { PatchList }
 import ./scrolling { following }
 import ./shell { Room }
 import ./side_view { SideView }
+import ./undo_buttons { UndoButtons }
 import ./window_frame { WindowFrame }
 
 // `kept` is the window as any tab last saved it. `children` says where to go once the sign is lit.

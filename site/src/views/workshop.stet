@@ -6,12 +6,13 @@ import ../design { Design, Draft }
 import ../puzzle { piece, stack_of_pieces }
 import ../sign { Patch }
 import ../stack { Stack }
-import ./film_list { FilmList, UndoButtons }
+import ./film_list { FilmList }
 import ./marking { Marking }
-import ./post { SendButton }
 import ./scissors { CutControls, ShapeTray }
+import ./sending { SendButton }
 import ./shell { Room }
 import ./side_view { SideView }
+import ./undo_buttons { UndoButtons }
 import ./window_frame { WindowFrame }
 
 // A first visit begins with something to take apart.

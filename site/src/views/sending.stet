@@ -1,14 +1,11 @@
-// Sending a homemade sign, and opening one.
+// Sending a homemade sign.
 import browser
 import icons { Icon }
 import storage
 import widgets/dialog
 import ../design { Draft }
 import ../postcard { Note, Postcard, max_note_length }
-import ../saved
 import ../sign { Spot, patch_letter }
-import ./play { Play }
-import ./shell { Shell }
 
 live note = storage.slot<Note>("note", "")
 
@@ -86,28 +83,4 @@ view Envelope(code: Str, on.close) {
     <a class="button" href="?sign={code}">"Try it"</a>
     <button class="primary" on.click={await copy_link()}>"Copy the link"</button>
   </footer>
-}
-
-pub view Received(code: Str) {
-  live opened = Postcard.from_code(code)?.puzzle()
-
-  if @opened is some(puzzle) {
-    <Play
-      key={code}
-      puzzle={puzzle}
-      kept={saved.from_friends.window(code, puzzle)}
-      byline="From a friend"
-      on.arrange={saved.record_link(code, value)}
-    >
-      <a class="button" href="?view=workshop"><Icon name={icons.scissors}/>"Cut a reply"</a>
-    </Play>
-  } else {
-    <Shell title="A torn sign">
-      <main class="flow narrow">
-        <h1>"This sign was torn on the way"</h1>
-        <p>"Part of the link may be missing, so ask your friend to send it again."</p>
-        <p><a href="?view=today">"See what your neighbor has put up"</a></p>
-      </main>
-    </Shell>
-  }
 }
