@@ -1,6 +1,8 @@
 import json { Json }
 import ./film { Cut, Film, FilmId, max_films }
 
+part proofs/stack
+
 // The films that hang in a window, in the order that the light meets them, and those that lie on
 // its sill, by number. `locked` has the numbers of those that won't turn.
 pub type Stack {
@@ -89,6 +91,12 @@ pub fn Stack.has_same_films_as(self, other: Stack) -> Bool {
   every id in 1..=max_films { @anywhere(id)?.cut == other.anywhere(id)?.cut }
 }
 
+spec fn are_among(films: [Film], others: [Film]) -> Bool {
+  every one in films {
+    any other in others { other.id == one.id and other.cut == one.cut }
+  }
+}
+
 // Whether this is a window of the puzzle that has this answer. It has as many hooks as the answer
 // hangs films, and a sill only if the answer has spares.
 pub fn Stack.fits(self, answer: Stack) -> Bool {
@@ -105,47 +113,7 @@ pub spec fn Stack.is_renumbering_of(self, other: Stack) -> Bool {
 
 pub spec fn unnumbered(held: Film) -> (Cut, Int) { (held.cut, held.turn) }
 
-// How many of the seven numbers pass this test. It's written out so that the prover can count.
-pub spec fn count_ids(passes: fn(Int) -> Bool) -> Int {
-  Int(passes(1))
-    + Int(passes(2))
-    + Int(passes(3))
-    + Int(passes(4))
-    + Int(passes(5))
-    + Int(passes(6))
-    + Int(passes(7))
-}
-
 pub spec fn has_id(films: [Film], id: Int) -> Bool { films.any(it => it.id == id) }
-
-// Films have different numbers, so they can be counted by those.
-pub proof fn Stack.count_by_number(self) {
-  claim @films.size == count_ids(id => has_id(@films, id))
-  claim @sill.size == count_ids(id => has_id(@sill, id))
-  claim @films.size + @sill.size <= max_films
-
-  // Neither list has a number twice.
-  count_distinct(@films)
-  count_distinct(@sill)
-}
-
-proof fn count_distinct(films: [Film]) {
-  require has_distinct_ids(films)
-  claim films.size == count_ids(id => has_id(films, id))
-
-  if films.last() is some(last) {
-    spec others = films[..films.size - 1]
-    count_distinct(others)
-    prove not has_id(others, last.id)
-    prove every id in 1..=7 { has_id(films, id) == (has_id(others, id) or id == last.id) }
-  }
-}
-
-spec fn are_among(films: [Film], others: [Film]) -> Bool {
-  every one in films {
-    any other in others { other.id == one.id and other.cut == one.cut }
-  }
-}
 
 // Turns one film clockwise by whole steps, unless it's locked, and leaves the rest as it was.
 pub fn Stack.turn(edit self, id: FilmId, steps: Int) {
