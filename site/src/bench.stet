@@ -48,7 +48,12 @@ pub fn Bench.for_puzzle(asked: Puzzle, take left: Stack) -> Bench {
 
 pub fn Bench.for_workshop(take draft: Draft) -> Bench { Bench { design: draft, given: none } }
 
-pub fn Bench.is_workshop(self) -> Bool { @given is none }
+pub fn Bench.is_workshop(self) -> Bool {
+  // The other claims ask this too, so a slip here mustn't change what they say.
+  claim result == (@given is none)
+
+  @given is none
+}
 
 pub fn Bench.has_sill(self) -> Bool {
   given = @given else return true

@@ -38,14 +38,12 @@ pub helper board(first: Bench, on.arrange: Design) {
   }
 
   // A drag only changes what's shown until it's let go, so canceling one leaves nothing to undo.
-  pub live shown = if @current_gesture is some(it) {
-    @current.dragged(it).design.stack
-  } else {
-    @stack
+  pub live shown = match @current_gesture {
+    some(held) => @current.dragged(held).design.stack
+    none => @stack
   }
 
   pub live pane = Pane(@shown)
-
   pub live has_gesture = @current_gesture is not none
   pub live has_pointers_down = not @pointers_down.is_empty()
 

@@ -15,7 +15,12 @@ pub data Design is Json { stack: Stack, spots: List<Spot> = [] }
 // A design as the workshop keeps it and a link carries it.
 pub type Draft = Design where it.is_draft()
 
-pub fn Design.is_draft(self) -> Bool { @stack.locked.is_empty() and @spots.size <= max_draft_spots }
+pub fn Design.is_draft(self) -> Bool {
+  // Bench's claims ask this too, so a slip here mustn't change what they say.
+  claim result == (@stack.locked.size == 0 and @spots.size <= 8)
+
+  @stack.locked.is_empty() and @spots.size <= max_draft_spots
+}
 
 pub fn nearest_spot(point: Point) -> Spot {
   Spot(
