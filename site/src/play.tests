@@ -1,6 +1,9 @@
 // Lighting a morning's sign, and what the page says on the way.
 import test_tabs { css, open_tab }
-import ./browsing { black, color_of, film_names, films, follow_hints, rose }
+import ./browsing {
+  black, color_of, film_names, films, follow_hints, rose, stage_figures, stage_lights,
+  touch_with_mouse,
+}
 
 with test_tabs
 
@@ -20,6 +23,20 @@ test "the first sign lights on the step that crosses the heart with the disc" {
   tab.click("Turn Disc 1 counterclockwise")
   expect tab.texts(css(".patch"))[1] == "B wants 0–1% 3.3% too bright"
   expect tab.is_visible("1 of 3 right") and not tab.is_visible("The sign is lit!")
+}
+
+test "the README's first sign goes as it says" {
+  tab = open_tab("/")
+  expect films(tab) == ["Disc 1 grain 0°", "Heart 2 grain 30°"]
+  expect tab.texts(css(".patch"))[0] == "A wants 49–51% 37.5% too dark"
+  touch_with_mouse(tab, 0, 0)
+  expect stage_figures(tab) == ["Daylight", "100%", "Disc 1", "50%", "Heart 2", "37.5%"]
+  for (grain, light) in [(45, "25%"), (60, "12.5%"), (75, "3.3%"), (90, "0%")] {
+    tab.press("right")
+    expect films(tab)[1] == "Heart 2 grain {grain}°" and stage_lights(tab).last() == light
+  }
+
+  expect tab.texts(css(".reading")) == ["50%", "0%", "0%"] and tab.is_visible("The sign is lit!")
 }
 
 test "dragging the star between the crossed discs lights the third sign" {
