@@ -41,7 +41,7 @@ html { background: #171528 }
   margin-right: auto;
   text-decoration: none;
   color: var(--gold);
-  font: italic 1.45rem/1 var(--font-heading);
+  font: italic var(--wordmark-size, 1.45rem)/1 var(--font-heading);
 }
 
 /* The room: the request, the window, and the stack. */

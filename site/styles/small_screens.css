@@ -1,4 +1,4 @@
-/* Each layout here builds on those before it. What several share is at the end. */
+/* Each layout here builds on those before it. */
 
 /* On a tablet the request goes above the rest. */
 @media (max-width: 1040px) {
@@ -35,7 +35,6 @@
 @media (max-width: 700px) {
   .page { padding-inline: 12px }
   .top { height: auto; min-height: 48px; gap: 0 }
-  .top, .side-view { container: compact / inline-size }
 
   .room {
     grid-template-columns: 100%;
@@ -58,21 +57,39 @@
   .cheer .button { grid-area: 1 / 2 / 3; margin: auto 0 auto 8px }
 }
 
-/* On a phone, held either way, a puzzle's glass stays in sight and the controls scroll past it. So
-   does an open side view. `--covered` is how much of the top of the screen those two may hide.
+/* A phone, held either way, has a narrow top bar and a small side view. A puzzle's glass stays in
+   sight there and the controls scroll past it. So does an open side view. `--covered` is how much
+   of the top of the screen those two may hide.
 
    `phone` in src/views/scrolling.stet copies this query, and a test fails if they differ. */
 @media (max-width: 700px), (max-width: 1040px) and (max-height: 520px) {
   .page {
     --frame: min(100vw - 24px, 46svh);
     --under-glass: calc(var(--frame) + 16px);
+    --wordmark-size: 1.15rem;
+    --beam-height: 46px;
+    --stages-height: 38px;
+    --stages-font-size: 0.64rem;
 
-    /* This is room for an open side view, at the compact sizes below. If that grows, raise this and
+    /* This is room for an open side view of those sizes. If that grows, raise this and
        `side_view_and_card` in src/views/scrolling.stet. */
     --side-view-room: 140px;
   }
 
-  .page:has(.puzzle) .top, .puzzle .side-view { container: compact / inline-size }
+  .top :is(.button, button) { min-width: 0; width: 38px; padding: 0 }
+  .top .wide-only { display: none }
+
+  /* A phone that's this wide needs those sizes only beside a puzzle's glass. */
+  @media (width > 700px) {
+    .page:not(:has(.puzzle)) .top :is(.button, button, .wide-only) { all: revert-layer }
+
+    .page:not(:has(.puzzle)), .help {
+      --wordmark-size: initial;
+      --beam-height: initial;
+      --stages-height: initial;
+      --stages-font-size: initial;
+    }
+  }
 
   .puzzle {
     --covered: var(--under-glass);
@@ -129,16 +146,4 @@
   .page:has(.puzzle) .top { flex-wrap: wrap; padding-top: 6px }
   .page:has(.puzzle) .top :is(.button, button) { width: 25% }
   .page:has(.puzzle) .wordmark { width: 100% }
-}
-
-/* The top bar and the side view are compact on every narrow screen, and in a puzzle on any phone. No
-   one media query can say that, so those layouts make them `compact` containers, of any width. */
-@container compact (min-width: 0) {
-  .top :is(.button, button) { min-width: 0; width: 38px; padding: 0 }
-  .top .wide-only { display: none }
-  .wordmark { font-size: 1.15rem }
-
-  /* `--side-view-room` rests on these. */
-  .beam { height: 46px }
-  .stages { min-height: 38px; font-size: 0.64rem }
 }

@@ -90,18 +90,20 @@
   text-align: center;
 }
 
+/* small_screens.css sets these variables for a phone. */
+
 .beam {
   display: block;
   width: 100%;
-  height: 70px;
+  height: var(--beam-height, 70px);
 }
 
 .stages {
   display: flex;
-  min-height: 48px;
+  min-height: var(--stages-height, 48px);
   margin: 3px 0 0;
   padding: 0;
-  font-size: 0.78rem;
+  font-size: var(--stages-font-size, 0.78rem);
   line-height: 1.2;
   white-space: nowrap;
 }

@@ -93,6 +93,16 @@ test "a touch doesn't scroll where all is in sight, where there's no room, or in
   expect not stage_figures(screen.tab).is_empty() and screen.scroll() == 0.0
 }
 
+// A container query anywhere in the styles makes Chromium scroll here, by the side view's growth.
+test "far down a phone's page, a touch opens the side view under the glass and doesn't scroll" {
+  set_time_limit(2m)
+  (width, height) = each((360, 640), (390, 664))
+  screen = open_screen("/?morning=18", width, height, is_touch: true)
+  screen.scroll_to(600)
+  touch_with_finger(screen.tab, 0, 0)
+  expect screen.shows_side_view() and screen.scroll() == 600.0
+}
+
 type Way = touch | sweep | key | row
 
 // The spot is high on the glass, so that it's on the screen at the top of the page too.
